@@ -1,8 +1,9 @@
 // Who is calling, and which rows they may reach. A statement takes each table from one of these
 // functions, so a handler can't forget the caller's condition.
 
+import json { Json }
 import keys
-import sql
+import sql { Row }
 import server/auth
 import server/http { Staff }
 import server/row_ids
@@ -10,16 +11,32 @@ import server/tables
 
 // ## Callers
 
-pub const manager_rank = 1
+// The library knows a role by its position, and treats the last as staff. The others aren't ranks.
+pub type Role = sponsor | recycler | kiosk | manager
+pub Role is Json
+pub Role is Row
 
 pub type Manager = Staff<Text>
 
+// A migration adds this account, which is a manager's.
+const admin_id: Str = "1"
+
+data TokenOwner is Row { id: Int, role: Role }
+
+// The first manager's token is a setting. Every other is stored, as its hash.
 pub fn sign_in(request: http.SignInRequest, admin_token: keys.Key) -> auth.SignIn<Text> {
   proof = auth.verify_key("ADMIN_TOKEN", request.bearer(), admin_token) catch e {
     return auth.key_unavailable(e)
   }
 
-  auth.by_proof(proof, manager_rank)
+  if proof is not none {
+    return auth.by_proof_lookup(proof, _ => :found(copy admin_id, Int(Role.manager)))
+  }
+
+  auth.by_hash(request.bearer(), hash => {
+    owner = Accounts.whole().find_by_token<TokenOwner>("token_hash", hash) else return :unknown
+    :found("{owner.id}", Int(owner.role))
+  })
 }
 
 // ## Tables
@@ -34,4 +51,15 @@ pub Areas is row_ids.Table {
   fn column() -> row_ids.Column { Areas.whole().ids_in("id") }
 }
 
+pub fn areas() -> sql.Rows<Areas> { Areas.rows().read_only() }
 pub fn managed_areas(_: Manager) -> Writable<Areas> { Areas.rows() }
+
+pub type Accounts {}
+Accounts is tables.Shared { name = "account" }
+
+pub Accounts is row_ids.Table {
+  Key = Int
+  fn column() -> row_ids.Column { Accounts.whole().ids_in("id") }
+}
+
+pub fn managed_accounts(_: Manager) -> Writable<Accounts> { Accounts.rows() }

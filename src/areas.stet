@@ -2,16 +2,30 @@
 import error
 import json { Json }
 import sql { Row }
-import server/db { Tx }
-import server/http { Created }
+import server/db { Page, Tx }
+import server/http { Created, SignedIn }
 import server/row_ids { Id }
 import server/verbs { Verbs }
 import ./access { Areas, Manager }
-import ./fields { Name }
+import ./fields { Name, Paging }
 
-pub fn add_routes(edit router: http.Router<Text>) { router.change("POST /areas", add_area) }
+pub fn add_routes(edit router: http.Router<Text>) {
+  router.read("GET /areas", list_areas)
+  router.change("POST /areas", add_area)
+}
 
 data Area is Json, Row { id: Id<Areas>, name: Text }
+
+fn list_areas(_: SignedIn<Text>, paging: Paging) -> Page<Area> {
+  db.page<Area>(access.areas(), "id", paging.page())
+}
+
+pub fn check_exists(edit tx: Tx, id: Int) {
+  if tx.find<Area>(access.areas(), id) is none {
+    fail fields.invalid("area_id", "There's no such area.")
+  }
+}
+
 data NewArea is Json { name: Name }
 
 fn add_area(manager: Manager, edit tx: Tx, new: NewArea) -> Created<Area> {

@@ -18,5 +18,18 @@ pub Migrations is db.Schema {
         create unique index area_named_once on area (lower(name))
         """,
     ),
+    db.step(
+      "create_account",
+      """
+        create table account (
+          id bigserial primary key,
+          name text not null,
+          role text not null,
+          area_id bigint references area,
+          token_hash bytea unique,
+          constraint kiosks_have_areas check ((role = 'kiosk') = (area_id is not null)));
+        insert into account (name, role) values ('admin', 'manager')
+        """,
+    ),
   ]
 }

@@ -10,11 +10,13 @@ import server/config
 import server/db { Db }
 import server/http
 import ./access
+import ./accounts
 import ./areas
 import ./database
 
 fn add_routes(edit router: http.Router<Text>) {
   areas.add_routes(edit router)
+  accounts.add_routes(edit router)
   router.health("/healthz", () => true)
 }
 
@@ -28,7 +30,7 @@ fn main() {
     fail config.invalid("ADMIN_TOKEN", "it's under 16 bytes, so it could be guessed")
   }
 
-  http_config = http.Config { max_body: 65_536, staff_role: access.manager_rank }
+  http_config = http.Config { max_body: 65_536, staff_role: Int(access.Role.manager) }
 
   // Check the settings first, since a migration can't be undone.
   http_config.validate(host)

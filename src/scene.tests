@@ -24,3 +24,30 @@ pub fn named(name: Str) -> Text { json.object().put("name", name).finish() }
 pub fn is_conflict(reply: Reply, code: Str) -> Bool {
   reply.status() == 409 and reply.text_at("code") == code
 }
+
+// Returns the id of what a request created.
+pub fn created(reply: Reply) -> Int {
+  expect reply.status() == 201
+  reply.int_at("id")
+}
+
+pub fn add_area(name: Str) -> Int { created(manager().post("/areas", named(name))) }
+
+pub data Party { id: Int, client: TestClient }
+
+fn add_account(name: Str, body: Str) -> Party {
+  id = created(manager().post("/accounts", body))
+  Party {
+    id,
+    client: with_token(name, manager().post("/accounts/{id}/token", "").text_at("token")),
+  }
+}
+
+pub fn add_party(name: Str, role: Str) -> Party {
+  add_account(name, json.object().put("name", name).put("role", role).finish())
+}
+
+pub fn add_kiosk(name: Str, area_id: Int) -> Party {
+  body = json.object().put("name", name).put("role", "kiosk").put("area_id", area_id)
+  add_account(name, body.finish())
+}

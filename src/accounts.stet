@@ -1,0 +1,54 @@
+// A manager adds an account for each kiosk, recycler and sponsor, and hands out its token.
+import json { Json }
+import sql { Row }
+import server/auth
+import server/db { Page, Tx }
+import server/http { Created }
+import server/row
+import server/row_ids { Id }
+import server/verbs { Verbs }
+import ./access { Accounts, Manager, Role }
+import ./areas
+import ./fields { Name, Paging }
+
+pub fn add_routes(edit router: http.Router<Text>) {
+  router.read("GET /accounts", list_accounts)
+  router.change("POST /accounts", add_account)
+  router.change("DELETE /accounts/:id/token", revoke_token)
+
+  // A token is never stored, so a retry can't be sent the same one. It gets a new one.
+  router.change("POST /accounts/:id/token", replace_token, key: :ignored)
+}
+
+data Account is Json, Row { id: Id<Accounts>, name: Text, role: Role, area_id: Int? }
+
+fn list_accounts(manager: Manager, paging: Paging) -> Page<Account> {
+  db.page<Account>(access.managed_accounts(manager), "id", paging.page())
+}
+
+data NewAccount is Json { name: Name, role: Role, area_id: Int? }
+
+fn add_account(manager: Manager, edit tx: Tx, new: NewAccount) -> Created<Account> {
+  if (new.role == :kiosk) != (new.area_id is not none) {
+    fail fields.invalid("area_id", "A kiosk has an area, and no other account does.")
+  }
+
+  if new.area_id is some(id) { areas.check_exists(edit tx, id) }
+
+  Created(row.required(tx.execute_one<Account>("""
+    insert into {access.managed_accounts(manager)} (name, role, area_id)
+    values ({new.name}, {new.role}, {new.area_id}) returning *
+    """)))
+}
+
+// The account's last token stops working.
+fn replace_token(manager: Manager, edit tx: Tx, id: Int) -> http.Response {
+  token = auth.new_token()
+  accounts = access.managed_accounts(manager)
+  tx.must_change("update {accounts} set token_hash = {token.hash} where id = {id}")
+  http.json_with_token(201, "token", token)
+}
+
+fn revoke_token(manager: Manager, edit tx: Tx, id: Int) {
+  tx.must_change("update {access.managed_accounts(manager)} set token_hash = null where id = {id}")
+}

@@ -1,0 +1,49 @@
+import server/scenarios { anonymous }
+import ./scene { add_area, add_kiosk, add_party, manager, with_server, with_token }
+
+with scenarios
+
+test "a new token ends the last one, and a revoked one ends at once" {
+  with_server(() => {
+    cola = add_party("Cola", "sponsor")
+    expect cola.client.get("/areas").status() == 200
+    expect anonymous().get("/areas").status() == 401
+
+    renewed = with_token("Cola", manager().post("/accounts/{cola.id}/token", "").text_at("token"))
+    expect cola.client.get("/areas").status() == 401
+    expect renewed.get("/areas").status() == 200
+
+    expect manager().delete("/accounts/{cola.id}/token").status() == 204
+    expect renewed.get("/areas").status() == 401
+    expect manager().post("/accounts/99/token", "").status() == 404
+  })
+}
+
+test "only a manager manages accounts and areas" {
+  with_server(() => {
+    kiosk = add_kiosk("Ada's kiosk", add_area("Ikeja"))
+    for party in [kiosk, add_party("Mill", "recycler"), add_party("Cola", "sponsor")] {
+      expect party.client.get("/accounts").status() == 403
+      expect party.client.post("/accounts", `{"name":"Me","role":"manager"}`).status() == 403
+      expect party.client.post("/accounts/1/token", "").status() == 403
+      expect party.client.delete("/accounts/1/token").status() == 403
+      expect party.client.post("/areas", `{"name":"Epe"}`).status() == 403
+    }
+
+    expect add_party("Deputy", "manager").client.get("/accounts").int_at("items.size") == 5
+  })
+}
+
+test "a kiosk, and only a kiosk, stands in a known area" {
+  with_server(() => {
+    _ = add_area("Ikeja")
+    for body in [
+      `{"name":"A","role":"kiosk"}`,
+      `{"name":"A","role":"kiosk","area_id":2}`,
+      `{"name":"A","role":"sponsor","area_id":1}`,
+    ] {
+      refusal = manager().post("/accounts", body)
+      expect refusal.status() == 400 and refusal.text_at("field") == "area_id"
+    }
+  })
+}
