@@ -1,13 +1,15 @@
 // Who is calling, and which rows they may reach. A statement takes each table from one of these
 // functions, so a handler can't forget the caller's condition.
 
+import error
 import json { Json }
 import keys
 import sql { Row }
 import server/auth
-import server/http { Staff }
+import server/http { SignedIn, Staff }
 import server/row_ids
 import server/tables
+import server/verbs { NoDatabase }
 
 // ## Callers
 
@@ -17,6 +19,20 @@ pub Role is Json
 pub Role is Row
 
 pub type Manager = Staff<Text>
+
+// Anyone who is signed in, for a route whose rows depend on the role.
+pub check Caller { id: Int, role: Role }
+
+pub Caller is verbs.Caller<Text> {
+  checks = []
+
+  fn admit(take by: SignedIn<Text>, _: (), edit _tx: NoDatabase) -> Caller {
+    Caller {
+      id: by.id.to_int() else panic("sign_in gives an account's id"),
+      role: Role.all[by.role],
+    }
+  }
+}
 
 // A migration adds this account, which is a manager's.
 const admin_id: Str = "1"
@@ -63,3 +79,18 @@ pub Accounts is row_ids.Table {
 }
 
 pub fn managed_accounts(_: Manager) -> Writable<Accounts> { Accounts.rows() }
+
+pub type Collectors {}
+Collectors is tables.Shared { name = "collector" }
+
+pub Collectors is row_ids.Table {
+  Key = Int
+  fn column() -> row_ids.Column { Collectors.whole().ids_in("id") }
+}
+
+pub fn collectors(caller: Caller) -> Writable<Collectors> {
+  match caller.role {
+    :manager | :kiosk => Collectors.rows()
+    :recycler | :sponsor => fail error.forbidden()
+  }
+}

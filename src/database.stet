@@ -31,5 +31,9 @@ pub Migrations is db.Schema {
         insert into account (name, role) values ('admin', 'manager')
         """,
     ),
+    db.step(
+      "create_collector",
+      "create table collector (id bigserial primary key, name text not null)",
+    ),
   ]
 }

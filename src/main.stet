@@ -12,11 +12,13 @@ import server/http
 import ./access
 import ./accounts
 import ./areas
+import ./collectors
 import ./database
 
 fn add_routes(edit router: http.Router<Text>) {
   areas.add_routes(edit router)
   accounts.add_routes(edit router)
+  collectors.add_routes(edit router)
   router.health("/healthz", () => true)
 }
 
