@@ -21,17 +21,32 @@ pub Role is Row
 pub type Manager = Staff<Text>
 
 // Anyone who is signed in, for a route whose rows depend on the role.
-pub check Caller { id: Int, role: Role }
+pub check Caller { pub readonly id: Int, role: Role }
 
 pub Caller is verbs.Caller<Text> {
   checks = []
 
-  fn admit(take by: SignedIn<Text>, _: (), edit _tx: NoDatabase) -> Caller {
-    Caller {
-      id: by.id.to_int() else panic("sign_in gives an account's id"),
-      role: Role.all[by.role],
-    }
+  fn admit(take by: SignedIn<Text>, _: (), edit _tx: NoDatabase) -> Caller { caller_of(by) }
+}
+
+pub check Kiosk { pub readonly caller: Caller }
+
+pub Kiosk is verbs.Caller<Text> {
+  checks = ["kiosk"]
+
+  fn admit(take by: SignedIn<Text>, _: (), edit _tx: NoDatabase) -> Kiosk {
+    Kiosk { caller: caller_in_role(by, :kiosk) }
   }
+}
+
+fn caller_of(by: SignedIn<Text>) -> Caller {
+  Caller { id: by.id.to_int() else panic("sign_in gives an account's id"), role: Role.all[by.role] }
+}
+
+fn caller_in_role(by: SignedIn<Text>, role: Role) -> Caller {
+  caller = caller_of(by)
+  if caller.role != role { fail error.forbidden() }
+  caller
 }
 
 // A migration adds this account, which is a manager's.
@@ -91,6 +106,22 @@ pub Collectors is row_ids.Table {
 pub fn collectors(caller: Caller) -> Writable<Collectors> {
   match caller.role {
     :manager | :kiosk => Collectors.rows()
+    :recycler | :sponsor => fail error.forbidden()
+  }
+}
+
+pub type Slips {}
+Slips is tables.Shared { name = "slip" }
+
+pub Slips is row_ids.Table {
+  Key = Int
+  fn column() -> row_ids.Column { Slips.whole().ids_in("id") }
+}
+
+pub fn slips(caller: Caller) -> Writable<Slips> {
+  match caller.role {
+    :manager => Slips.rows()
+    :kiosk => Slips.rows().restrict_to("kiosk_id = {caller.id}")
     :recycler | :sponsor => fail error.forbidden()
   }
 }

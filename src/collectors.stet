@@ -20,6 +20,10 @@ fn list_collectors(caller: Caller, paging: Paging) -> Page<Collector> {
   db.page<Collector>(access.collectors(caller), "id", paging.page())
 }
 
+pub fn exists(edit tx: Tx, caller: Caller, id: Int) -> Bool {
+  tx.find<Collector>(access.collectors(caller), id) is not none
+}
+
 data NewCollector is Json { name: Name }
 
 fn add_collector(caller: Caller, edit tx: Tx, new: NewCollector) -> Created<Collector> {

@@ -1,5 +1,6 @@
 // The tables, and the rules that the database keeps whichever route writes to them.
 import server/db
+import server/db_rules
 import server/idempotency_sql
 
 pub type Migrations {}
@@ -34,6 +35,34 @@ pub Migrations is db.Schema {
     db.step(
       "create_collector",
       "create table collector (id bigserial primary key, name text not null)",
+    ),
+    db.step(
+      "create_slip",
+      """
+        create table slip (
+          id bigserial primary key,
+          kiosk_id bigint not null references account,
+          reference text not null,
+          collector_id bigint not null references collector,
+          material text not null,
+          grams bigint not null check (grams > 0),
+          paid_kobo bigint not null check (paid_kobo >= 0),
+          purchased_on date not null,
+          status text not null default 'loose',
+          recorded_at timestamptz not null default now());
+        create unique index slip_recorded_once on slip (kiosk_id, upper(reference))
+          where status <> 'void';
+        create index slip_by_kiosk on slip (kiosk_id, status, id)
+        """,
+    ),
+    db_rules.on_update(
+      "slip_is_never_edited",
+      "slip",
+      """
+        old.status <> 'void'
+        and (new.kiosk_id, new.collector_id, new.material, new.grams, new.purchased_on)
+          = (old.kiosk_id, old.collector_id, old.material, old.grams, old.purchased_on)
+        """,
     ),
   ]
 }

@@ -1,11 +1,22 @@
 // The kinds of field that several requests share, each with its limits.
 import error
+import time { Date }
 import unicode
 import server/owned
 
 pub type Name = Text
   where 1 <= it.char_count() <= 100 and it == unicode.trim(it),
     "must be 1 to 100 characters, with no space at either end"
+
+// The number on a piece of paper, such as a slip or a receipt. The database compares these without
+// their case, and they have no spaces, so the same one can't be entered twice in two spellings.
+pub type Reference = Text
+  where 1 <= it.size <= 60 and it.bytes.all(is_in_reference),
+    "must be 1 to 60 letters, digits, hyphens or slashes"
+
+fn is_in_reference(byte: u8) -> Bool { byte.is_letter() or byte.is_digit() or byte is '-' | '/' }
+
+pub type Day = Date where it.year >= 2000, "must be a date in 2000 or later"
 
 // A list's `after` and `limit`, from the query string.
 pub type Paging = owned.Wanted<100>

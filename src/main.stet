@@ -14,11 +14,13 @@ import ./accounts
 import ./areas
 import ./collectors
 import ./database
+import ./slips
 
 fn add_routes(edit router: http.Router<Text>) {
   areas.add_routes(edit router)
   accounts.add_routes(edit router)
   collectors.add_routes(edit router)
+  slips.add_routes(edit router)
   router.health("/healthz", () => true)
 }
 

@@ -1,6 +1,6 @@
 // Helpers for the tests that run the real server beside an empty database, on a simulated network
 // and clock. The clock starts on 2027-03-01, just after 10:00 in Lagos.
-import json
+import json { Json }
 import server/db { Schema }
 import server/scenarios { Reply, TestClient, as_user }
 import server/test_db
@@ -50,4 +50,41 @@ pub fn add_party(name: Str, role: Str) -> Party {
 pub fn add_kiosk(name: Str, area_id: Int) -> Party {
   body = json.object().put("name", name).put("role", "kiosk").put("area_id", area_id)
   add_account(name, body.finish())
+}
+
+// One of each party. Its two collectors, Chidi and Dayo, have the ids 1 and 2.
+pub data Network { area_id: Int, kiosk: Party, recycler: Party, sponsor: Party }
+
+pub fn with_network(scene: fn(Network)) {
+  with_server(() => {
+    area_id = add_area("Ikeja")
+    kiosk = add_kiosk("Ada", area_id)
+    for name in ["Chidi", "Dayo"] { _ = created(kiosk.client.post("/collectors", named(name))) }
+    recycler = add_party("Mill", "recycler")
+    scene(Network { area_id, kiosk, recycler, sponsor: add_party("Cola", "sponsor") })
+  })
+}
+
+pub fn new_reference() -> Text { "R-{Random.below(1 << 50)}" }
+
+// A request's body, with no limits on its fields, so that a test can send a bad one.
+pub data Purchase is Json {
+  reference: Text,
+  collector_id: Int = 1,
+  material: Text = "pet",
+  grams: Int,
+  paid_kobo: Int = 50_000,
+  purchased_on: Text = "2027-02-15",
+}
+
+// Returns the slip's id.
+pub fn Network.buy(
+  self,
+  grams: Int,
+  collector_id: Int = 1,
+  material: Str = "pet",
+  purchased_on: Str = "2027-02-15",
+) -> Int {
+  purchase = Purchase { reference: new_reference(), collector_id, material, grams, purchased_on }
+  created(@kiosk.client.post("/slips", json.encode(purchase)))
 }

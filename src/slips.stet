@@ -1,0 +1,87 @@
+// Purchase slips, on which a kiosk records what it bought from a collector.
+import error
+import json { Json }
+import sql { Row }
+import time { Date }
+import server/db { Page, Tx }
+import server/http { Created }
+import server/row_ids { Id }
+import server/verbs { Verbs }
+import ./access { Caller, Kiosk, Slips }
+import ./collectors
+import ./fields { Day, Paging, Reference }
+import ./matching { Material }
+
+pub fn add_routes(edit router: http.Router<Text>) {
+  router.read("GET /slips", list_slips)
+  router.change("POST /slips", add_slip)
+  router.change("POST /slips/:id/void", void_slip)
+}
+
+type Status = loose | void
+Status is Json
+Status is Row
+
+data Slip is Json, Row {
+  id: Id<Slips>,
+  kiosk_id: Int,
+  reference: Text,
+  collector_id: Int,
+  material: Material,
+  grams: Int,
+  paid_kobo: Int,
+  purchased_on: Date,
+  status: Status,
+}
+
+data Filter is http.Query { status: Status? = none }
+
+fn list_slips(caller: Caller, filter: Filter, paging: Paging) -> Page<Slip> {
+  var rows = access.slips(caller)
+  if filter.status is some(status) { rows = rows.where("status = {status}") }
+  db.page<Slip>(rows, "id", paging.page())
+}
+
+type SlipGrams = Int where 1 <= it <= 10_000_000  // ten tonnes
+type Price = Int where 0 <= it <= 10_000_000_000  // ₦100 million
+
+data NewSlip is Json {
+  reference: Reference,
+  collector_id: Int,
+  material: Material,
+  grams: SlipGrams,
+  paid_kobo: Price,
+  purchased_on: Day,
+}
+
+// Lagos is an hour ahead of UTC all year.
+fn today_in_lagos() -> Date { time.date(Clock.now() + 1h) }
+
+fn add_slip(kiosk: Kiosk, edit tx: Tx, new: NewSlip) -> Created<Slip> {
+  if new.purchased_on > today_in_lagos() {
+    fail fields.invalid("purchased_on", "That day hasn't come yet.")
+  }
+
+  if not collectors.exists(edit tx, kiosk.caller, new.collector_id) {
+    fail fields.invalid("collector_id", "There's no such collector.")
+  }
+
+  added = tx.execute_one<Slip>("""
+    insert into {access.slips(kiosk.caller)}
+      (kiosk_id, reference, collector_id, material, grams, paid_kobo, purchased_on)
+    values ({kiosk.caller.id}, {new.reference}, {new.collector_id}, {new.material}, {new.grams},
+      {new.paid_kobo}, {new.purchased_on})
+    on conflict do nothing returning *
+    """)
+
+  Created(added else fail error.conflict("That slip is already recorded.", code: "reference_taken"))
+}
+
+// A slip is never edited. A wrong one is voided, which frees its reference for the right one.
+fn void_slip(caller: Caller, edit tx: Tx, id: Int) -> Slip {
+  slips = access.slips(caller)
+  slip = error.found(tx.find<Slip>(slips, id))
+  voided = Slip { ..copy slip, status: :void }
+  tx.save(slips, slip, voided)
+  voided
+}

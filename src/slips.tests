@@ -1,0 +1,69 @@
+import server/scenarios { move_clock }
+import ./scene { Purchase, add_kiosk, created, is_conflict, manager, with_network }
+
+with scenarios
+
+test "a slip is recorded once, until it's voided" {
+  with_network(network => {
+    (ada, bola) = (network.kiosk.client, add_kiosk("Bola", network.area_id).client)
+    purchase = Purchase { reference: "A-1", grams: 5000 }
+    id = created(ada.post("/slips", json.encode(purchase)))
+
+    again = json.encode(Purchase { ..purchase, reference: "a-1" })
+    expect is_conflict(ada.post("/slips", again), "reference_taken")
+    expect bola.post("/slips", again).status() == 201
+
+    expect ada.post("/slips/{id}/void", "").text_at("status") == "void"
+    expect ada.post("/slips/{id}/void", "").text_at("status") == "void"
+    expect ada.post("/slips", again).status() == 201
+    expect ada.get("/slips").int_at("items.size") == 2
+    expect ada.get("/slips?status=loose").int_at("items.size") == 1
+  })
+}
+
+test "a slip with an impossible field is refused" {
+  with_network(network => {
+    good = Purchase { reference: "A-1", grams: 5000 }
+    for (field, bad) in [
+      ("grams", Purchase { ..good, grams: 0 }),
+      ("grams", Purchase { ..good, grams: 10_000_001 }),
+      ("paid_kobo", Purchase { ..good, paid_kobo: -1 }),
+      ("material", Purchase { ..good, material: "glass" }),
+      ("collector_id", Purchase { ..good, collector_id: 99 }),
+      ("reference", Purchase { ..good, reference: "A-1 " }),
+      ("purchased_on", Purchase { ..good, purchased_on: "2027-02-30" }),
+      ("purchased_on", Purchase { ..good, purchased_on: "0000-02-15" }),
+      ("purchased_on", Purchase { ..good, purchased_on: "9999-12-31" }),
+    ] {
+      refusal = network.kiosk.client.post("/slips", json.encode(bad))
+      expect refusal.status() == 400 and refusal.text_at("field") == field
+    }
+  })
+}
+
+test "a new day starts at midnight in Lagos, an hour before it does in UTC" {
+  with_network(network => {
+    body = json.encode(Purchase { reference: "A-1", grams: 5000, purchased_on: "2027-03-02" })
+    move_clock(13h + 55m)
+    expect network.kiosk.client.post("/slips", body).status() == 400
+    move_clock(10m)
+    expect network.kiosk.client.post("/slips", body).status() == 201
+  })
+}
+
+test "only a kiosk records slips, and only it and the manager see them" {
+  with_network(network => {
+    id = network.buy(5000)
+    bola = add_kiosk("Bola", network.area_id).client
+    expect bola.get("/slips").int_at("items.size") == 0
+    expect bola.post("/slips/{id}/void", "").status() == 404
+    expect manager().get("/slips").int_at("items.size") == 1
+
+    body = json.encode(Purchase { reference: "A-1", grams: 5000 })
+    expect manager().post("/slips", body).status() == 403
+    for party in [network.recycler, network.sponsor] {
+      expect party.client.get("/slips").status() == 403
+      expect party.client.post("/slips", body).status() == 403
+    }
+  })
+}
