@@ -95,6 +95,15 @@ pub Accounts is row_ids.Table {
 
 pub fn managed_accounts(_: Manager) -> Writable<Accounts> { Accounts.rows() }
 
+pub fn own_account(caller: Caller) -> sql.Rows<Accounts> {
+  Accounts.rows().where("id = {caller.id}").read_only()
+}
+
+// A kiosk chooses one of these for each bale.
+pub fn recyclers(_: Kiosk) -> sql.Rows<Accounts> {
+  Accounts.rows().where("role = 'recycler'").read_only()
+}
+
 pub type Collectors {}
 Collectors is tables.Shared { name = "collector" }
 
@@ -123,5 +132,22 @@ pub fn slips(caller: Caller) -> Writable<Slips> {
     :manager => Slips.rows()
     :kiosk => Slips.rows().restrict_to("kiosk_id = {caller.id}")
     :recycler | :sponsor => fail error.forbidden()
+  }
+}
+
+pub type Bales {}
+Bales is tables.Shared { name = "bale" }
+
+pub Bales is row_ids.Table {
+  Key = Int
+  fn column() -> row_ids.Column { Bales.whole().ids_in("id") }
+}
+
+pub fn bales(caller: Caller) -> Writable<Bales> {
+  match caller.role {
+    :manager => Bales.rows()
+    :kiosk => Bales.rows().restrict_to("kiosk_id = {caller.id}")
+    :recycler => Bales.rows().restrict_to("recycler_id = {caller.id}")
+    :sponsor => fail error.forbidden()
   }
 }

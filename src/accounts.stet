@@ -7,12 +7,13 @@ import server/http { Created }
 import server/row
 import server/row_ids { Id }
 import server/verbs { Verbs }
-import ./access { Accounts, Manager, Role }
+import ./access { Accounts, Kiosk, Manager, Role }
 import ./areas
 import ./fields { Name, Paging }
 
 pub fn add_routes(edit router: http.Router<Text>) {
   router.read("GET /accounts", list_accounts)
+  router.read("GET /recyclers", list_recyclers)
   router.change("POST /accounts", add_account)
   router.change("DELETE /accounts/:id/token", revoke_token)
 
@@ -24,6 +25,19 @@ data Account is Json, Row { id: Id<Accounts>, name: Text, role: Role, area_id: I
 
 fn list_accounts(manager: Manager, paging: Paging) -> Page<Account> {
   db.page<Account>(access.managed_accounts(manager), "id", paging.page())
+}
+
+fn list_recyclers(kiosk: Kiosk, paging: Paging) -> Page<Account> {
+  db.page<Account>(access.recyclers(kiosk), "id", paging.page())
+}
+
+pub fn is_recycler(edit tx: Tx, kiosk: Kiosk, id: Int) -> Bool {
+  tx.find<Account>(access.recyclers(kiosk), id) is not none
+}
+
+pub fn area_of(edit tx: Tx, kiosk: Kiosk) -> Int {
+  account = row.required(tx.one<Account>("select * from {access.own_account(kiosk.caller)}"))
+  account.area_id else panic("the database gives every kiosk an area")
 }
 
 data NewAccount is Json { name: Name, role: Role, area_id: Int? }

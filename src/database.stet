@@ -64,5 +64,48 @@ pub Migrations is db.Schema {
           = (old.kiosk_id, old.collector_id, old.material, old.grams, old.purchased_on)
         """,
     ),
+    db.step(
+      "create_bale",
+      """
+        alter table account add unique (id, area_id);
+        create table bale (
+          id bigserial primary key,
+          kiosk_id bigint not null,
+          recycler_id bigint not null references account,
+          area_id bigint not null,
+          material text not null,
+          first_day date not null,
+          last_day date not null,
+          purchased_grams bigint not null check (purchased_grams > 0),
+          status text not null default 'waiting',
+          bundled_at timestamptz not null default now(),
+          constraint bale_is_from_its_kiosks_area
+            foreign key (kiosk_id, area_id) references account (id, area_id));
+        create index bale_by_status on bale (status, id);
+        create index bale_by_kiosk on bale (kiosk_id, id);
+        create index bale_by_recycler on bale (recycler_id, id);
+        alter table slip
+          add bale_id bigint references bale,
+          add constraint baled_slips_have_bales check ((status = 'baled') = (bale_id is not null));
+        create index slip_by_bale on slip (bale_id, id) where bale_id is not null
+        """,
+    ),
+    db_rules.always(
+      "bale_weighs_what_its_slips_do",
+      "bale",
+      """
+        (select coalesce(sum(grams), 0) from slip where bale_id = bale.id)
+          = case when status = 'unbundled' then 0 else purchased_grams end
+        """,
+    ),
+    db_rules.always(
+      "bale_describes_its_slips",
+      "bale",
+      """
+        not exists (select 1 from slip where bale_id = bale.id and (
+          kiosk_id <> bale.kiosk_id or material <> bale.material
+          or purchased_on < bale.first_day or purchased_on > bale.last_day))
+        """,
+    ),
   ]
 }

@@ -12,6 +12,7 @@ import server/http
 import ./access
 import ./accounts
 import ./areas
+import ./bales
 import ./collectors
 import ./database
 import ./slips
@@ -21,6 +22,7 @@ fn add_routes(edit router: http.Router<Text>) {
   accounts.add_routes(edit router)
   collectors.add_routes(edit router)
   slips.add_routes(edit router)
+  bales.add_routes(edit router)
   router.health("/healthz", () => true)
 }
 

@@ -88,3 +88,8 @@ pub fn Network.buy(
   purchase = Purchase { reference: new_reference(), collector_id, material, grams, purchased_on }
   created(@kiosk.client.post("/slips", json.encode(purchase)))
 }
+
+pub fn Network.bundle(self, slip_ids: [Int]) -> Reply {
+  body = json.object().put("recycler_id", @recycler.id).put("slip_ids", slip_ids)
+  @kiosk.client.post("/bales", body.finish())
+}

@@ -18,7 +18,7 @@ pub fn add_routes(edit router: http.Router<Text>) {
   router.change("POST /slips/:id/void", void_slip)
 }
 
-type Status = loose | void
+type Status = loose | baled | void
 Status is Json
 Status is Row
 
@@ -32,13 +32,15 @@ data Slip is Json, Row {
   paid_kobo: Int,
   purchased_on: Date,
   status: Status,
+  bale_id: Int?,
 }
 
-data Filter is http.Query { status: Status? = none }
+data Filter is http.Query { status: Status? = none, bale_id: Int? = none }
 
 fn list_slips(caller: Caller, filter: Filter, paging: Paging) -> Page<Slip> {
   var rows = access.slips(caller)
   if filter.status is some(status) { rows = rows.where("status = {status}") }
+  if filter.bale_id is some(bale_id) { rows = rows.where("bale_id = {bale_id}") }
   db.page<Slip>(rows, "id", paging.page())
 }
 
@@ -81,7 +83,42 @@ fn add_slip(kiosk: Kiosk, edit tx: Tx, new: NewSlip) -> Created<Slip> {
 fn void_slip(caller: Caller, edit tx: Tx, id: Int) -> Slip {
   slips = access.slips(caller)
   slip = error.found(tx.find<Slip>(slips, id))
+  if slip.status == :baled {
+    fail error.conflict("Unbundle the slip's bale first.", code: "slip_is_baled")
+  }
+
   voided = Slip { ..copy slip, status: :void }
   tx.save(slips, slip, voided)
   voided
+}
+
+pub data Contents { material: Material, grams: Int, first_day: Date, last_day: Date }
+
+// Returns what a bale of these slips would hold, or fails if they can't make one.
+pub fn loose_contents(edit tx: Tx, kiosk: Kiosk, ids: [Int]) -> Contents {
+  require not ids.is_empty()
+
+  slips = tx.all<Slip>("""
+    select * from {access.slips(kiosk.caller)} where id = any({ids}) order by purchased_on
+    """)
+
+  if slips.size != ids.size {
+    fail fields.invalid("slip_ids", "Each must be one of this kiosk's slips, and be listed once.")
+  }
+
+  if slips.any(slip => slip.status != :loose) {
+    fail error.conflict("A slip is void, or already in a bale.", code: "not_loose")
+  }
+
+  (first, last) = (slips[0], slips[slips.size - 1])
+  if slips.any(slip => slip.material != first.material) {
+    fail fields.invalid("slip_ids", "A bale holds one material.")
+  }
+
+  Contents {
+    material: first.material,
+    grams: slips.sum(slip => slip.grams),
+    first_day: first.purchased_on,
+    last_day: last.purchased_on,
+  }
 }

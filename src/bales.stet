@@ -1,0 +1,89 @@
+// Bales, each of which holds one kiosk's slips of one material, and is sent to one recycler.
+import error
+import json { Json }
+import sql { Row }
+import time { Date }
+import server/db { Page, Tx }
+import server/http { Created }
+import server/row
+import server/row_ids { Id }
+import server/verbs { Verbs }
+import ./access { Bales, Caller, Kiosk }
+import ./accounts
+import ./fields { Paging }
+import ./matching { Material }
+import ./slips
+
+pub fn add_routes(edit router: http.Router<Text>) {
+  router.read("GET /bales", list_bales)
+  router.read("GET /bales/:id", show_bale)
+  router.change("POST /bales", bundle)
+  router.change("POST /bales/:id/unbundle", unbundle)
+}
+
+// A bale is waiting until it has its recycler's receipt.
+type Status = waiting | unbundled
+Status is Json
+Status is Row
+
+data Bale is Json, Row {
+  id: Id<Bales>,
+  kiosk_id: Int,
+  recycler_id: Int,
+  area_id: Int,
+  material: Material,
+  first_day: Date,
+  last_day: Date,
+  purchased_grams: Int,
+  status: Status,
+  bundled_at: Moment,
+}
+
+data Filter is http.Query { status: Status? = none }
+
+fn list_bales(caller: Caller, filter: Filter, paging: Paging) -> Page<Bale> {
+  var rows = access.bales(caller)
+  if filter.status is some(status) { rows = rows.where("status = {status}") }
+  db.page<Bale>(rows, "id", paging.page())
+}
+
+fn show_bale(caller: Caller, id: Int) -> Bale {
+  error.found(db.find<Bale>(access.bales(caller), id))
+}
+
+type SlipIds = List<Int> where 1 <= it.size <= 1000
+
+data NewBale is Json { recycler_id: Int, slip_ids: SlipIds }
+
+fn bundle(kiosk: Kiosk, edit tx: Tx, new: NewBale) -> Created<Bale> {
+  if not accounts.is_recycler(edit tx, kiosk, new.recycler_id) {
+    fail fields.invalid("recycler_id", "There's no such recycler.")
+  }
+
+  contents = slips.loose_contents(edit tx, kiosk, new.slip_ids)
+  area_id = accounts.area_of(edit tx, kiosk)
+  bale = row.required(tx.execute_one<Bale>("""
+    insert into {access.bales(kiosk.caller)}
+      (kiosk_id, recycler_id, area_id, material, first_day, last_day, purchased_grams)
+    values ({kiosk.caller.id}, {new.recycler_id}, {area_id}, {contents.material},
+      {contents.first_day}, {contents.last_day}, {contents.grams})
+    returning *
+    """))
+
+  tx.execute("""
+    update {access.slips(kiosk.caller)} set status = 'baled', bale_id = {bale.id}
+    where id = any({new.slip_ids})
+    """)
+
+  Created(bale)
+}
+
+// Frees a bale's slips, as when it has a wrong one or was sent to the wrong recycler.
+fn unbundle(caller: Caller, edit tx: Tx, id: Int) -> Bale {
+  (own_slips, bales) = (access.slips(caller), access.bales(caller))
+  bale = error.found(tx.find<Bale>(bales, id))
+  unbundled = Bale { ..copy bale, status: :unbundled }
+  tx.save(bales, bale, unbundled)
+  tx.execute("update {own_slips} set status = 'loose', bale_id = null where bale_id = {id}")
+  unbundled
+}
