@@ -39,6 +39,16 @@ pub Kiosk is verbs.Caller<Text> {
   }
 }
 
+pub check Recycler { pub readonly caller: Caller }
+
+pub Recycler is verbs.Caller<Text> {
+  checks = ["recycler"]
+
+  fn admit(take by: SignedIn<Text>, _: (), edit _tx: NoDatabase) -> Recycler {
+    Recycler { caller: caller_in_role(by, :recycler) }
+  }
+}
+
 fn caller_of(by: SignedIn<Text>) -> Caller {
   Caller { id: by.id.to_int() else panic("sign_in gives an account's id"), role: Role.all[by.role] }
 }
@@ -151,3 +161,23 @@ pub fn bales(caller: Caller) -> Writable<Bales> {
     :sponsor => fail error.forbidden()
   }
 }
+
+pub fn managed_bales(_: Manager) -> Writable<Bales> { Bales.rows() }
+
+pub type Receipts {}
+Receipts is tables.Shared { name = "receipt" }
+
+pub Receipts is row_ids.Table {
+  Key = Int
+  fn column() -> row_ids.Column { Receipts.whole().ids_in("id") }
+}
+
+pub fn receipts(caller: Caller) -> Writable<Receipts> {
+  match caller.role {
+    :manager => Receipts.rows()
+    :recycler => Receipts.rows().restrict_to("recycler_id = {caller.id}")
+    :kiosk | :sponsor => fail error.forbidden()
+  }
+}
+
+pub fn managed_receipts(_: Manager) -> Writable<Receipts> { Receipts.rows() }

@@ -8,7 +8,7 @@ import server/http { Created }
 import server/row
 import server/row_ids { Id }
 import server/verbs { Verbs }
-import ./access { Bales, Caller, Kiosk }
+import ./access { Bales, Caller, Kiosk, Manager, Recycler }
 import ./accounts
 import ./fields { Paging }
 import ./matching { Material }
@@ -22,7 +22,7 @@ pub fn add_routes(edit router: http.Router<Text>) {
 }
 
 // A bale is waiting until it has its recycler's receipt.
-type Status = waiting | unbundled
+type Status = waiting | received | unbundled
 Status is Json
 Status is Row
 
@@ -35,6 +35,7 @@ data Bale is Json, Row {
   first_day: Date,
   last_day: Date,
   purchased_grams: Int,
+  accepted_grams: Int?,
   status: Status,
   bundled_at: Moment,
 }
@@ -82,8 +83,31 @@ fn bundle(kiosk: Kiosk, edit tx: Tx, new: NewBale) -> Created<Bale> {
 fn unbundle(caller: Caller, edit tx: Tx, id: Int) -> Bale {
   (own_slips, bales) = (access.slips(caller), access.bales(caller))
   bale = error.found(tx.find<Bale>(bales, id))
+  if bale.status == :received {
+    fail error.conflict("The bale's receipt has to be voided first.", code: "has_receipt")
+  }
+
   unbundled = Bale { ..copy bale, status: :unbundled }
   tx.save(bales, bale, unbundled)
   tx.execute("update {own_slips} set status = 'loose', bale_id = null where bale_id = {id}")
   unbundled
+}
+
+// Notes the weight on a receipt that the same transaction adds.
+pub fn receive(edit tx: Tx, recycler: Recycler, id: Int, accepted_grams: Int) {
+  bales = access.bales(recycler.caller)
+  bale =
+    tx.find<Bale>(bales, id) else fail fields.invalid("bale_id", "No such bale was sent to you.")
+  if bale.status != :waiting {
+    fail error.conflict("That bale has a receipt, or was unbundled.", code: "not_waiting")
+  }
+
+  tx.save(bales, bale, Bale { ..copy bale, status: :received, accepted_grams })
+}
+
+pub fn forget_receipt(edit tx: Tx, manager: Manager, id: Int) {
+  tx.must_change("""
+    update {access.managed_bales(manager)} set status = 'waiting', accepted_grams = null
+    where id = {id}
+    """)
 }

@@ -107,5 +107,39 @@ pub Migrations is db.Schema {
           or purchased_on < bale.first_day or purchased_on > bale.last_day))
         """,
     ),
+    db.step(
+      "create_receipt",
+      """
+        alter table bale
+          add accepted_grams bigint,
+          add unique (id, recycler_id),
+          add constraint received_bales_are_weighed
+            check ((status = 'received') = (accepted_grams is not null));
+        create table receipt (
+          id bigserial primary key,
+          bale_id bigint not null,
+          recycler_id bigint not null,
+          reference text not null,
+          accepted_grams bigint not null check (accepted_grams >= 0),
+          reported_at timestamptz not null default now(),
+          voided_at timestamptz,
+          void_reason text,
+          constraint receipt_is_from_the_bales_recycler
+            foreign key (bale_id, recycler_id) references bale (id, recycler_id));
+        create unique index one_receipt_for_a_bale on receipt (bale_id) where voided_at is null;
+        create unique index receipt_recorded_once on receipt (recycler_id, upper(reference))
+          where voided_at is null;
+        create index receipt_by_bale on receipt (bale_id);
+        create index receipt_by_recycler on receipt (recycler_id, id)
+        """,
+    ),
+    db_rules.always(
+      "bale_agrees_with_its_receipt",
+      "bale",
+      """
+        accepted_grams is not distinct from
+          (select max(accepted_grams) from receipt where bale_id = bale.id and voided_at is null)
+        """,
+    ),
   ]
 }

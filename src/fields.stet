@@ -1,5 +1,6 @@
 // The kinds of field that several requests share, each with its limits.
 import error
+import json { Json }
 import time { Date }
 import unicode
 import server/owned
@@ -17,6 +18,12 @@ pub type Reference = Text
 fn is_in_reference(byte: u8) -> Bool { byte.is_letter() or byte.is_digit() or byte is '-' | '/' }
 
 pub type Day = Date where it.year >= 2000, "must be a date in 2000 or later"
+
+pub type Reason = Text
+  where it.char_count() <= 1000 and not unicode.trim(it).is_empty(), "must be 1 to 1000 characters"
+
+// The body of a request that takes something back.
+pub data Because is Json { reason: Reason }
 
 // A list's `after` and `limit`, from the query string.
 pub type Paging = owned.Wanted<100>

@@ -15,6 +15,7 @@ import ./areas
 import ./bales
 import ./collectors
 import ./database
+import ./receipts
 import ./slips
 
 fn add_routes(edit router: http.Router<Text>) {
@@ -23,6 +24,7 @@ fn add_routes(edit router: http.Router<Text>) {
   collectors.add_routes(edit router)
   slips.add_routes(edit router)
   bales.add_routes(edit router)
+  receipts.add_routes(edit router)
   router.health("/healthz", () => true)
 }
 

@@ -93,3 +93,14 @@ pub fn Network.bundle(self, slip_ids: [Int]) -> Reply {
   body = json.object().put("recycler_id", @recycler.id).put("slip_ids", slip_ids)
   @kiosk.client.post("/bales", body.finish())
 }
+
+pub fn Network.receive(self, bale_id: Int, grams: Int, reference: Str? = none) -> Reply {
+  body = json.object()
+    .put("bale_id", bale_id)
+    .put("reference", reference else new_reference())
+    .put("accepted_grams", grams)
+
+  @recycler.client.post("/receipts", body.finish())
+}
+
+pub fn because(reason: Str) -> Text { json.object().put("reason", reason).finish() }
