@@ -53,6 +53,8 @@ fn caller_of(by: SignedIn<Text>) -> Caller {
   Caller { id: by.id.to_int() else panic("sign_in gives an account's id"), role: Role.all[by.role] }
 }
 
+pub fn as_caller(manager: Manager) -> Caller { caller_of(http.caller_of_staff(manager)) }
+
 fn caller_in_role(by: SignedIn<Text>, role: Role) -> Caller {
   caller = caller_of(by)
   if caller.role != role { fail error.forbidden() }
@@ -181,3 +183,27 @@ pub fn receipts(caller: Caller) -> Writable<Receipts> {
 }
 
 pub fn managed_receipts(_: Manager) -> Writable<Receipts> { Receipts.rows() }
+
+pub type Orders {}
+Orders is tables.Shared { name = "sponsor_order" }
+
+pub Orders is row_ids.Table {
+  Key = Int
+  fn column() -> row_ids.Column { Orders.whole().ids_in("id") }
+}
+
+pub fn orders(caller: Caller) -> Writable<Orders> {
+  match caller.role {
+    :manager => Orders.rows()
+    :sponsor => Orders.rows().restrict_to("sponsor_id = {caller.id}")
+    :kiosk | :recycler => fail error.forbidden()
+  }
+}
+
+pub type OrderLines {}
+OrderLines is tables.Shared { name = "order_line" }
+
+pub fn order_lines(caller: Caller) -> Writable<OrderLines> {
+  if caller.role == :manager { return OrderLines.rows() }
+  OrderLines.rows().where("order_id in (select sponsor_order.id from {orders(caller)})")
+}

@@ -35,6 +35,10 @@ pub fn is_recycler(edit tx: Tx, kiosk: Kiosk, id: Int) -> Bool {
   tx.find<Account>(access.recyclers(kiosk), id) is not none
 }
 
+pub fn is_sponsor(edit tx: Tx, manager: Manager, id: Int) -> Bool {
+  tx.find<Account>(access.managed_accounts(manager), id)?.role == some(:sponsor)
+}
+
 pub fn area_of(edit tx: Tx, kiosk: Kiosk) -> Int {
   account = row.required(tx.one<Account>("select * from {access.own_account(kiosk.caller)}"))
   account.area_id else panic("the database gives every kiosk an area")
@@ -47,7 +51,9 @@ fn add_account(manager: Manager, edit tx: Tx, new: NewAccount) -> Created<Accoun
     fail fields.invalid("area_id", "A kiosk has an area, and no other account does.")
   }
 
-  if new.area_id is some(id) { areas.check_exists(edit tx, id) }
+  if new.area_id is some(id) and not areas.exists(edit tx, id) {
+    fail fields.invalid("area_id", "There's no such area.")
+  }
 
   Created(row.required(tx.execute_one<Account>("""
     insert into {access.managed_accounts(manager)} (name, role, area_id)

@@ -20,11 +20,7 @@ fn list_areas(_: SignedIn<Text>, paging: Paging) -> Page<Area> {
   db.page<Area>(access.areas(), "id", paging.page())
 }
 
-pub fn check_exists(edit tx: Tx, id: Int) {
-  if tx.find<Area>(access.areas(), id) is none {
-    fail fields.invalid("area_id", "There's no such area.")
-  }
-}
+pub fn exists(edit tx: Tx, id: Int) -> Bool { tx.find<Area>(access.areas(), id) is not none }
 
 data NewArea is Json { name: Name }
 

@@ -141,5 +141,31 @@ pub Migrations is db.Schema {
           (select max(accepted_grams) from receipt where bale_id = bale.id and voided_at is null)
         """,
     ),
+    db.step(
+      "create_order",
+      """
+        create table sponsor_order (
+          id bigserial primary key,
+          sponsor_id bigint not null references account,
+          reference text not null,
+          placed_at timestamptz not null default now(),
+          canceled_at timestamptz);
+        create unique index order_recorded_once on sponsor_order (sponsor_id, upper(reference))
+          where canceled_at is null;
+        create index order_by_sponsor on sponsor_order (sponsor_id, id);
+        create table order_line (
+          id bigserial primary key,
+          order_id bigint not null references sponsor_order,
+          material text not null,
+          area_id bigint not null references area,
+          first_day date not null,
+          last_day date not null check (first_day <= last_day),
+          grams bigint not null check (grams > 0),
+          filled_grams bigint not null default 0,
+          bonus_kobo_per_kg bigint not null check (bonus_kobo_per_kg >= 0),
+          constraint line_is_not_overfilled check (filled_grams between 0 and grams));
+        create index line_by_order on order_line (order_id)
+        """,
+    ),
   ]
 }

@@ -15,6 +15,7 @@ import ./areas
 import ./bales
 import ./collectors
 import ./database
+import ./orders
 import ./receipts
 import ./slips
 
@@ -25,6 +26,7 @@ fn add_routes(edit router: http.Router<Text>) {
   slips.add_routes(edit router)
   bales.add_routes(edit router)
   receipts.add_routes(edit router)
+  orders.add_routes(edit router)
   router.health("/healthz", () => true)
 }
 

@@ -104,3 +104,22 @@ pub fn Network.receive(self, bale_id: Int, grams: Int, reference: Str? = none) -
 }
 
 pub fn because(reason: Str) -> Text { json.object().put("reason", reason).finish() }
+
+// An order line. By default, it takes what `Network.buy` does.
+pub data Wanted is Json {
+  material: Text = "pet",
+  area_id: Int = 1,
+  first_day: Text = "2027-02-01",
+  last_day: Text = "2027-02-28",
+  grams: Int,
+  bonus_kobo_per_kg: Int = 1500,
+}
+
+pub fn Network.order(self, lines: [Wanted], reference: Str? = none) -> Reply {
+  body = json.object()
+    .put("sponsor_id", @sponsor.id)
+    .put("reference", reference else new_reference())
+    .put("lines", lines)
+
+  manager().post("/orders", body.finish())
+}
