@@ -6,19 +6,17 @@ import json { Json }
 import keys
 import sql { Row }
 import server/auth
-import server/http { SignedIn, Staff }
+import server/http { SignedIn }
 import server/row_ids
 import server/tables
 import server/verbs { NoDatabase }
 
 // ## Callers
 
-// The library knows a role by its position, and treats the last as staff. The others aren't ranks.
+// The library knows a role by its position, but these aren't ranks: each route names its roles.
 pub type Role = sponsor | recycler | kiosk | manager
 pub Role is Json
 pub Role is Row
-
-pub type Manager = Staff<Text>
 
 // Anyone who is signed in, for a route whose rows depend on the role.
 pub check Caller { pub readonly id: Int, role: Role }
@@ -27,6 +25,16 @@ pub Caller is verbs.Caller<Text> {
   checks = []
 
   fn admit(take by: SignedIn<Text>, _: (), edit _tx: NoDatabase) -> Caller { caller_of(by) }
+}
+
+pub check Manager { pub readonly caller: Caller }
+
+pub Manager is verbs.Caller<Text> {
+  checks = ["manager"]
+
+  fn admit(take by: SignedIn<Text>, _: (), edit _tx: NoDatabase) -> Manager {
+    Manager { caller: caller_in_role(by, :manager) }
+  }
 }
 
 pub check Kiosk { pub readonly caller: Caller }
@@ -52,8 +60,6 @@ pub Recycler is verbs.Caller<Text> {
 fn caller_of(by: SignedIn<Text>) -> Caller {
   Caller { id: by.id.to_int() else panic("sign_in gives an account's id"), role: Role.all[by.role] }
 }
-
-pub fn as_caller(manager: Manager) -> Caller { caller_of(http.caller_of_staff(manager)) }
 
 fn caller_in_role(by: SignedIn<Text>, role: Role) -> Caller {
   caller = caller_of(by)
@@ -164,8 +170,6 @@ pub fn bales(caller: Caller) -> Writable<Bales> {
   }
 }
 
-pub fn managed_bales(_: Manager) -> Writable<Bales> { Bales.rows() }
-
 pub type Receipts {}
 Receipts is tables.Shared { name = "receipt" }
 
@@ -181,8 +185,6 @@ pub fn receipts(caller: Caller) -> Writable<Receipts> {
     :kiosk | :sponsor => fail error.forbidden()
   }
 }
-
-pub fn managed_receipts(_: Manager) -> Writable<Receipts> { Receipts.rows() }
 
 pub type Orders {}
 Orders is tables.Shared { name = "sponsor_order" }

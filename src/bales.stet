@@ -107,7 +107,7 @@ pub fn receive(edit tx: Tx, recycler: Recycler, id: Int, accepted_grams: Int) {
 
 pub fn forget_receipt(edit tx: Tx, manager: Manager, id: Int) {
   tx.must_change("""
-    update {access.managed_bales(manager)} set status = 'waiting', accepted_grams = null
+    update {access.bales(manager.caller)} set status = 'waiting', accepted_grams = null
     where id = {id}
     """)
 }

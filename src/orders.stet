@@ -107,9 +107,8 @@ fn add_order(manager: Manager, edit tx: Tx, new: NewOrder) -> Created<Order> {
     fail fields.invalid("sponsor_id", "There's no such sponsor.")
   }
 
-  caller = access.as_caller(manager)
   id = tx.execute_one<Int>("""
-    insert into {access.orders(caller)} (sponsor_id, reference)
+    insert into {access.orders(manager.caller)} (sponsor_id, reference)
     values ({new.sponsor_id}, {new.reference}) on conflict do nothing returning id
     """)
     else fail error.conflict("That order is already recorded.", code: "reference_taken")
@@ -120,22 +119,21 @@ fn add_order(manager: Manager, edit tx: Tx, new: NewOrder) -> Created<Order> {
     }
 
     tx.execute("""
-      insert into {access.order_lines(caller)}
+      insert into {access.order_lines(manager.caller)}
         (order_id, material, area_id, first_day, last_day, grams, bonus_kobo_per_kg)
       values ({id}, {line.material}, {line.area_id}, {line.first_day}, {line.last_day},
         {line.grams}, {line.bonus_kobo_per_kg})
       """)
   }
 
-  Created(show_order(caller, edit tx, id))
+  Created(show_order(manager.caller, edit tx, id))
 }
 
 // Nothing more is certified for a canceled order. The certificates that it has stay in force.
 fn cancel_order(manager: Manager, edit tx: Tx, id: Int) -> Order {
-  caller = access.as_caller(manager)
   tx.execute("""
-    update {access.orders(caller)} set canceled_at = now() where id = {id} and canceled_at is null
+    update {access.orders(manager.caller)} set canceled_at = now() where id = {id} and canceled_at is null
     """)
 
-  show_order(caller, edit tx, id)
+  show_order(manager.caller, edit tx, id)
 }

@@ -54,7 +54,7 @@ fn add_receipt(recycler: Recycler, edit tx: Tx, new: NewReceipt) -> Created<Rece
 
 // The receipt stays on record, and its bale waits for another.
 fn void_receipt(manager: Manager, edit tx: Tx, id: Int, because: Because) -> Receipt {
-  receipts = access.managed_receipts(manager)
+  receipts = access.receipts(manager.caller)
   receipt = error.found(tx.find<Receipt>(receipts, id))
   if receipt.voided_at is not none { return receipt }
 
