@@ -209,3 +209,19 @@ pub fn order_lines(caller: Caller) -> Writable<OrderLines> {
   if caller.role == :manager { return OrderLines.rows() }
   OrderLines.rows().where("order_id in (select sponsor_order.id from {orders(caller)})")
 }
+
+pub type Certificates {}
+Certificates is tables.Shared { name = "certificate" }
+
+pub Certificates is row_ids.Table {
+  Key = Int
+  fn column() -> row_ids.Column { Certificates.whole().ids_in("number") }
+}
+
+pub fn certificates(caller: Caller) -> Writable<Certificates> {
+  match caller.role {
+    :manager => Certificates.rows()
+    :sponsor => Certificates.rows().restrict_to("sponsor_id = {caller.id}")
+    :kiosk | :recycler => fail error.forbidden()
+  }
+}

@@ -36,6 +36,7 @@ data Bale is Json, Row {
   last_day: Date,
   purchased_grams: Int,
   accepted_grams: Int?,
+  certified_grams: Int,
   status: Status,
   bundled_at: Moment,
 }

@@ -167,5 +167,36 @@ pub Migrations is db.Schema {
         create index line_by_order on order_line (order_id)
         """,
     ),
+    db.step(
+      "create_certificate",
+      """
+        alter table bale
+          add certified_grams bigint not null default 0,
+          add constraint bale_supports_what_is_certified
+            check (certified_grams between 0 and least(purchased_grams, coalesce(accepted_grams, 0)));
+        create index bale_with_free_weight on bale (material, area_id, first_day, id)
+          where certified_grams < purchased_grams and certified_grams < accepted_grams;
+        create index unfilled_line on order_line (order_id, id) where filled_grams < grams;
+        create table certificate (
+          number bigint primary key,
+          grams bigint not null check (grams > 0),
+          sponsor_id bigint not null references account,
+          order_id bigint not null references sponsor_order,
+          line_id bigint not null references order_line,
+          bale_id bigint not null references bale,
+          receipt_id bigint not null references receipt,
+          material text not null,
+          area_id bigint not null,
+          first_day date not null,
+          last_day date not null,
+          purchased_grams bigint not null,
+          accepted_grams bigint not null,
+          issued_at timestamptz not null default now());
+        create index certificate_by_sponsor on certificate (sponsor_id, number);
+        create index certificate_by_order on certificate (order_id, number);
+        create index certificate_by_line on certificate (line_id);
+        create index certificate_by_bale on certificate (bale_id)
+        """,
+    ),
   ]
 }

@@ -13,8 +13,10 @@ import ./access
 import ./accounts
 import ./areas
 import ./bales
+import ./certificates
 import ./collectors
 import ./database
+import ./issuing
 import ./orders
 import ./receipts
 import ./slips
@@ -27,6 +29,8 @@ fn add_routes(edit router: http.Router<Text>) {
   bales.add_routes(edit router)
   receipts.add_routes(edit router)
   orders.add_routes(edit router)
+  issuing.add_routes(edit router)
+  certificates.add_routes(edit router)
   router.health("/healthz", () => true)
 }
 

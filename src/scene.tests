@@ -123,3 +123,20 @@ pub fn Network.order(self, lines: [Wanted], reference: Str? = none) -> Reply {
 
   manager().post("/orders", body.finish())
 }
+
+// Buys, bundles and receives a bale of one slip, and returns its id.
+pub fn Network.deliver(self, purchased_grams: Int, accepted_grams: Int) -> Int {
+  bale_id = created(@bundle([@buy(purchased_grams)]))
+  _ = created(@receive(bale_id, accepted_grams))
+  bale_id
+}
+
+// Returns the number, the bale and the grams of each certificate that the run issues.
+pub fn run_matching() -> List<(Int, Int, Int)> {
+  run = manager().post("/matching", "")
+  expect run.json_at("has_more") == "false"
+  List.filled_by(run.int_at("certificates.size"), i => {
+    at = "certificates.{i}"
+    (run.int_at("{at}.number"), run.int_at("{at}.bale_id"), run.int_at("{at}.grams"))
+  })
+}

@@ -1,0 +1,95 @@
+// A matching run, which issues certificates. The oldest order is served first, from the bales whose
+// collection began earliest. The statements find candidates, and matching.stet decides what each
+// one gives.
+import json { Json }
+import sql { Row }
+import server/db { Tx }
+import server/http
+import server/row
+import server/verbs { Verbs }
+import ./access { Manager }
+import ./certificates { Certificate }
+import ./matching
+
+pub fn add_routes(edit router: http.Router<Text>) {
+  router.change("POST /matching", issue_certificates)
+}
+
+// This keeps a run's transaction short, however much is waiting.
+const certificates_per_run = 100
+
+data Run is Json { certificates: List<Certificate>, has_more: Bool }
+
+data OpenLine is Row { id: Int, order_id: Int, sponsor_id: Int, terms: matching.Line }
+data FreeBale is Row { id: Int, receipt_id: Int, evidence: matching.Bale }
+
+fn issue_certificates(manager: Manager, edit tx: Tx) -> Run {
+  var issued = List<Certificate>()
+  for line in fillable_lines(edit tx, manager, certificates_per_run) {
+    room = certificates_per_run - issued.size
+    if room == 0 { break }
+
+    bales = bales_for(edit tx, manager, line, room)
+    for index, grams in matching.fill(line.terms, bales.map(bale => bale.evidence)) {
+      if grams > 0 {
+        issued.push(issue(edit tx, manager, line, bales[index], grams))
+      }
+    }
+  }
+
+  Run { certificates: issued, has_more: not fillable_lines(edit tx, manager, 1).is_empty() }
+}
+
+const bale_can_fill_line: Sql = """
+  bale.certified_grams < bale.purchased_grams and bale.certified_grams < bale.accepted_grams
+  and bale.material = order_line.material and bale.area_id = order_line.area_id
+  and bale.first_day between order_line.first_day and order_line.last_day
+  and bale.last_day <= order_line.last_day
+  """
+
+fn fillable_lines(edit tx: Tx, manager: Manager, limit: Int) -> List<OpenLine> {
+  tx.all<OpenLine>("""
+    select order_line.*, sponsor_order.sponsor_id
+    from {access.order_lines(manager.caller)}
+      join {access.orders(manager.caller)} on sponsor_order.id = order_line.order_id
+    where order_line.filled_grams < order_line.grams and sponsor_order.canceled_at is null
+      and exists (select 1 from {access.bales(manager.caller)} where {bale_can_fill_line})
+    order by order_line.order_id, order_line.id limit {limit}
+    """)
+}
+
+fn bales_for(edit tx: Tx, manager: Manager, line: OpenLine, limit: Int) -> List<FreeBale> {
+  tx.all<FreeBale>("""
+    select bale.*, receipt.id as receipt_id
+    from {access.order_lines(manager.caller)}
+      join {access.bales(manager.caller)} on {bale_can_fill_line}
+      join {access.receipts(manager.caller)} on receipt.bale_id = bale.id
+    where order_line.id = {line.id} and receipt.voided_at is null
+    order by bale.first_day, bale.id limit {limit}
+    """)
+}
+
+// The number comes from the table and not from a sequence, which would skip one at each rollback.
+// If two runs take the same number, one of them is rolled back and runs again.
+fn issue(edit tx: Tx, manager: Manager, line: OpenLine, bale: FreeBale, grams: Int) -> Certificate {
+  tx.must_change("""
+    update {access.bales(manager.caller)} set certified_grams = certified_grams + {grams}
+    where id = {bale.id}
+    """)
+
+  tx.must_change("""
+    update {access.order_lines(manager.caller)} set filled_grams = filled_grams + {grams}
+    where id = {line.id}
+    """)
+
+  (certificates, evidence) = (access.certificates(manager.caller), bale.evidence)
+  row.required(tx.execute_one<Certificate>("""
+    insert into {certificates} (number, grams, sponsor_id, order_id, line_id, bale_id, receipt_id,
+      material, area_id, first_day, last_day, purchased_grams, accepted_grams)
+    values ((select coalesce(max(number), 0) + 1 from {certificates}), {grams}, {line.sponsor_id},
+      {line.order_id}, {line.id}, {bale.id}, {bale.receipt_id}, {evidence.material},
+      {evidence.area_id}, {evidence.first_day}, {evidence.last_day}, {evidence.purchased_grams},
+      {evidence.accepted_grams})
+    returning *
+    """))
+}

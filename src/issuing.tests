@@ -1,0 +1,79 @@
+import server/scenarios
+import ./scene {
+  Network, Wanted, add_area, add_kiosk, add_party, created, manager, run_matching, with_network,
+}
+
+with scenarios
+
+test "an order is filled only as far as both the slips and a receipt support it" {
+  with_network(network => {
+    order_id = created(network.order([Wanted { grams: 2000 }]))
+    (dirty, damp) = (network.deliver(1000, 800), network.deliver(1000, 1100))
+    late = created(network.bundle([network.buy(1000)]))
+    expect run_matching() == [(1, dirty, 800), (2, damp, 1000)]
+    expect run_matching().is_empty()
+    expect manager().get("/orders?status=unfilled").int_at("items.0.lines.0.filled_grams") == 1800
+
+    _ = created(network.receive(late, 900))
+    expect run_matching() == [(3, late, 200)]
+    expect manager().get("/orders?status=unfilled").int_at("items.size") == 0
+    expect manager().get("/orders/{order_id}").text_at("status") == "filled"
+    expect manager().get("/bales/{late}").int_at("certified_grams") == 200
+  })
+}
+
+test "orders share a bale, oldest first, and a canceled one gets nothing" {
+  with_network(network => {
+    order_ids = [300, 500, 600, 1].map(grams => created(network.order([Wanted { grams }])))
+    expect manager().post("/orders/{order_ids[0]}/cancel", "").status() == 200
+    bale_id = network.deliver(1000, 800)
+    expect run_matching() == [(1, bale_id, 500), (2, bale_id, 300)]
+    expect manager().get("/certificates?order_id={order_ids[2]}").int_at("items.0.grams") == 300
+  })
+}
+
+test "a bale fills only a line of its material and area, whose period covers all of its days" {
+  with_network(network => {
+    slip_ids = ["2027-02-10", "2027-02-20"].map(day => network.buy(500, purchased_on: day))
+    bale_id = created(network.bundle(slip_ids))
+    _ = created(network.receive(bale_id, 1000))
+
+    exact = Wanted { grams: 70, first_day: "2027-02-10", last_day: "2027-02-20" }
+    order_id = created(network.order([
+      Wanted { ..exact, material: "hdpe" },
+      Wanted { ..exact, area_id: add_area("Epe") },
+      Wanted { ..exact, first_day: "2027-02-11" },
+      Wanted { ..exact, last_day: "2027-02-19" },
+      exact,
+    ]))
+
+    expect run_matching() == [(1, bale_id, 70)]
+    expect manager().get("/orders/{order_id}").int_at("lines.4.filled_grams") == 70
+  })
+}
+
+test "a certificate shows its evidence to its own sponsor" {
+  with_network(network => {
+    _ = network.deliver(1000, 800)
+    _ = created(network.order([Wanted { grams: 500 }]))
+    expect network.sponsor.client.post("/matching", "").status() == 403
+    _ = run_matching()
+
+    shown = network.sponsor.client.get("/certificates/1")
+    expect shown.int_at("grams") == 500 and shown.text_at("first_day") == "2027-02-15"
+    expect shown.int_at("purchased_grams") == 1000 and shown.int_at("accepted_grams") == 800
+    expect add_party("Fizz", "sponsor").client.get("/certificates/1").status() == 404
+    expect network.kiosk.client.get("/certificates/1").status() == 403
+  })
+}
+
+test "a run stops at 100 certificates, and the next one carries on" {
+  with_network(network => {
+    bale_id = network.deliver(1000, 1000)
+    _ = created(network.order(List.filled(100, Wanted { grams: 1 })))
+    _ = created(network.order([Wanted { grams: 7 }]))
+    first = manager().post("/matching", "")
+    expect first.int_at("certificates.size") == 100 and first.json_at("has_more") == "true"
+    expect run_matching() == [(101, bale_id, 7)]
+  })
+}
