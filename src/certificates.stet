@@ -4,21 +4,27 @@ import error
 import json { Json }
 import sql { Row }
 import time { Date }
-import server/db { Page }
+import server/db { Page, Tx }
 import server/http
 import server/row_ids { Id }
 import server/verbs { Verbs }
-import ./access { Caller, Certificates }
-import ./fields { Paging }
+import ./access { Caller, Certificates, Manager }
+import ./fields { Because, Paging }
 import ./matching { Material }
 
 pub fn add_routes(edit router: http.Router<Text>) {
   router.read("GET /certificates", list_certificates)
   router.read("GET /certificates/:number", show_certificate)
+  router.change("POST /certificates/:number/withdraw", withdraw_certificate)
 }
+
+pub type Status = in_force | withdrawn
+pub Status is Json
+pub Status is Row
 
 pub data Certificate is Json {
   number: Id<Certificates>,
+  status: Status,
   grams: Int,
   sponsor_id: Int,
   order_id: Int,
@@ -32,14 +38,17 @@ pub data Certificate is Json {
   purchased_grams: Int,
   accepted_grams: Int,
   issued_at: Moment,
+  withdrawn_at: Moment?,
+  withdrawal_reason: Text?,
 }
 
 pub Certificate is Row { keyed_by = ["number"] }
 
-data Filter is http.Query { order_id: Int? = none, bale_id: Int? = none }
+data Filter is http.Query { status: Status? = none, order_id: Int? = none, bale_id: Int? = none }
 
 fn list_certificates(caller: Caller, filter: Filter, paging: Paging) -> Page<Certificate> {
   var rows = access.certificates(caller)
+  if filter.status is some(status) { rows = rows.where("status = {status}") }
   if filter.order_id is some(order_id) { rows = rows.where("order_id = {order_id}") }
   if filter.bale_id is some(bale_id) { rows = rows.where("bale_id = {bale_id}") }
   db.page<Certificate>(rows, "number", paging.page())
@@ -47,4 +56,46 @@ fn list_certificates(caller: Caller, filter: Filter, paging: Paging) -> Page<Cer
 
 fn show_certificate(caller: Caller, number: Int) -> Certificate {
   error.found(db.find<Certificate>(access.certificates(caller), number))
+}
+
+fn withdraw_certificate(
+  manager: Manager,
+  edit tx: Tx,
+  number: Int,
+  because: Because,
+) -> Certificate {
+  withdraw(edit tx, manager, "number = {number}", because.reason)
+  error.found(tx.find<Certificate>(access.certificates(manager.caller), number))
+}
+
+// The manager's own reason stays on the receipt, since sponsors don't see the network's records.
+pub fn withdraw_for_voided_receipt(edit tx: Tx, manager: Manager, bale_id: Int) {
+  withdraw(edit tx, manager, "bale_id = {bale_id}", "Its receipt was voided.")
+}
+
+// Withdraws those of the certificates that are in force, and returns their weight to the bale and
+// the order line.
+fn withdraw(edit tx: Tx, manager: Manager, which: sql.Where<Certificates>, reason: Str) {
+  withdrawn = tx.execute_all<Certificate>("""
+    update {access.certificates(manager.caller).where(which)}
+    set status = 'withdrawn', withdrawn_at = now(), withdrawal_reason = {reason}
+    where status = 'in_force' returning *
+    """)
+
+  for certificate in withdrawn {
+    add_to_totals(edit tx, manager, certificate, -certificate.grams)
+  }
+}
+
+// A bale and an order line each keep the total of their certificates that are in force.
+pub fn add_to_totals(edit tx: Tx, manager: Manager, certificate: Certificate, grams: Int) {
+  tx.must_change("""
+    update {access.bales(manager.caller)} set certified_grams = certified_grams + {grams}
+    where id = {certificate.bale_id}
+    """)
+
+  tx.must_change("""
+    update {access.order_lines(manager.caller)} set filled_grams = filled_grams + {grams}
+    where id = {certificate.line_id}
+    """)
 }

@@ -198,5 +198,16 @@ pub Migrations is db.Schema {
         create index certificate_by_bale on certificate (bale_id)
         """,
     ),
+    db.step(
+      "withdraw_certificates",
+      """
+        alter table certificate
+          add status text not null default 'in_force',
+          add withdrawn_at timestamptz,
+          add withdrawal_reason text,
+          add constraint withdrawals_are_explained
+            check ((status = 'withdrawn') = (withdrawn_at is not null and withdrawal_reason is not null))
+        """,
+    ),
   ]
 }

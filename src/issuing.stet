@@ -72,24 +72,17 @@ fn bales_for(edit tx: Tx, manager: Manager, line: OpenLine, limit: Int) -> List<
 // The number comes from the table and not from a sequence, which would skip one at each rollback.
 // If two runs take the same number, one of them is rolled back and runs again.
 fn issue(edit tx: Tx, manager: Manager, line: OpenLine, bale: FreeBale, grams: Int) -> Certificate {
-  tx.must_change("""
-    update {access.bales(manager.caller)} set certified_grams = certified_grams + {grams}
-    where id = {bale.id}
-    """)
-
-  tx.must_change("""
-    update {access.order_lines(manager.caller)} set filled_grams = filled_grams + {grams}
-    where id = {line.id}
-    """)
-
-  (certificates, evidence) = (access.certificates(manager.caller), bale.evidence)
-  row.required(tx.execute_one<Certificate>("""
-    insert into {certificates} (number, grams, sponsor_id, order_id, line_id, bale_id, receipt_id,
+  (rows, evidence) = (access.certificates(manager.caller), bale.evidence)
+  certificate = row.required(tx.execute_one<Certificate>("""
+    insert into {rows} (number, grams, sponsor_id, order_id, line_id, bale_id, receipt_id,
       material, area_id, first_day, last_day, purchased_grams, accepted_grams)
-    values ((select coalesce(max(number), 0) + 1 from {certificates}), {grams}, {line.sponsor_id},
+    values ((select coalesce(max(number), 0) + 1 from {rows}), {grams}, {line.sponsor_id},
       {line.order_id}, {line.id}, {bale.id}, {bale.receipt_id}, {evidence.material},
       {evidence.area_id}, {evidence.first_day}, {evidence.last_day}, {evidence.purchased_grams},
       {evidence.accepted_grams})
     returning *
     """))
+
+  certificates.add_to_totals(edit tx, manager, certificate, grams)
+  certificate
 }

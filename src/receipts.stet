@@ -9,6 +9,7 @@ import server/row_ids { Id }
 import server/verbs { Verbs }
 import ./access { Caller, Manager, Receipts, Recycler }
 import ./bales
+import ./certificates
 import ./fields { Because, Paging, Reference }
 import ./matching { Grams }
 
@@ -52,12 +53,13 @@ fn add_receipt(recycler: Recycler, edit tx: Tx, new: NewReceipt) -> Created<Rece
   )
 }
 
-// The receipt stays on record, and its bale waits for another.
+// The receipt stays on record. Its certificates are withdrawn, and its bale waits for another.
 fn void_receipt(manager: Manager, edit tx: Tx, id: Int, because: Because) -> Receipt {
   receipts = access.receipts(manager.caller)
   receipt = error.found(tx.find<Receipt>(receipts, id))
   if receipt.voided_at is not none { return receipt }
 
+  certificates.withdraw_for_voided_receipt(edit tx, manager, receipt.bale_id)
   bales.forget_receipt(edit tx, manager, receipt.bale_id)
   row.required(tx.execute_one<Receipt>("""
     update {receipts} set voided_at = now(), void_reason = {because.reason} where id = {id}
