@@ -209,5 +209,63 @@ pub Migrations is db.Schema {
             check ((status = 'withdrawn') = (withdrawn_at is not null and withdrawal_reason is not null))
         """,
     ),
+    db_rules.always(
+      "bale_counts_its_certificates",
+      "bale",
+      """
+        certified_grams = (select coalesce(sum(grams), 0) from certificate
+          where bale_id = bale.id and status = 'in_force')
+        """,
+    ),
+    db_rules.always(
+      "line_counts_its_certificates",
+      "order_line",
+      """
+        filled_grams = (select coalesce(sum(grams), 0) from certificate
+          where line_id = order_line.id and status = 'in_force')
+        """,
+    ),
+    db_rules.on_insert(
+      "certificate_copies_its_evidence",
+      "certificate",
+      """
+        exists (select 1 from bale join receipt on receipt.bale_id = bale.id
+          where bale.id = new.bale_id and receipt.id = new.receipt_id and receipt.voided_at is null
+            and (bale.material, bale.area_id, bale.first_day, bale.last_day, bale.purchased_grams,
+                receipt.accepted_grams)
+              = (new.material, new.area_id, new.first_day, new.last_day, new.purchased_grams,
+                new.accepted_grams))
+        """,
+    ),
+    db_rules.on_insert(
+      "certificate_meets_its_line",
+      "certificate",
+      """
+        exists (select 1 from order_line join sponsor_order on sponsor_order.id = order_line.order_id
+          where order_line.id = new.line_id and sponsor_order.id = new.order_id
+            and sponsor_order.sponsor_id = new.sponsor_id and sponsor_order.canceled_at is null
+            and order_line.material = new.material and order_line.area_id = new.area_id
+            and order_line.first_day <= new.first_day and new.last_day <= order_line.last_day)
+        """,
+    ),
+    db_rules.on_insert(
+      "numbers_have_no_gaps",
+      "certificate",
+      "new.number = 1 or exists (select 1 from certificate where number = new.number - 1)",
+    ),
+    db_rules.on_delete("certificate_is_never_deleted", "certificate", "false"),
+    db_rules.on_update(
+      "certificate_is_only_withdrawn",
+      "certificate",
+      """
+        old.status = 'in_force' and new.status = 'withdrawn'
+        and (new.number, new.grams, new.sponsor_id, new.order_id, new.line_id, new.bale_id,
+            new.receipt_id, new.material, new.area_id, new.first_day, new.last_day,
+            new.purchased_grams, new.accepted_grams, new.issued_at)
+          = (old.number, old.grams, old.sponsor_id, old.order_id, old.line_id, old.bale_id,
+            old.receipt_id, old.material, old.area_id, old.first_day, old.last_day,
+            old.purchased_grams, old.accepted_grams, old.issued_at)
+        """,
+    ),
   ]
 }

@@ -1,0 +1,116 @@
+// No route should send these statements. They show that the database would refuse one that did.
+import sql
+import server/db { Db }
+import server/scenarios
+import server/test_db
+import ./scene { Wanted, because, created, manager, run_matching, with_network }
+
+with scenarios
+
+// Bale 1 was bought at 1000 g and accepted at 800 g, and bale 2 at 100 g and 150 g. Certificates 1
+// (500 g) and 2 (100 g, withdrawn) are from bale 1, for lines 1 (full) and 2 (canceled).
+// Line 3 is open for 2000 g of PET, and lines 4 to 7 each differ from it in one condition.
+fn with_certificates(steps: fn()) {
+  with_network(network => {
+    _ = network.deliver(1000, 800)
+    _ = created(network.order([Wanted { grams: 500 }]))
+    _ = created(network.order([Wanted { grams: 100 }]))
+    expect run_matching().size == 2
+    expect manager().post("/certificates/2/withdraw", because("unpaid")).status() == 200
+    expect manager().post("/orders/2/cancel", "").status() == 200
+
+    _ = network.deliver(100, 150)
+    open = Wanted { grams: 2000 }
+    _ = created(network.order([
+      open,
+      Wanted { ..open, material: "pp" },
+      Wanted { ..open, area_id: scene.add_area("Epe") },
+      Wanted { ..open, first_day: "2027-02-16" },
+      Wanted { ..open, last_day: "2027-02-14" },
+    ]))
+
+    steps()
+  })
+}
+
+// Runs the statements in one transaction, and returns why it was refused, or "saved".
+fn outcome(statements: [Sql]) -> Text {
+  with db.Pool = db.new_pool(), Db = test_db.of_scene() {
+    db.transaction(tx => {
+      for statement in statements { tx.execute(db.unchecked(statement)) }
+    }) catch e {
+      return e.operator_message()
+    }
+  }
+
+  "saved"
+}
+
+fn expect_refused(rule: Str, statements: [Sql]) { expect outcome(statements).contains(rule) }
+
+// Returns the statements that issue a certificate and keep the totals in step with it.
+fn certify(number: Int, bale_id: Int, line_id: Int, grams: Int) -> List<Sql> {
+  [
+    """
+      insert into certificate (number, grams, sponsor_id, order_id, line_id, bale_id, receipt_id,
+        material, area_id, first_day, last_day, purchased_grams, accepted_grams)
+      select {number}, {grams}, 4, (select order_id from order_line where id = {line_id}), {line_id},
+        id, id, material, area_id, first_day, last_day, purchased_grams, accepted_grams
+      from bale where id = {bale_id}
+      """,
+    "update bale set certified_grams = certified_grams + {grams} where id = {bale_id}",
+    "update order_line set filled_grams = filled_grams + {grams} where id = {line_id}",
+  ]
+}
+
+test "the database refuses weight that the evidence or the order doesn't support" {
+  with_certificates(() => {
+    expect_refused("bale_supports_what_is_certified", certify(3, 1, 3, 301))
+    expect_refused("bale_supports_what_is_certified", certify(3, 2, 3, 101))
+    expect_refused("line_is_not_overfilled", certify(3, 1, 1, 1))
+    expect_refused("bale_counts_its_certificates", ["update bale set certified_grams = 0"])
+    expect_refused("line_counts_its_certificates", ["update order_line set filled_grams = 0"])
+    for line_id in [2, 4, 5, 6, 7] {
+      expect_refused("certificate_meets_its_line", certify(3, 1, line_id, 1))
+    }
+
+    expect outcome(certify(3, 1, 3, 300) + certify(4, 2, 3, 100)) == "saved"
+  })
+}
+
+test "the database refuses a change to the evidence under a certificate" {
+  with_certificates(() => {
+    expect_refused("slip_is_never_edited", ["update slip set grams = 2000"])
+    expect_refused("bale_weighs_what_its_slips_do", ["update slip set bale_id = 2"])
+    expect_refused("bale_weighs_what_its_slips_do", ["update bale set purchased_grams = 2000"])
+    expect_refused("bale_describes_its_slips", ["update bale set material = 'pp'"])
+    expect_refused("bale_agrees_with_its_receipt", ["update bale set accepted_grams = 900"])
+    expect_refused("bale_agrees_with_its_receipt", ["update receipt set voided_at = now()"])
+    expect_refused(
+      "certificate_copies_its_evidence",
+      certify(3, 2, 3, 1) + [
+        "update receipt set accepted_grams = 140 where id = 2",
+        "update bale set accepted_grams = 140 where id = 2",
+      ],
+    )
+  })
+}
+
+test "the database refuses a gap in the numbers, and any change but a withdrawal" {
+  with_certificates(() => {
+    for number in [0, 4] {
+      expect_refused("numbers_have_no_gaps", certify(number, 1, 3, 1))
+    }
+
+    expect_refused("certificate_is_never_deleted", ["delete from certificate where number = 2"])
+
+    only_withdrawn = "certificate_is_only_withdrawn"
+    expect_refused(only_withdrawn, ["update certificate set number = 9 where number = 2"])
+    expect_refused(only_withdrawn, ["update certificate set material = 'pp' where number = 1"])
+    expect_refused(only_withdrawn, [
+      "update certificate set status = 'in_force', withdrawn_at = null where number = 2",
+      "update bale set certified_grams = 600 where id = 1",
+      "update order_line set filled_grams = 100 where id = 2",
+    ])
+  })
+}
