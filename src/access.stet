@@ -225,3 +225,8 @@ pub fn certificates(caller: Caller) -> Writable<Certificates> {
     :kiosk | :recycler => fail error.forbidden()
   }
 }
+
+pub type Bonuses {}
+Bonuses is tables.Shared { name = "bonus" }
+
+pub fn bonuses(_: Manager) -> Writable<Bonuses> { Bonuses.rows() }

@@ -37,6 +37,7 @@ pub data Certificate is Json {
   last_day: Date,
   purchased_grams: Int,
   accepted_grams: Int,
+  bonus_kobo: Int,
   issued_at: Moment,
   withdrawn_at: Moment?,
   withdrawal_reason: Text?,

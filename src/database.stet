@@ -267,5 +267,26 @@ pub Migrations is db.Schema {
             old.purchased_grams, old.accepted_grams, old.issued_at)
         """,
     ),
+    db.step(
+      "create_bonus",
+      """
+        alter table certificate add bonus_kobo bigint not null default 0;
+        create table bonus (
+          certificate_number bigint not null references certificate,
+          collector_id bigint not null references collector,
+          sold_grams bigint not null,
+          kobo bigint not null check (kobo >= 0),
+          primary key (certificate_number, collector_id));
+        create index bonus_by_collector on bonus (collector_id, certificate_number)
+        """,
+    ),
+    db_rules.always(
+      "bonus_is_shared_in_full",
+      "certificate",
+      """
+        bonus_kobo
+          = (select coalesce(sum(kobo), 0) from bonus where certificate_number = certificate.number)
+        """,
+    ),
   ]
 }

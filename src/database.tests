@@ -102,15 +102,30 @@ test "the database refuses a gap in the numbers, and any change but a withdrawal
       expect_refused("numbers_have_no_gaps", certify(number, 1, 3, 1))
     }
 
-    expect_refused("certificate_is_never_deleted", ["delete from certificate where number = 2"])
+    expect_refused("certificate_is_never_deleted", [
+      "delete from bonus where certificate_number = 2",
+      "delete from certificate where number = 2",
+    ])
 
     only_withdrawn = "certificate_is_only_withdrawn"
-    expect_refused(only_withdrawn, ["update certificate set number = 9 where number = 2"])
+    expect_refused(only_withdrawn, [
+      """
+        with moved as (update bonus set certificate_number = 9 where certificate_number = 2)
+        update certificate set number = 9 where number = 2
+        """,
+    ])
     expect_refused(only_withdrawn, ["update certificate set material = 'pp' where number = 1"])
     expect_refused(only_withdrawn, [
       "update certificate set status = 'in_force', withdrawn_at = null where number = 2",
       "update bale set certified_grams = 600 where id = 1",
       "update order_line set filled_grams = 100 where id = 2",
     ])
+  })
+}
+
+test "the database refuses shares that don't add up to their certificate's bonus" {
+  with_certificates(() => {
+    expect_refused("bonus_is_shared_in_full", ["update bonus set kobo = kobo + 1"])
+    expect_refused("bonus_is_shared_in_full", ["delete from bonus"])
   })
 }

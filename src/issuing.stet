@@ -8,8 +8,10 @@ import server/http
 import server/row
 import server/verbs { Verbs }
 import ./access { Manager }
+import ./bonus
+import ./bonuses
 import ./certificates { Certificate }
-import ./matching
+import ./matching { Grams }
 
 pub fn add_routes(edit router: http.Router<Text>) {
   router.change("POST /matching", issue_certificates)
@@ -20,7 +22,14 @@ const certificates_per_run = 100
 
 data Run is Json { certificates: List<Certificate>, has_more: Bool }
 
-data OpenLine is Row { id: Int, order_id: Int, sponsor_id: Int, terms: matching.Line }
+data OpenLine is Row {
+  id: Int,
+  order_id: Int,
+  sponsor_id: Int,
+  bonus_kobo_per_kg: bonus.Rate,
+  terms: matching.Line,
+}
+
 data FreeBale is Row { id: Int, receipt_id: Int, evidence: matching.Bale }
 
 fn issue_certificates(manager: Manager, edit tx: Tx) -> Run {
@@ -71,18 +80,25 @@ fn bales_for(edit tx: Tx, manager: Manager, line: OpenLine, limit: Int) -> List<
 
 // The number comes from the table and not from a sequence, which would skip one at each rollback.
 // If two runs take the same number, one of them is rolled back and runs again.
-fn issue(edit tx: Tx, manager: Manager, line: OpenLine, bale: FreeBale, grams: Int) -> Certificate {
+fn issue(
+  edit tx: Tx,
+  manager: Manager,
+  line: OpenLine,
+  bale: FreeBale,
+  grams: Grams,
+) -> Certificate {
   (rows, evidence) = (access.certificates(manager.caller), bale.evidence)
   certificate = row.required(tx.execute_one<Certificate>("""
     insert into {rows} (number, grams, sponsor_id, order_id, line_id, bale_id, receipt_id,
-      material, area_id, first_day, last_day, purchased_grams, accepted_grams)
+      material, area_id, first_day, last_day, purchased_grams, accepted_grams, bonus_kobo)
     values ((select coalesce(max(number), 0) + 1 from {rows}), {grams}, {line.sponsor_id},
       {line.order_id}, {line.id}, {bale.id}, {bale.receipt_id}, {evidence.material},
       {evidence.area_id}, {evidence.first_day}, {evidence.last_day}, {evidence.purchased_grams},
-      {evidence.accepted_grams})
+      {evidence.accepted_grams}, {bonus.total(grams, line.bonus_kobo_per_kg)})
     returning *
     """))
 
   certificates.add_to_totals(edit tx, manager, certificate, grams)
+  bonuses.award(edit tx, manager, certificate)
   certificate
 }

@@ -13,6 +13,7 @@ import ./access
 import ./accounts
 import ./areas
 import ./bales
+import ./bonuses
 import ./certificates
 import ./collectors
 import ./database
@@ -31,6 +32,7 @@ fn add_routes(edit router: http.Router<Text>) {
   orders.add_routes(edit router)
   issuing.add_routes(edit router)
   certificates.add_routes(edit router)
+  bonuses.add_routes(edit router)
   router.health("/healthz", () => true)
 }
 

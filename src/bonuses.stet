@@ -1,0 +1,60 @@
+// Collectors' bonuses, which are issued with each certificate.
+import json { Json }
+import sql { Row }
+import server/db { Page, Tx }
+import server/http
+import server/verbs { Verbs }
+import ./access { Caller, Manager }
+import ./bonus
+import ./certificates { Certificate }
+import ./fields { Paging }
+
+pub fn add_routes(edit router: http.Router<Text>) { router.read("GET /bonuses", list_bonuses) }
+
+// A bonus has its certificate's status, and counts only while that's in force.
+data Bonus is Json, Row {
+  certificate_number: Int,
+  collector_id: Int,
+  sold_grams: Int,
+  kobo: Int,
+  status: certificates.Status,
+}
+
+data Filter is http.Query { certificate_number: Int? = none, collector_id: Int? = none }
+
+fn list_bonuses(manager: Manager, filter: Filter, paging: Paging) -> Page<Bonus> {
+  var rows: sql.Rows<Bonus> = """
+    select bonus.*, certificate.status
+    from {access.bonuses(manager)}
+      join {access.certificates(manager.caller)} on certificate.number = bonus.certificate_number
+    """
+
+  if filter.certificate_number is some(number) {
+    rows = rows.where("certificate_number = {number}")
+  }
+
+  if filter.collector_id is some(id) { rows = rows.where("collector_id = {id}") }
+  db.page<Bonus>(rows, "certificate_number, collector_id", paging.page())
+}
+
+data Seller is Row { collector_id: Int, sold_grams: Int }
+data NewBonus is Row { certificate_number: Int, collector_id: Int, sold_grams: Int, kobo: Int }
+
+// Shares a new certificate's bonus among the collectors whose slips are in its bale.
+pub fn award(edit tx: Tx, manager: Manager, certificate: Certificate) {
+  sellers = tx.all<Seller>("""
+    select collector_id, sum(grams)::bigint as sold_grams from {access.slips(manager.caller)}
+    where bale_id = {certificate.bale_id} group by collector_id order by collector_id
+    """)
+
+  shares = bonus.shares(certificate.bonus_kobo, sellers.map(seller => seller.sold_grams))
+  _ = tx.insert_all(
+    access.bonuses(manager),
+    List.filled_by(sellers.size, i => NewBonus {
+      certificate_number: certificate.number.value,
+      collector_id: sellers[i].collector_id,
+      sold_grams: sellers[i].sold_grams,
+      kobo: shares[i],
+    }),
+  )
+}
