@@ -230,3 +230,13 @@ pub type Bonuses {}
 Bonuses is tables.Shared { name = "bonus" }
 
 pub fn bonuses(_: Manager) -> Writable<Bonuses> { Bonuses.rows() }
+
+pub type Payouts {}
+Payouts is tables.Shared { name = "payout" }
+
+pub Payouts is row_ids.Table {
+  Key = Int
+  fn column() -> row_ids.Column { Payouts.whole().ids_in("id") }
+}
+
+pub fn payouts(_: Manager) -> Writable<Payouts> { Payouts.rows() }

@@ -288,5 +288,28 @@ pub Migrations is db.Schema {
           = (select coalesce(sum(kobo), 0) from bonus where certificate_number = certificate.number)
         """,
     ),
+    db.step(
+      "create_payout",
+      """
+        create table payout (
+          id bigserial primary key,
+          collector_id bigint not null references collector,
+          reference text not null,
+          kobo bigint not null check (kobo > 0),
+          paid_at timestamptz not null default now());
+        create unique index payout_recorded_once on payout (upper(reference));
+        create index payout_by_collector on payout (collector_id, id)
+        """,
+    ),
+    db_rules.on_insert(
+      "payout_is_owed",
+      "payout",
+      """
+        (select sum(kobo) from payout where collector_id = new.collector_id)
+          <= (select coalesce(sum(bonus.kobo), 0)
+            from bonus join certificate on certificate.number = bonus.certificate_number
+            where bonus.collector_id = new.collector_id and certificate.status = 'in_force')
+        """,
+    ),
   ]
 }

@@ -129,3 +129,14 @@ test "the database refuses shares that don't add up to their certificate's bonus
     expect_refused("bonus_is_shared_in_full", ["delete from bonus"])
   })
 }
+
+// Certificate 1 earned 750 kobo. The 150 of certificate 2 were withdrawn.
+test "the database refuses a payout that isn't owed" {
+  with_certificates(() => {
+    expect outcome(["insert into payout (collector_id, reference, kobo) values (1, 'A', 750)"])
+      == "saved"
+    expect_refused("payout_is_owed", [
+      "insert into payout (collector_id, reference, kobo) values (1, 'B', 1)",
+    ])
+  })
+}

@@ -19,6 +19,7 @@ import ./collectors
 import ./database
 import ./issuing
 import ./orders
+import ./payouts
 import ./receipts
 import ./slips
 
@@ -33,6 +34,7 @@ fn add_routes(edit router: http.Router<Text>) {
   issuing.add_routes(edit router)
   certificates.add_routes(edit router)
   bonuses.add_routes(edit router)
+  payouts.add_routes(edit router)
   router.health("/healthz", () => true)
 }
 
