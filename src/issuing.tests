@@ -1,6 +1,9 @@
-import server/scenarios
+import tasks
+import server/scenarios { becomes_true }
+import server/test_db
 import ./scene {
-  Network, Wanted, add_area, add_kiosk, add_party, created, manager, run_matching, with_network,
+  Network, Wanted, add_area, add_kiosk, add_party, because, created, manager, run_matching,
+  with_network,
 }
 
 with scenarios
@@ -75,5 +78,65 @@ test "a run stops at 100 certificates, and the next one carries on" {
     first = manager().post("/matching", "")
     expect first.int_at("certificates.size") == 100 and first.json_at("has_more") == "true"
     expect run_matching() == [(101, bale_id, 7)]
+  })
+}
+
+fn numbers() -> List<Text?> {
+  test_db.rows("select number from certificate order by 1").map(row => row[0])
+}
+
+fn grams_in_force() -> Text? {
+  test_db.rows("select coalesce(sum(grams), 0) from certificate where status = 'in_force'")[0][0]
+}
+
+test "runs that race certify each gram once, under consecutive numbers" {
+  set_time_limit(120s)
+  with_network(network => {
+    _ = [network.deliver(1000, 800), network.deliver(100, 100)]
+    _ = created(network.order([Wanted { grams: 500 }, Wanted { grams: 500 }]))
+    counts = simulate(only: [], () => tasks.map_index(3, _ => run_matching().size))
+    expect counts.sorted() == [0, 0, 3]
+    expect numbers() == ["1", "2", "3"] and grams_in_force() == "900"
+  })
+}
+
+test "a run that races with a receipt's voiding leaves nothing in force on that receipt" {
+  set_time_limit(120s)
+  with_network(network => {
+    _ = [network.deliver(1000, 800), network.deliver(100, 100)]
+    _ = created(network.order([Wanted { grams: 5000 }]))
+    simulate(only: [], () => {
+      _ = tasks.all(
+        () => run_matching(),
+        () => {
+          expect manager().post("/receipts/1/void", because("forged")).status() == 200
+        },
+      )
+    })
+
+    expect grams_in_force() == "100"
+  })
+}
+
+test "a run that's cut off and tried again leaves no gap, and certifies nothing twice" {
+  set_time_limit(120s)
+  with_network(network => {
+    _ = [network.deliver(1000, 800), network.deliver(100, 100)]
+    _ = created(network.order([Wanted { grams: 5000 }]))
+    _ = simulate(() => manager().post("/matching", ""))
+    expect becomes_true(1m, () => manager().post("/matching", "").end is :status(200))
+    expect numbers() == ["1", "2"] and grams_in_force() == "900"
+    expect manager().get("/collectors/1/balance").int_at("earned_kobo") == 1350
+  })
+}
+
+test "a run that's repeated under its key shows the certificates that it first issued" {
+  with_network(network => {
+    _ = network.deliver(1000, 800)
+    _ = created(network.order([Wanted { grams: 5000 }]))
+    keyed = manager().with_header("idempotency-key", "run-1")
+    _ = simulate(only: [:lost_reply], () => keyed.post("/matching", ""))
+    expect keyed.post("/matching", "").int_at("certificates.0.number") == 1
+    expect numbers() == ["1"]
   })
 }
