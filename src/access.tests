@@ -1,0 +1,60 @@
+import server/access_test { Customer }
+import server/scenarios
+import ./scene {
+  Network, Wanted, add_area, add_kiosk, add_party, because, created, manager, named, run_matching,
+  with_server,
+}
+
+with scenarios
+
+// A kiosk, a recycler and a sponsor who deal only with each other, and have one of every record.
+fn set_up_parties(name: Str) -> Customer {
+  area_id = add_area("{name}'s area")
+  network = Network {
+    area_id,
+    kiosk: add_kiosk("{name}'s kiosk", area_id),
+    recycler: add_party("{name}'s mill", "recycler"),
+    sponsor: add_party("{name}'s brand", "sponsor"),
+  }
+
+  collector_id = created(network.kiosk.client.post("/collectors", named("{name}'s collector")))
+  bale_ids = List.filled_by(3, _ => created(network.bundle([network.buy(1000, collector_id)])))
+  _ = network.buy(1000, collector_id)
+  for i in 0..2 {
+    _ = created(network.receive(bale_ids[i], 800, reference: "{name}-{i}"))
+  }
+
+  // A run serves the whole network, so the order is filled now, or the next set-up's would add to
+  // it.
+  _ = created(network.order([Wanted { area_id, grams: 1600 }], reference: "{name}-order"))
+  expect run_matching().size == 2
+
+  Customer {
+    people: [copy network.kiosk.client, copy network.recycler.client, copy network.sponsor.client],
+    staff: [manager()],
+    staff_only: [
+      "/accounts/*",
+      "POST /areas",
+      "POST /receipts/:id/void",
+      "POST /orders/*",
+      "POST /matching",
+      "POST /certificates/*",
+      "/bonuses",
+      "/payouts",
+      "/collectors/:id/balance",
+    ],
+  }
+}
+
+// This finds each route by itself, and fails if one party can see or change another's records.
+test "each route keeps parties apart" {
+  set_time_limit(5m)
+  access_test.run(with_server, set_up_parties, [
+    // The whole network shares its areas, and kiosks share its collectors and recyclers.
+    :shared_reply("GET /areas"),
+    :shared("/collectors"),
+    :shared_reply("GET /recyclers"),
+    :shared_input("POST /slips", "collector_id"),
+    :shared_input("POST /bales", "recycler_id"),
+  ])
+}
