@@ -1,0 +1,160 @@
+#!/usr/bin/env python3
+"""Runs two copies of the built server on one database, and sends them the largest requests that the
+limits allow, and then a busy day's work from several callers at once."""
+import itertools
+import json
+import os
+import subprocess
+import time
+import urllib.error
+import urllib.request
+from concurrent.futures import ThreadPoolExecutor
+
+MANAGER = "the-first-managers-token-for-tests"
+PORTS = [int(os.environ["PORT"]), int(os.environ["PORT"]) + 1]
+serials = itertools.count()
+
+
+def call(token, path, body=None):
+    """Sends a GET, or a POST if there's a body, to each copy in turn."""
+    request = urllib.request.Request(
+        f"http://127.0.0.1:{PORTS[next(serials) % 2]}{path}",
+        data=None if body is None else json.dumps(body).encode(),
+        headers={"authorization": f"Bearer {token}", "content-type": "application/json"},
+    )
+    try:
+        with urllib.request.urlopen(request, timeout=60) as reply:
+            return json.load(reply)
+    except urllib.error.HTTPError as refusal:
+        raise AssertionError(f"{path}: {refusal.code} {refusal.read()}") from None
+
+
+def timed(what, work):
+    start = time.monotonic()
+    result = work()
+    print(f"{what}: {time.monotonic() - start:.2f} s", flush=True)
+    return result
+
+
+def in_parallel(work, items):
+    with ThreadPoolExecutor(8) as pool:
+        return list(pool.map(work, items))
+
+
+def all_pages(path):
+    page = call(MANAGER, path)
+    items = page["items"]
+    while page.get("next"):
+        page = call(MANAGER, f"{path}&after={page['next']}")
+        items += page["items"]
+    return items
+
+
+def wait_until_ready(port):
+    for _ in range(300):
+        try:
+            return urllib.request.urlopen(f"http://127.0.0.1:{port}/healthz", timeout=5).close()
+        except OSError:
+            time.sleep(0.1)
+    raise AssertionError("the server didn't start")
+
+
+class Network:
+    def __init__(self):
+        self.area_id = call(MANAGER, "/areas", {"name": "Ikeja"})["id"]
+        _, self.kiosk = self.add_account(role="kiosk", area_id=self.area_id)
+        self.recycler_id, self.recycler = self.add_account(role="recycler")
+        self.sponsor_id, _ = self.add_account(role="sponsor")
+        self.collector_ids = in_parallel(
+            lambda n: call(self.kiosk, "/collectors", {"name": f"Collector {n}"})["id"], range(1000)
+        )
+
+    def add_account(self, **fields):
+        account_id = call(MANAGER, "/accounts", {"name": "A name", **fields})["id"]
+        return account_id, call(MANAGER, f"/accounts/{account_id}/token", {})["token"]
+
+    def buy(self, collector_id, material, grams):
+        return call(self.kiosk, "/slips", {
+            "reference": f"S-{next(serials)}", "collector_id": collector_id, "material": material,
+            "grams": grams, "paid_kobo": 10**10, "purchased_on": "2020-02-15",
+        })["id"]
+
+    def deliver(self, slip_ids, accepted_grams):
+        bale = call(self.kiosk, "/bales", {"recycler_id": self.recycler_id, "slip_ids": slip_ids})
+        return call(self.recycler, "/receipts", {
+            "bale_id": bale["id"], "reference": f"W-{next(serials)}", "accepted_grams": accepted_grams,
+        })
+
+    def order(self, material, line_grams):
+        lines = [{
+            "material": material, "area_id": self.area_id, "first_day": "2020-02-01",
+            "last_day": "2020-02-29", "grams": grams, "bonus_kobo_per_kg": 10**6,
+        } for grams in line_grams]
+        return call(MANAGER, "/orders", {
+            "sponsor_id": self.sponsor_id, "reference": f"O-{next(serials)}", "lines": lines,
+        })
+
+
+def largest_requests(network):
+    """One bale of 1000 collectors' heaviest slips fills 100 lines, with 100,000 bonuses."""
+    slip_ids = in_parallel(lambda who: network.buy(who, "pet", 10**7), network.collector_ids)
+    receipt = timed("the largest bale", lambda: network.deliver(slip_ids, 10**12))
+    timed("the largest order", lambda: network.order("pet", [10**8] * 99 + [10**12]))
+    run = timed("the largest run", lambda: call(MANAGER, "/matching", {}))
+    assert [one["grams"] for one in run["certificates"]] == [10**8] * 100 and not run["has_more"]
+
+    balance = f"/collectors/{network.collector_ids[0]}/balance"
+    assert call(MANAGER, balance)["owed_kobo"] == 10**10
+    void = f"/receipts/{receipt['id']}/void"
+    timed("voiding its receipt", lambda: call(MANAGER, void, {"reason": "é" * 1000}))
+    assert call(MANAGER, balance)["owed_kobo"] == 0
+    timed("unbundling it", lambda: call(MANAGER, f"/bales/{receipt['bale_id']}/unbundle", {}))
+
+    in_parallel(lambda _: network.order("ps", [10**12] * 100), range(100))
+    page = timed("the largest page", lambda: call(MANAGER, "/orders?status=unfilled"))
+    assert sum(len(order["lines"]) for order in page["items"]) == 10_000
+
+
+def busy_day(network):
+    """Callers deliver 300 bales and run the matching, all at once."""
+    network.order("hdpe", [2500] * 100)
+
+    def deliver_and_match(n):
+        network.deliver([network.buy(who, "hdpe", 500) for who in network.collector_ids[n:n + 2]], 800)
+        if n % 5 == 0:
+            call(MANAGER, "/matching", {})
+
+    timed("a busy day", lambda: in_parallel(deliver_and_match, range(300)))
+    while call(MANAGER, "/matching", {})["has_more"]:
+        pass
+
+    certificates = all_pages("/certificates?limit=100")
+    assert [one["number"] for one in certificates] == list(range(1, len(certificates) + 1))
+    by_bale = {}
+    for one in certificates:
+        if one["status"] == "in_force":
+            by_bale[one["bale_id"]] = by_bale.get(one["bale_id"], 0) + one["grams"]
+    assert list(by_bale.values()) == [800] * 300
+
+
+def main():
+    servers = []
+    try:
+        for port in PORTS:
+            settings = {**os.environ, "PORT": str(port), "ADMIN_TOKEN": MANAGER}
+            with open(f"server-{port}.log", "w") as log:
+                servers.append(subprocess.Popen([os.environ["PROGRAM"]], env=settings, stderr=log))
+        for port in PORTS:
+            wait_until_ready(port)
+
+        network = Network()
+        largest_requests(network)
+        busy_day(network)
+    finally:
+        for server in servers:
+            server.terminate()
+            server.wait()
+
+
+if __name__ == "__main__":
+    main()
