@@ -56,13 +56,16 @@ const bale_can_fill_line: Sql = """
   and bale.last_day <= order_line.last_day
   """
 
+// The subquery looks in the index once for each line. With `exists`, Postgres may instead compare
+// each line with every free bale of its material and area.
 fn fillable_lines(edit tx: Tx, manager: Manager, limit: Int) -> List<OpenLine> {
   tx.all<OpenLine>("""
     select order_line.*, sponsor_order.sponsor_id
     from {access.order_lines(manager.caller)}
       join {access.orders(manager.caller)} on sponsor_order.id = order_line.order_id
     where order_line.filled_grams < order_line.grams and sponsor_order.canceled_at is null
-      and exists (select 1 from {access.bales(manager.caller)} where {bale_can_fill_line})
+      and (select bale.id from {access.bales(manager.caller)} where {bale_can_fill_line}
+        order by bale.first_day, bale.id limit 1) is not null
     order by order_line.order_id, order_line.id limit {limit}
     """)
 }
