@@ -31,6 +31,7 @@ data Slip is Json, Row {
   grams: Int,
   paid_kobo: Int,
   purchased_on: Date,
+  recorded_at: Moment,
   status: Status,
   bale_id: Int?,
 }

@@ -21,6 +21,13 @@ test "a slip is recorded once, until it's voided" {
   })
 }
 
+test "the manager can tell a slip that was entered long after its day" {
+  with_network(network => {
+    _ = network.buy(5000, purchased_on: "2026-06-01")
+    expect manager().get("/slips").text_at("items.0.recorded_at").starts_with("2027-03-01T09:")
+  })
+}
+
 test "a slip with an impossible field is refused" {
   with_network(network => {
     good = Purchase { reference: "A-1", grams: 5000 }
