@@ -1,4 +1,5 @@
 import server/access_test { Customer }
+import server/request_search
 import server/scenarios
 import ./scene {
   Network, Wanted, add_area, add_kiosk, add_party, because, created, manager, named, run_matching,
@@ -57,4 +58,11 @@ test "each route keeps parties apart" {
     :shared_input("POST /slips", "collector_id"),
     :shared_input("POST /bales", "recycler_id"),
   ])
+}
+
+test "no sequence of requests breaks one of the database's rules, or gets a 500" (
+  seed: request_search.Seed,
+) {
+  set_time_limit(5m)
+  request_search.run(with_server, seed, set_up_parties)
 }
