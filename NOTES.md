@@ -4,11 +4,30 @@
 - **May the weight of a withdrawn certificate be certified again?** The spec says that no gram is certified twice, and that a certificate can be withdrawn. Here a withdrawn certificate counts for nothing, so its weight goes back to its bale and its order line opens again. If sponsors may go on citing a withdrawn certificate, that weight should be retired instead.
 - **How large is a bonus?** The spec doesn't say. Here each order line has a rate per kilogram, and a certificate's bonus is shared by the weight that each collector sold into the bale.
 - **Does a bale that was collected partly outside a line's period count in part?** Here it doesn't count at all, since nobody can say whose plastic the recycler accepted.
+- **Should matching run by itself?** Here the manager starts each run. That leaves time to void a doubtful receipt, and to deal with the cause of a withdrawal before the same weight is certified again.
 
 ## Rules that must always hold
 1. A bale never backs more weight than the kiosk bought or the recycler accepted, and backs nothing until it has a receipt.
-2. No gram is certified twice: a slip is in one bale, a bale has one receipt, and its weight is on one certificate in force.
+2. No gram is certified twice: a slip is in one bale, a bale has one receipt, and each gram of it is on at most one certificate in force.
 3. A sponsor gets only the material, area and collection period that they ordered, and no more weight than they ordered.
 4. Certificates are numbered 1, 2, 3 and so on, with no gaps. A withdrawn one keeps its number.
-5. Collectors get all of a certificate's bonus, shared by the weight that each sold, and nobody is paid more than they're owed.
-6. Only a kiosk records its purchases, only the bale's recycler reports its weight, and no kiosk, recycler or sponsor sees another's records.
+5. Collectors get all of a certificate's bonus, shared by the weight that each sold, and no payout is more than its collector is owed.
+6. Only a kiosk records its purchases, only the bale's recycler reports its weight, and no kiosk, recycler or sponsor sees another's dealings.
+
+## Other rules
+- A bale holds one material from one kiosk, and its area is the kiosk's. A kiosk that moves needs a new account.
+- A slip can't be dated after today in Lagos, and no date is before 2000. A period includes its first and its last day.
+- A run serves orders in the order they were entered, and each line from the bales whose first slip is oldest. It doesn't hold a bale back for a later order that has no other.
+- A certificate is for one bale and one line, and is issued even if the line is then only partly filled.
+- A recycler may accept nothing, or more than was purchased.
+- A slip's reference is used once by its kiosk, a receipt's by its recycler, an order's by its sponsor and a payout's by the network, whatever its case. Voiding or canceling frees it.
+- Evidence is never edited. A wrong slip or receipt is voided and entered again. A slip can't be voided while it's in a bale, and a bale can't be unbundled while it has a receipt.
+- An unbundled bale keeps its weight and days on record, but not the list of its slips.
+- Voiding a receipt withdraws its certificates. Canceling an order withdraws none.
+- Voiding, unbundling, canceling or withdrawing a second time succeeds and changes nothing.
+- Spare kobo of a bonus go to the collectors who lost most by rounding, and on a tie to whoever was registered first.
+- A bonus is withdrawn with its certificate. If it was already paid, the collector's balance may go negative, and later bonuses make that up first.
+- A payout is a record of money that's handed over elsewhere, and can't be undone.
+- All kiosks share one register of collectors' names, and see every recycler's name.
+- `ADMIN_TOKEN` can't be revoked by a route. Change the setting.
+- The most that's accepted: 10 tonnes and ₦100 million on a slip, 1,000 slips in a bale, 100 lines in an order, a million tonnes on a line or a receipt, and a bonus of ₦10,000 a kilogram.

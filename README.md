@@ -1,3 +1,93 @@
 # Plastic Recovery Certificates
 
 An HTTP service on Postgres for a buyback network. It fills sponsors' orders for recovered plastic only when kiosk purchase slips and a recycler's receipt support the same weight.
+
+Kiosks record **slips** and bundle them into **bales**. A bale's recycler gives it a **receipt**. The manager enters sponsors' **orders** and runs the **matching**, which issues numbered **certificates** and collectors' **bonuses**. NOTES.md has the open questions and the finer rules.
+
+## Running it
+It needs Postgres 14 or later, and makes its own tables. Any number of copies can share a database.
+
+    stet build
+    export ADMIN_TOKEN=$(openssl rand -hex 16)
+    kit/bin/with-database tmp/main &
+
+That serves http://127.0.0.1:8080 on a development database. For a real one, set `DATABASE_URL` and run the program directly. `HOST` and `PORT` say where it listens, and `HOSTS` lists the names that it answers to. `ADMIN_TOKEN` is the first manager's token.
+
+On an empty database, this takes one bale from purchase to certificate:
+
+    call() { curl -s "127.0.0.1:8080$2" -H "Authorization: Bearer $1" ${3:+--json "$3"}; echo; }
+    token() { call $ADMIN_TOKEN /accounts/$1/token '{}' | cut -d'"' -f4; }
+
+    call $ADMIN_TOKEN /areas '{"name": "Ikeja"}'
+    call $ADMIN_TOKEN /accounts '{"name": "Allen Avenue", "role": "kiosk", "area_id": 1}'
+    call $ADMIN_TOKEN /accounts '{"name": "Ogba Mill", "role": "recycler"}'
+    call $ADMIN_TOKEN /accounts '{"name": "Eko Cola", "role": "sponsor"}'
+    KIOSK=$(token 2) RECYCLER=$(token 3) SPONSOR=$(token 4)
+
+    call $KIOSK /collectors '{"name": "Chidi"}'
+    call $KIOSK /slips '{"reference": "A-1", "collector_id": 1, "material": "pet",
+      "grams": 100000, "paid_kobo": 2000000, "purchased_on": "2026-12-15"}'
+    call $KIOSK /bales '{"recycler_id": 3, "slip_ids": [1]}'
+    call $ADMIN_TOKEN '/bales?status=waiting'
+    call $RECYCLER /receipts '{"bale_id": 1, "reference": "W-1", "accepted_grams": 80000}'
+
+    call $ADMIN_TOKEN /orders '{"sponsor_id": 4, "reference": "PO-1", "lines": [{"material": "pet",
+      "area_id": 1, "first_day": "2026-12-01", "last_day": "2026-12-31", "grams": 500000,
+      "bonus_kobo_per_kg": 1500}]}'
+    call $ADMIN_TOKEN /matching '{}'
+    call $SPONSOR /certificates/1                 # 80000 grams
+    call $ADMIN_TOKEN '/orders?status=unfilled'   # 80000 of 500000 filled
+    call $ADMIN_TOKEN /collectors/1/balance       # 120000 kobo owed
+
+## Routes
+Weights are whole grams, and money is whole kobo. A material is `pet`, `hdpe`, `pvc`, `ldpe`, `pp` or `ps`. Kiosks, recyclers and sponsors reach only their own slips, bales, receipts, orders and certificates.
+
+| Route | Who | Body, or filters |
+|-|-|-|
+| `POST /areas` | manager | `name` |
+| `GET /areas` | anyone signed in | |
+| `POST /accounts` | manager | `name`, `role` (`manager`, `kiosk`, `recycler` or `sponsor`), and a kiosk's `area_id` |
+| `GET /accounts` | manager | |
+| `POST`, `DELETE /accounts/:id/token` | manager | Replaces or revokes the account's token |
+| `GET /recyclers` | kiosk | |
+| `POST`, `GET /collectors` | kiosk, manager | `name` |
+| `POST /slips` | kiosk | `reference`, `collector_id`, `material`, `grams`, `paid_kobo`, `purchased_on` |
+| `GET /slips` | kiosk, manager | `status` (`loose`, `baled` or `void`), `bale_id` |
+| `POST /slips/:id/void` | kiosk, manager | |
+| `POST /bales` | kiosk | `recycler_id`, `slip_ids` |
+| `GET /bales`, `/bales/:id` | kiosk, recycler, manager | `status` (**`waiting`**, `received` or `unbundled`) |
+| `POST /bales/:id/unbundle` | kiosk, manager | |
+| `POST /receipts` | recycler | `bale_id`, `reference`, `accepted_grams` |
+| `GET /receipts` | recycler, manager | `bale_id` |
+| `POST /receipts/:id/void` | manager | `reason` |
+| `POST /orders` | manager | `sponsor_id`, `reference`, `lines`, as above |
+| `GET /orders`, `/orders/:id` | sponsor, manager | `status` (**`unfilled`**, `filled` or `canceled`) |
+| `POST /orders/:id/cancel` | manager | |
+| `POST /matching` | manager | Issues up to 100 certificates. Call it again while `has_more` is true |
+| `GET /certificates`, `/certificates/:number` | sponsor, manager | `status` (`in_force` or `withdrawn`), `order_id`, `bale_id` |
+| `POST /certificates/:number/withdraw` | manager | `reason`, which the sponsor sees |
+| `GET /bonuses` | manager | `certificate_number`, `collector_id` |
+| `GET /collectors/:id/balance` | manager | |
+| `POST /payouts` | manager | `collector_id`, `reference`, `kobo` |
+| `GET /payouts` | manager | `collector_id` |
+| `GET /healthz` | anyone | |
+
+A list has up to 100 `items`. If it has a `next`, pass that as `after` for the following page. A refusal has an `error`, and may have a `code` or the `field` at fault. A write that's repeated within a day under the same `Idempotency-Key` header is done once, except that a token is always replaced.
+
+## What's proved, and what isn't
+**Proved,** of the calculations in src/matching.stet and src/bonus.stet:
+- Given an order line and some bales, the line takes nothing from a bale with no receipt, and never takes a bale's certified weight past what was purchased or what was accepted.
+- It takes only from bales of its material and area whose first and last days are in its period, and no more than it still needs. It uses up the bales that fit in the order given, so it's left short only if they have no more.
+- A bonus is the weight times the rate, rounded down to a kobo. Its shares add up to it exactly, none is negative, and each is less than a kobo from that collector's exact share by weight.
+
+Finding the lines, bales and sellers for those calculations, and saving their answers, is only tested.
+
+**Checked by the database** on every write:
+- A bale's weight, material and days agree with its slips and its one receipt, which is from its own recycler. A slip is in at most one bale.
+- The certificates in force add up to no more than their bale supports, or than their line ordered. A new one meets its line's conditions.
+- Certificate numbers have no gaps, and a certificate is never deleted, renumbered or brought back.
+- A certificate's shares add up to its bonus, and a new payout is no more than the collector is owed.
+
+**Only tested:** who may see and do what; that older orders are served first; the manager's lists; and races, crashes and retries. The tests include random histories that are compared with a plain model, and the largest requests on two copies of the built server.
+
+Nothing here can tell whether a kiosk's or a recycler's scale told the truth.
