@@ -64,5 +64,5 @@ test "no sequence of requests breaks one of the database's rules, or gets a 500"
   seed: request_search.Seed,
 ) {
   set_time_limit(5m)
-  request_search.run(with_server, seed, set_up_parties)
+  request_search.run(with_server, seed, set_up_parties, requests: 250)
 }
