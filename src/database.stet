@@ -311,5 +311,40 @@ pub Migrations is db.Schema {
             where bonus.collector_id = new.collector_id and certificate.status = 'in_force')
         """,
     ),
+
+    // Evidence and payouts are kept as they were entered.
+    db_rules.on_update(
+      "slip_keeps_its_paperwork",
+      "slip",
+      """
+        (new.id, new.reference, new.paid_kobo, new.recorded_at)
+          = (old.id, old.reference, old.paid_kobo, old.recorded_at)
+        """,
+    ),
+    db_rules.on_delete("slip_is_never_deleted", "slip", "false"),
+    db_rules.on_update(
+      "bale_keeps_its_description",
+      "bale",
+      """
+        old.status <> 'unbundled'
+        and (new.id, new.kiosk_id, new.recycler_id, new.area_id, new.material, new.first_day,
+            new.last_day, new.purchased_grams, new.bundled_at)
+          = (old.id, old.kiosk_id, old.recycler_id, old.area_id, old.material, old.first_day,
+            old.last_day, old.purchased_grams, old.bundled_at)
+        """,
+    ),
+    db_rules.on_delete("bale_is_never_deleted", "bale", "false"),
+    db_rules.on_update(
+      "receipt_is_only_voided",
+      "receipt",
+      """
+        old.voided_at is null and new.voided_at is not null
+        and (new.id, new.bale_id, new.recycler_id, new.reference, new.accepted_grams, new.reported_at)
+          = (old.id, old.bale_id, old.recycler_id, old.reference, old.accepted_grams, old.reported_at)
+        """,
+    ),
+    db_rules.on_delete("receipt_is_never_deleted", "receipt", "false"),
+    db_rules.on_update("payout_is_never_edited", "payout", "false"),
+    db_rules.on_delete("payout_is_never_deleted", "payout", "false"),
   ]
 }

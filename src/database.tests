@@ -3,14 +3,14 @@ import sql
 import server/db { Db }
 import server/scenarios
 import server/test_db
-import ./scene { Wanted, because, created, manager, run_matching, with_network }
+import ./scene { Network, Wanted, because, created, manager, run_matching, with_network }
 
 with scenarios
 
 // Bale 1 was bought at 1000 g and accepted at 800 g, and bale 2 at 100 g and 150 g. Certificates 1
 // (500 g) and 2 (100 g, withdrawn) are from bale 1, for lines 1 (full) and 2 (canceled).
 // Line 3 is open for 2000 g of PET, and lines 4 to 7 each differ from it in one condition.
-fn with_certificates(steps: fn()) {
+fn with_certificates(steps: fn(Network)) {
   with_network(network => {
     _ = network.deliver(1000, 800)
     _ = created(network.order([Wanted { grams: 500 }]))
@@ -29,7 +29,7 @@ fn with_certificates(steps: fn()) {
       Wanted { ..open, last_day: "2027-02-14" },
     ]))
 
-    steps()
+    steps(network)
   })
 }
 
@@ -64,7 +64,7 @@ fn certify(number: Int, bale_id: Int, line_id: Int, grams: Int) -> List<Sql> {
 }
 
 test "the database refuses weight that the evidence or the order doesn't support" {
-  with_certificates(() => {
+  with_certificates(_ => {
     expect_refused("bale_supports_what_is_certified", certify(3, 1, 3, 301))
     expect_refused("bale_supports_what_is_certified", certify(3, 2, 3, 101))
     expect_refused("line_is_not_overfilled", certify(3, 1, 1, 1))
@@ -79,7 +79,7 @@ test "the database refuses weight that the evidence or the order doesn't support
 }
 
 test "the database refuses a change to the evidence under a certificate" {
-  with_certificates(() => {
+  with_certificates(_ => {
     expect_refused("slip_is_never_edited", ["update slip set grams = 2000"])
     expect_refused("bale_weighs_what_its_slips_do", ["update slip set bale_id = 2"])
     expect_refused("bale_weighs_what_its_slips_do", ["update bale set purchased_grams = 2000"])
@@ -97,7 +97,7 @@ test "the database refuses a change to the evidence under a certificate" {
 }
 
 test "the database refuses a gap in the numbers, and any change but a withdrawal" {
-  with_certificates(() => {
+  with_certificates(_ => {
     for number in [0, 4] {
       expect_refused("numbers_have_no_gaps", certify(number, 1, 3, 1))
     }
@@ -124,7 +124,7 @@ test "the database refuses a gap in the numbers, and any change but a withdrawal
 }
 
 test "the database refuses shares that don't add up to their certificate's bonus" {
-  with_certificates(() => {
+  with_certificates(_ => {
     expect_refused("bonus_is_shared_in_full", ["update bonus set kobo = kobo + 1"])
     expect_refused("bonus_is_shared_in_full", ["delete from bonus"])
   })
@@ -132,11 +132,72 @@ test "the database refuses shares that don't add up to their certificate's bonus
 
 // Certificate 1 earned 750 kobo. The 150 of certificate 2 were withdrawn.
 test "the database refuses a payout that isn't owed" {
-  with_certificates(() => {
+  with_certificates(_ => {
     expect outcome(["insert into payout (collector_id, reference, kobo) values (1, 'A', 750)"])
       == "saved"
     expect_refused("payout_is_owed", [
       "insert into payout (collector_id, reference, kobo) values (1, 'B', 1)",
     ])
+  })
+}
+
+test "the database refuses to edit or delete a slip" {
+  with_certificates(network => {
+    loose = network.buy(100)
+    rule = "slip_keeps_its_paperwork"
+    expect_refused(rule, ["update slip set reference = 'X' where id = {loose}"])
+    expect_refused(rule, ["update slip set paid_kobo = 1"])
+    expect_refused(rule, ["update slip set recorded_at = '2027-02-15'"])
+    expect_refused(rule, ["update slip set status = 'void', paid_kobo = 1 where id = {loose}"])
+    expect_refused("slip_is_never_deleted", ["delete from slip where id = {loose}"])
+    expect outcome(["update slip set status = 'void' where id = {loose}"]) == "saved"
+    expect_refused("slip_is_never_edited", ["update slip set status = 'loose' where id = {loose}"])
+  })
+}
+
+test "the database refuses to edit a bale's description, or to delete or revive a bale" {
+  with_certificates(network => {
+    (waiting, unbundled) = (network.bundle([network.buy(100)]), network.bundle([network.buy(100)]))
+    expect (created(waiting), created(unbundled)) == (3, 4)
+    expect manager().post("/bales/4/unbundle", "").status() == 200
+    rival = scene.add_party("Works", "recycler")
+
+    rule = "bale_keeps_its_description"
+    expect_refused(rule, ["update bale set first_day = '2027-01-01' where id = 1"])
+    expect_refused(rule, ["update bale set recycler_id = {rival.id} where id = 3"])
+    expect_refused(rule, [
+      "update bale set status = 'waiting' where id = 4",
+      "update slip set status = 'baled', bale_id = 4 where id = 4",
+    ])
+    expect_refused("bale_is_never_deleted", ["delete from bale where id = 4"])
+  })
+}
+
+test "the database refuses to edit, revive or delete a receipt" {
+  with_certificates(_ => {
+    rule = "receipt_is_only_voided"
+    expect_refused(rule, ["update receipt set reference = 'X' where id = 1"])
+    expect_refused(rule, [
+      "update receipt set accepted_grams = 900 where id = 1",
+      "update bale set accepted_grams = 900 where id = 1",
+    ])
+
+    expect manager().post("/receipts/2/void", because("wrong")).status() == 200
+    expect_refused(rule, ["update receipt set void_reason = 'right' where id = 2"])
+    expect_refused(rule, [
+      "update receipt set voided_at = null where id = 2",
+      "update bale set status = 'received', accepted_grams = 150 where id = 2",
+    ])
+    expect_refused("receipt_is_never_deleted", ["delete from receipt where id = 2"])
+  })
+}
+
+test "the database refuses to edit or delete a payout" {
+  with_certificates(_ => {
+    expect outcome(["insert into payout (collector_id, reference, kobo) values (1, 'A', 750)"])
+      == "saved"
+    expect_refused("payout_is_never_edited", ["update payout set kobo = 1"])
+    expect_refused("payout_is_never_edited", ["update payout set collector_id = 2"])
+    expect_refused("payout_is_never_deleted", ["delete from payout"])
   })
 }
