@@ -346,5 +346,48 @@ pub Migrations is db.Schema {
     db_rules.on_delete("receipt_is_never_deleted", "receipt", "false"),
     db_rules.on_update("payout_is_never_edited", "payout", "false"),
     db_rules.on_delete("payout_is_never_deleted", "payout", "false"),
+
+    // A certificate is compared with its line and its evidence when it's inserted. These rules keep
+    // what it was compared with from changing afterward.
+    db_rules.on_update(
+      "line_keeps_its_terms",
+      "order_line",
+      """
+        (new.id, new.order_id, new.material, new.area_id, new.first_day, new.last_day, new.grams,
+            new.bonus_kobo_per_kg)
+          = (old.id, old.order_id, old.material, old.area_id, old.first_day, old.last_day, old.grams,
+            old.bonus_kobo_per_kg)
+        """,
+    ),
+    db_rules.on_delete("line_is_never_deleted", "order_line", "false"),
+    db_rules.on_update(
+      "order_is_only_canceled",
+      "sponsor_order",
+      """
+        old.canceled_at is null
+        and (new.id, new.sponsor_id, new.reference, new.placed_at)
+          = (old.id, old.sponsor_id, old.reference, old.placed_at)
+        """,
+    ),
+    db_rules.on_update(
+      "slip_stays_until_unbundled",
+      "slip",
+      """
+        old.bale_id is null or new.bale_id is not distinct from old.bale_id
+        or exists (select 1 from bale where id = old.bale_id and status = 'unbundled')
+        """,
+    ),
+    db.step(
+      "index_certificate_by_receipt",
+      "create index concurrently if not exists certificate_by_receipt on certificate (receipt_id)",
+    ),
+    db_rules.always(
+      "certificate_falls_with_its_receipt",
+      "certificate",
+      """
+        status = 'withdrawn'
+        or exists (select 1 from receipt where id = certificate.receipt_id and voided_at is null)
+        """,
+    ),
   ]
 }

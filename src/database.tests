@@ -201,3 +201,56 @@ test "the database refuses to edit or delete a payout" {
     expect_refused("payout_is_never_deleted", ["delete from payout"])
   })
 }
+
+test "the database refuses to change what a sponsor ordered" {
+  with_certificates(_ => {
+    rule = "line_keeps_its_terms"
+    expect_refused(rule, ["update order_line set material = 'pp' where id = 1"])
+    expect_refused(rule, ["update order_line set area_id = 2 where id = 1"])
+    expect_refused(rule, ["update order_line set first_day = '2027-02-16' where id = 1"])
+    expect_refused(rule, ["update order_line set last_day = '2027-02-14' where id = 1"])
+    expect_refused(rule, ["update order_line set grams = 600 where id = 1"])
+    expect_refused(rule, ["update order_line set order_id = 3 where id = 1"])
+    expect_refused("line_is_never_deleted", ["delete from order_line where id = 3"])
+
+    rival = scene.add_party("Fizz", "sponsor")
+    only_canceled = "order_is_only_canceled"
+    expect_refused(only_canceled, ["update sponsor_order set sponsor_id = {rival.id} where id = 1"])
+    expect_refused(only_canceled, ["update sponsor_order set canceled_at = null where id = 2"])
+  })
+}
+
+test "the database refuses to swap a baled slip for one of the same weight" {
+  with_certificates(network => {
+    (loose, baled) = (network.buy(1000, collector_id: 2), network.buy(1000, collector_id: 2))
+    other_bale = created(network.bundle([baled]))
+
+    rule = "slip_stays_until_unbundled"
+    expect_refused(rule, [
+      "update slip set bale_id = {other_bale} where id = 1",
+      "update slip set bale_id = 1 where id = {baled}",
+    ])
+    expect_refused(rule, [
+      "update slip set status = 'loose', bale_id = null where id = 1",
+      "update slip set status = 'baled', bale_id = 1 where id = {loose}",
+    ])
+  })
+}
+
+// Returns the statements that void a bale's receipt, and give it another of the same weight.
+fn replace_receipt(bale_id: Int) -> List<Sql> {
+  [
+    "update receipt set voided_at = now(), void_reason = 'forged' where bale_id = {bale_id}",
+    """
+      insert into receipt (bale_id, recycler_id, reference, accepted_grams)
+      select id, recycler_id, 'NEW', accepted_grams from bale where id = {bale_id}
+      """,
+  ]
+}
+
+test "the database refuses to leave a certificate in force on a voided receipt" {
+  with_certificates(_ => {
+    expect_refused("certificate_falls_with_its_receipt", replace_receipt(1))
+    expect outcome(replace_receipt(2)) == "saved"
+  })
+}
