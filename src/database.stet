@@ -389,5 +389,50 @@ pub Migrations is db.Schema {
         or exists (select 1 from receipt where id = certificate.receipt_id and voided_at is null)
         """,
     ),
+
+    // A bonus follows from its line's rate, and its shares from the bale's slips.
+    db_rules.on_insert(
+      "bonus_is_at_its_lines_rate",
+      "certificate",
+      """
+        new.bonus_kobo = (select div(new.grams::numeric * bonus_kobo_per_kg, 1000) from order_line
+          where id = new.line_id)
+        """,
+    ),
+    db_rules.on_update(
+      "withdrawal_keeps_the_bonus",
+      "certificate",
+      "new.bonus_kobo = old.bonus_kobo",
+    ),
+    db_rules.on_update("share_is_never_edited", "bonus", "false"),
+    db_rules.on_delete("share_is_never_deleted", "bonus", "false"),
+
+    // A new certificate has a share for each seller and nobody else, less than a kobo from the
+    // exact one. As one of db_rules, this would have every purchase at every kiosk take turns. It
+    // needs no turns, since the bale is locked by then, and its slips can't leave it. The settings
+    // keep Postgres from holding on to a plan that it made for empty tables.
+    db.step(
+      "shares_follow_the_slips",
+      """
+        create function shares_follow_the_slips() returns trigger language plpgsql
+          set enable_seqscan = off set jit = off as $$
+        begin
+          if exists (
+            select 1
+            from (select * from bonus where certificate_number = new.number) share
+              full join (select collector_id, sum(grams) as grams from slip
+                where bale_id = new.bale_id group by collector_id) seller using (collector_id)
+            where share.sold_grams is distinct from seller.grams
+              or abs(share.kobo::numeric * new.purchased_grams - seller.grams * new.bonus_kobo)
+                >= new.purchased_grams)
+          then
+            raise check_violation using constraint = 'shares_follow_the_slips';
+          end if;
+          return null;
+        end $$;
+        create constraint trigger shares_follow_the_slips after insert on certificate
+          deferrable initially deferred for each row execute function shares_follow_the_slips()
+        """,
+    ),
   ]
 }

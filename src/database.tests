@@ -48,19 +48,35 @@ fn outcome(statements: [Sql]) -> Text {
 
 fn expect_refused(rule: Str, statements: [Sql]) { expect outcome(statements).contains(rule) }
 
+// Each share of a bonus is a collector, the grams that they sold and their kobo.
+type Share = (Int, Int, Int)
+
 // Returns the statements that issue a certificate and keep the totals in step with it.
-fn certify(number: Int, bale_id: Int, line_id: Int, grams: Int) -> List<Sql> {
-  [
+fn certify_with(number: Int, bale_id: Int, line_id: Int, grams: Int, shares: [Share]) -> List<Sql> {
+  var statements: List<Sql> = [
     """
       insert into certificate (number, grams, sponsor_id, order_id, line_id, bale_id, receipt_id,
-        material, area_id, first_day, last_day, purchased_grams, accepted_grams)
+        material, area_id, first_day, last_day, purchased_grams, accepted_grams, bonus_kobo)
       select {number}, {grams}, 4, (select order_id from order_line where id = {line_id}), {line_id},
-        id, id, material, area_id, first_day, last_day, purchased_grams, accepted_grams
+        id, id, material, area_id, first_day, last_day, purchased_grams, accepted_grams,
+        {shares.sum(share => share.2)}
       from bale where id = {bale_id}
       """,
     "update bale set certified_grams = certified_grams + {grams} where id = {bale_id}",
     "update order_line set filled_grams = filled_grams + {grams} where id = {line_id}",
   ]
+
+  for (collector_id, sold_grams, kobo) in shares {
+    statements.push("insert into bonus values ({number}, {collector_id}, {sold_grams}, {kobo})")
+  }
+
+  statements
+}
+
+// Collector 1 sold all of bales 1 and 2, and each line pays a kobo and a half for a gram.
+fn certify(number: Int, bale_id: Int, line_id: Int, grams: Int) -> List<Sql> {
+  sold_grams = if bale_id == 1 { 1000 } else { 100 }
+  certify_with(number, bale_id, line_id, grams, [(1, sold_grams, grams * 3 / 2)])
 }
 
 test "the database refuses weight that the evidence or the order doesn't support" {
@@ -252,5 +268,53 @@ test "the database refuses to leave a certificate in force on a voided receipt" 
   with_certificates(_ => {
     expect_refused("certificate_falls_with_its_receipt", replace_receipt(1))
     expect outcome(replace_receipt(2)) == "saved"
+  })
+}
+
+test "the database refuses a bonus that isn't at the rate, or isn't shared by what each sold" {
+  with_certificates(network => {
+    stranger = created(manager().post("/collectors", scene.named("Efe")))
+    slip_ids = [network.buy(100, 1), network.buy(150, 2), network.buy(50, 2)]
+    _ = created(network.receive(created(network.bundle(slip_ids)), 300))
+
+    // 67 g earn 100.5 kobo, and a third of that bale was collector 1's.
+    cases: List<(Text, List<Share>)> = [
+      ("bonus_is_at_its_lines_rate", [(1, 100, 33), (2, 200, 66)]),
+      ("bonus_is_at_its_lines_rate", [(1, 100, 34), (2, 200, 67)]),
+      ("shares_follow_the_slips", [(1, 100, 32), (2, 200, 68)]),
+      ("shares_follow_the_slips", [(1, 100, 35), (2, 200, 65)]),
+      ("shares_follow_the_slips", [(2, 200, 100)]),
+      ("shares_follow_the_slips", [(2, 300, 100)]),
+      ("shares_follow_the_slips", [(1, 200, 67), (2, 100, 33)]),
+      ("shares_follow_the_slips", [(stranger, 100, 33), (2, 200, 67)]),
+      ("shares_follow_the_slips", [(1, 100, 33), (2, 200, 66), (stranger, 1, 1)]),
+    ]
+
+    for (rule, shares) in cases { expect_refused(rule, certify_with(3, 3, 3, 67, shares)) }
+    expect outcome(certify_with(3, 3, 3, 67, [(1, 100, 33), (2, 200, 67)])) == "saved"
+  })
+}
+
+test "the database refuses to change a bonus, even as it's withdrawn or afterward" {
+  with_certificates(_ => {
+    expect_refused("line_keeps_its_terms", ["update order_line set bonus_kobo_per_kg = 1"])
+    expect_refused("withdrawal_keeps_the_bonus", [
+      """
+        update certificate set status = 'withdrawn', withdrawn_at = now(), withdrawal_reason = 'x',
+          bonus_kobo = 0 where number = 1
+        """,
+      "update bonus set kobo = 0 where certificate_number = 1",
+      "update bale set certified_grams = 0 where id = 1",
+      "update order_line set filled_grams = 0 where id = 1",
+    ])
+
+    expect_refused("share_is_never_edited", [
+      "update bonus set collector_id = 2 where certificate_number = 2",
+    ])
+    expect_refused("share_is_never_deleted", [
+      "delete from bonus where certificate_number = 2",
+      "insert into bonus values (2, 2, 1000, 150)",
+    ])
+    expect_refused("bonus_is_shared_in_full", ["insert into bonus values (2, 2, 1000, 1)"])
   })
 }
