@@ -434,5 +434,10 @@ pub Migrations is db.Schema {
           deferrable initially deferred for each row execute function shares_follow_the_slips()
         """,
     ),
+    db_rules.on_update(
+      "account_keeps_its_role_and_area",
+      "account",
+      "(new.id, new.role) = (old.id, old.role) and new.area_id is not distinct from old.area_id",
+    ),
   ]
 }

@@ -318,3 +318,64 @@ test "the database refuses to change a bonus, even as it's withdrawn or afterwar
     expect_refused("bonus_is_shared_in_full", ["insert into bonus values (2, 2, 1000, 1)"])
   })
 }
+
+test "the database refuses to give an account another role, or to move a kiosk" {
+  with_certificates(network => {
+    kiosk = scene.add_kiosk("Bola", network.area_id)
+    rule = "account_keeps_its_role_and_area"
+    expect_refused(rule, ["update account set role = 'manager' where id = {network.sponsor.id}"])
+    expect_refused(rule, ["update account set area_id = 2 where id = {kiosk.id}"])
+  })
+}
+
+// Returns whether the database lets the column change by itself, in the latest row that has a
+// value.
+fn can_edit(table_name: Str, column_name: Str, column_type: Str) -> Bool {
+  change = match column_type {
+    "bigint" | "date" => "- 1"
+    "text" | "bytea" => "|| 'x'"
+    "timestamp with time zone" => "- interval '1 hour'"
+    else => panic("this test needs a way to change a {column_type}")
+  }
+
+  update = """
+    update {table_name} set {column_name} = {column_name} {change}
+    where ctid = (select max(ctid) from {table_name} where {column_name} is not null)
+    """
+
+  result = outcome([
+    "select set_config('test.statement', {update}, true)",
+    "do $$ begin execute current_setting('test.statement'); end $$",
+  ])
+
+  result == "saved"
+}
+
+// The rules have to name their columns, so this notices one that's added and left out of them.
+test "only names, tokens and a slip's status can be changed by themselves" {
+  with_certificates(network => {
+    // Every column needs a value, or nothing is there to refuse.
+    _ = network.buy(100, collector_id: 2)
+    expect outcome(replace_receipt(2)) == "saved"
+    expect outcome(["insert into payout (collector_id, reference, kobo) values (1, 'A', 2)"])
+      == "saved"
+
+    // The tables that this leaves out are the library's.
+    columns = test_db.rows("""
+      select table_name::text, column_name::text, data_type::text from information_schema.columns
+      where table_schema = 'public' and left(table_name, 3) <> 'st_' and table_name <> 'acted_once'
+      order by 1, 2
+      """)
+
+    var editable = List<Text>()
+    for row in columns {
+      [some(table_name), some(column_name), some(column_type)] = row else panic("none is null")
+      if can_edit(table_name, column_name, column_type) {
+        editable.push("{table_name}.{column_name}")
+      }
+    }
+
+    expect editable
+      == ["account.name", "account.token_hash", "area.name", "collector.name", "slip.status"]
+  })
+}
