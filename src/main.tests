@@ -1,37 +1,68 @@
-// Runs random histories on the server and on a plain model, which certifies one gram at a time and
-// looks at each slip by itself. The model calls none of the server's code.
+// Runs random histories on the server and on a plain model, which certifies one gram at a time,
+// looks at each slip by itself and hands out spare kobo one by one. The model calls none of the
+// server's code.
 import random
 import server/scenarios
-import ./scene { Network, Wanted, because, created, manager, run_matching, with_network }
+import ./scene { Network, Wanted, because, created, is_conflict, manager, run_matching }
 
 with scenarios
 
-data ModelSlip { day: Int, grams: Int }
+const collector_ids: List<Int> = [1, 2, 3]
 
-data ModelBale {
+// Records refer to each other by their positions in the model's lists. The server's ids and numbers
+// are one more.
+data ModelSlip {
+  collector_id: Int,
   material: Text,
-  area_id: Int,
-  slips: List<ModelSlip>,
-  receipt_id: Int? = none,
-  accepted: Int = 0,
+  area_id: Int,  // Each area has one kiosk.
+  day: Int,
+  grams: Int,
+  bale: Int? = none,
+  is_void: Bool = false,
 }
 
+data ModelBale { receipt_id: Int? = none, accepted: Int = 0, is_unbundled: Bool = false }
+
 data ModelLine {
+  order: Int,
   material: Text,
   area_id: Int,
   from: Int,
   to: Int,
   grams: Int,
-  is_canceled: Bool = false,
+  rate: Int,
 }
 
-// These hold positions in the model's lists. The server's ids and numbers are one more.
-data ModelCertificate { bale: Int, line: Int, grams: Int = 0, is_withdrawn: Bool = false }
+data ModelOrder { is_canceled: Bool = false }
+data Share { collector_id: Int, sold_grams: Int, kobo: Int }
+
+data ModelCertificate {
+  bale: Int,
+  line: Int,
+  grams: Int = 0,
+  shares: List<Share> = [],
+  is_withdrawn: Bool = false,
+}
+
+data ModelPayout { collector_id: Int, kobo: Int }
 
 data Model {
+  slips: List<ModelSlip> = [],
   bales: List<ModelBale> = [],
+  orders: List<ModelOrder> = [],
   lines: List<ModelLine> = [],
   certificates: List<ModelCertificate> = [],
+  payouts: List<ModelPayout> = [],
+}
+
+// ## What the rules say
+
+fn positions<T>(items: [T], wanted: fn(T) -> Bool) -> List<Int> {
+  List.filled_by(items.size, at => at).filter(at => wanted(items[at]))
+}
+
+fn Model.slips_in(self, bale: Int) -> List<ModelSlip> {
+  @slips.filter(slip => slip.bale == some(bale))
 }
 
 fn Model.in_force(self, counts: fn(ModelCertificate) -> Bool) -> Int {
@@ -40,31 +71,66 @@ fn Model.in_force(self, counts: fn(ModelCertificate) -> Bool) -> Int {
     .sum(one => one.grams)
 }
 
-fn Model.can_certify_a_gram(self, bale_at: Int, line_at: Int) -> Bool {
-  (bale, line) = (@bales[bale_at], @lines[line_at])
-  used = @in_force(certificate => certificate.bale == bale_at)
-  not line.is_canceled
+fn Model.is_short(self, line_at: Int) -> Bool {
+  line = @lines[line_at]
+  not @orders[line.order].is_canceled
     and @in_force(certificate => certificate.line == line_at) < line.grams
+}
+
+fn Model.can_certify_a_gram(self, bale_at: Int, line_at: Int) -> Bool {
+  (bale, slips, line) = (@bales[bale_at], @slips_in(bale_at), @lines[line_at])
+  used = @in_force(certificate => certificate.bale == bale_at)
+  @is_short(line_at)
     and bale.receipt_id is not none
     and used < bale.accepted
-    and used < bale.slips.sum(slip => slip.grams)
-    and bale.material == line.material
-    and bale.area_id == line.area_id
-    and bale.slips.all(slip => line.from <= slip.day <= line.to)
+    and used < slips.sum(slip => slip.grams)
+    and slips.all(slip => slip.material == line.material and slip.area_id == line.area_id)
+    and slips.all(slip => line.from <= slip.day <= line.to)
+}
+
+// Everyone gets their share rounded down. Then each spare kobo goes to whoever is furthest short.
+fn share_out(kobo: Int, slips: [ModelSlip]) -> List<Share> {
+  whole = slips.sum(slip => slip.grams)
+  var shares = List<Share>()
+  for collector_id in collector_ids {
+    sold_grams = slips.filter(slip => slip.collector_id == collector_id).sum(slip => slip.grams)
+    if sold_grams > 0 {
+      shares.push(Share { collector_id, sold_grams, kobo: kobo * sold_grams / whole })
+    }
+  }
+
+  while shares.sum(share => share.kobo) < kobo {
+    at = shares.find_min_by(one => (one.kobo * whole - kobo * one.sold_grams, one.collector_id))
+    shares[at else panic("a bale has a slip")].kobo += 1
+  }
+
+  shares
 }
 
 fn Model.run_matching(edit self) {
-  oldest_first = List
-    .filled_by(@bales.size, at => at)
-    .sorted_by(at => @bales[at].slips.map(slip => slip.day).min() else panic("a bale has a slip"))
+  oldest_first = positions(@bales, bale => not bale.is_unbundled)
+    .sorted_by(at => @slips_in(at).map(slip => slip.day).min() else panic("a bale has a slip"))
 
   for line in 0..@lines.size {
     for bale in oldest_first {
-      if @can_certify_a_gram(bale, line) { @certificates.push(ModelCertificate { bale, line }) }
-      while @can_certify_a_gram(bale, line) { @certificates[@certificates.size - 1].grams += 1 }
+      if not @can_certify_a_gram(bale, line) { continue }
+
+      at = @certificates.size
+      @certificates.push(ModelCertificate { bale, line })
+      while @can_certify_a_gram(bale, line) { @certificates[at].grams += 1 }
+      kobo = @certificates[at].grams * @lines[line].rate / 1000
+      @certificates[at].shares = share_out(kobo, @slips_in(bale))
     }
   }
 }
+
+fn Model.owed(self, collector_id: Int) -> Int {
+  shares = @certificates.filter(one => not one.is_withdrawn).flat_map(one => one.shares)
+  shares.filter(share => share.collector_id == collector_id).sum(share => share.kobo)
+    - @payouts.filter(payout => payout.collector_id == collector_id).sum(payout => payout.kobo)
+}
+
+// ## Steps, each taken on both the server and the model
 
 fn date_text(day: Int) -> Text { "2027-02-1{day}" }
 
@@ -73,31 +139,81 @@ fn any_material(edit rng: random.Rng) -> Text {
   if rng.below(5) == 0 { "pp" } else { "pet" }
 }
 
+fn Model.buy(edit self, network: Network, material: Str, edit rng: random.Rng) -> Int {
+  (collector_id, day, grams) = (1 + rng.below(3), rng.below(4), 1 + rng.below(6))
+  expect network.buy(grams, collector_id, material, date_text(day)) == @slips.size + 1
+  @slips.push(ModelSlip { collector_id, material, area_id: network.area_id, day, grams })
+  @slips.size - 1
+}
+
+// Bundles new slips, often with an earlier one that may not belong there.
 fn Model.add_bale(edit self, network: Network, edit rng: random.Rng) {
-  var bale = ModelBale { material: any_material(edit rng), area_id: network.area_id, slips: [] }
-  var slip_ids = List<Int>()
-  for _ in 0..=rng.below(2) {
-    slip = ModelSlip { day: rng.below(4), grams: 1 + rng.below(6) }
-    slip_ids.push(network.buy(slip.grams, 1 + rng.below(2), bale.material, date_text(slip.day)))
-    bale.slips.push(slip)
+  var chosen = List<Int>()
+  if not @slips.is_empty() and rng.below(3) == 0 { chosen.push(rng.below(@slips.size)) }
+  if rng.choice(positions(@slips, slip => slip.bale is none)) is some(at) and rng.below(2) == 0 {
+    chosen.push_unique(at)
   }
 
-  expect created(network.bundle(slip_ids)) == @bales.size + 1
-  @bales.push(bale)
+  material = any_material(edit rng)
+  for _ in 0..=rng.below(3) { chosen.push(@buy(network, material, edit rng)) }
+
+  (reply, slips) = (network.bundle(chosen.map(at => at + 1)), chosen.map(at => @slips[at]))
+  if slips.any(slip => slip.area_id != network.area_id) {
+    expect reply.text_at("field") == "slip_ids"
+  } else if slips.any(slip => slip.is_void or slip.bale is not none) {
+    expect is_conflict(reply, "not_loose")
+  } else if slips.any(slip => slip.material != material) {
+    expect reply.text_at("field") == "slip_ids"
+  } else {
+    expect created(reply) == @bales.size + 1
+    for at in chosen { @slips[at].bale = @bales.size }
+    @bales.push(ModelBale {})
+  }
+}
+
+fn Model.void_slip(edit self, at: Int) {
+  reply = manager().post("/slips/{at + 1}/void", "")
+  if @slips[at].bale is not none {
+    expect is_conflict(reply, "slip_is_baled")
+    return
+  }
+
+  expect reply.status() == 200
+  @slips[at].is_void = true
+}
+
+fn Model.unbundle(edit self, at: Int) {
+  reply = manager().post("/bales/{at + 1}/unbundle", "")
+  if @bales[at].receipt_id is not none {
+    expect is_conflict(reply, "has_receipt")
+    return
+  }
+
+  expect reply.status() == 200
+  @bales[at].is_unbundled = true
+  for edit slip in @slips {
+    if slip.bale == some(at) { slip.bale = none }
+  }
 }
 
 fn Model.add_order(edit self, network: Network, edit rng: random.Rng) {
-  (material, area_id) = (any_material(edit rng), network.area_id)
-  (from, to, grams) = (rng.below(2), 2 + rng.below(2), 1 + rng.below(12))
-  wanted = Wanted { material, area_id, first_day: date_text(from), last_day: date_text(to), grams }
-  expect created(network.order([wanted])) == @lines.size + 1
-  @lines.push(ModelLine { material, area_id, from, to, grams })
+  var lines = List<Wanted>()
+  for _ in 0..=rng.below(3) {
+    (material, area_id) = (any_material(edit rng), if rng.below(4) == 0 { 2 } else { 1 })
+    (from, to, grams, rate) = (rng.below(2), 2 + rng.below(2), 1 + rng.below(12), rng.below(9000))
+    (first_day, last_day) = (date_text(from), date_text(to))
+    lines.push(Wanted { material, area_id, first_day, last_day, grams, bonus_kobo_per_kg: rate })
+    @lines.push(ModelLine { order: @orders.size, material, area_id, from, to, grams, rate })
+  }
+
+  expect created(network.order(lines)) == @orders.size + 1
+  @orders.push(ModelOrder {})
 }
 
 fn Model.receive(edit self, network: Network, at: Int, grams: Int) {
   reply = network.receive(at + 1, grams)
-  if @bales[at].receipt_id is not none {
-    expect reply.status() == 409
+  if @bales[at].receipt_id is not none or @bales[at].is_unbundled {
+    expect is_conflict(reply, "not_waiting")
     return
   }
 
@@ -113,22 +229,44 @@ fn Model.void_receipt(edit self, at: Int) {
   }
 }
 
+// Pays part of what's owed, all of it, or a kobo too much.
+fn Model.pay(edit self, edit rng: random.Rng) {
+  collector_id = 1 + rng.below(3)
+  owed = @owed(collector_id)
+  kobo = max([owed / 2, owed, owed + 1][rng.below(3)], 1)
+  reply = scene.pay(scene.new_reference(), kobo, collector_id)
+  if kobo > owed {
+    expect is_conflict(reply, "not_owed")
+    return
+  }
+
+  expect reply.status() == 201
+  @payouts.push(ModelPayout { collector_id, kobo })
+}
+
 fn Model.take_a_step(edit self, network: Network, edit rng: random.Rng) {
-  match rng.below(16) {
-    0..=2 => @add_bale(network, edit rng)
-    3..=5 => @add_order(network, edit rng)
-    6..=10 if not @bales.is_empty() => @receive(network, rng.below(@bales.size), rng.below(12))
-    11 if not @bales.is_empty() => @void_receipt(rng.below(@bales.size))
-    12 if not @lines.is_empty() => {
-      at = rng.below(@lines.size)
-      expect manager().post("/orders/{at + 1}/cancel", "").status() == 200
-      @lines[at].is_canceled = true
+  match rng.below(26) {
+    0..=5 => @add_bale(network, edit rng)
+    6..=8 => @add_order(network, edit rng)
+    9..=14 if not @bales.is_empty() => @receive(network, rng.below(@bales.size), rng.below(16))
+    15 if not @bales.is_empty() => {
+      at = rng.below(@bales.size)
+      @void_receipt(at)
+      if rng.below(2) == 0 { @unbundle(at) }
     }
-    13 if not @certificates.is_empty() => {
+    16 if not @bales.is_empty() => @unbundle(rng.below(@bales.size))
+    17 if not @slips.is_empty() => @void_slip(rng.below(@slips.size))
+    18 if not @orders.is_empty() => {
+      at = rng.below(@orders.size)
+      expect manager().post("/orders/{at + 1}/cancel", "").status() == 200
+      @orders[at].is_canceled = true
+    }
+    19 if not @certificates.is_empty() => {
       at = rng.below(@certificates.size)
       expect manager().post("/certificates/{at + 1}/withdraw", because("wrong")).status() == 200
       @certificates[at].is_withdrawn = true
     }
+    20..=22 if not @certificates.is_empty() => @pay(edit rng)
     else => {
       _ = run_matching()
       @run_matching()
@@ -136,9 +274,20 @@ fn Model.take_a_step(edit self, network: Network, edit rng: random.Rng) {
   }
 }
 
-fn listed_ids(path: Str) -> List<Int> {
+// ## Comparing them
+
+fn listed_positions(path: Str) -> List<Int> {
   page = manager().get(path)
-  List.filled_by(page.int_at("items.size"), i => page.int_at("items.{i}.id"))
+  List.filled_by(page.int_at("items.size"), i => page.int_at("items.{i}.id") - 1)
+}
+
+fn listed_shares(number: Int) -> List<Share> {
+  page = manager().get("/bonuses?certificate_number={number}")
+  List.filled_by(page.int_at("items.size"), i => Share {
+    collector_id: page.int_at("items.{i}.collector_id"),
+    sold_grams: page.int_at("items.{i}.sold_grams"),
+    kobo: page.int_at("items.{i}.kobo"),
+  })
 }
 
 fn Model.compare(self) {
@@ -146,40 +295,42 @@ fn Model.compare(self) {
   expect page.int_at("items.size") == @certificates.size
   for at, certificate in @certificates {
     expect page.int_at("items.{at}.number") == at + 1
+    expect page.int_at("items.{at}.order_id") == @lines[certificate.line].order + 1
+    expect page.int_at("items.{at}.bonus_kobo") == certificate.shares.sum(share => share.kobo)
     expect certificate == ModelCertificate {
       bale: page.int_at("items.{at}.bale_id") - 1,
       line: page.int_at("items.{at}.line_id") - 1,
       grams: page.int_at("items.{at}.grams"),
+      shares: listed_shares(at + 1),
       is_withdrawn: page.text_at("items.{at}.status") == "withdrawn",
     }
   }
 
-  var waiting = List<Int>(), unfilled = List<Int>()
-  for at, bale in @bales {
-    if bale.receipt_id is none { waiting.push(at + 1) }
-  }
+  expect listed_positions("/slips?status=loose")
+    == positions(@slips, slip => slip.bale is none and not slip.is_void)
+  expect listed_positions("/bales?status=waiting")
+    == positions(@bales, bale => bale.receipt_id is none and not bale.is_unbundled)
 
+  var unfilled = List<Int>()
   for at, line in @lines {
-    is_short = @in_force(certificate => certificate.line == at) < line.grams
-    if is_short and not line.is_canceled { unfilled.push(at + 1) }
+    if @is_short(at) { unfilled.push_unique(line.order) }
   }
 
-  expect listed_ids("/bales?status=waiting") == waiting
-  expect listed_ids("/orders?status=unfilled") == unfilled
-
-  // Each line pays a kobo and a half for a gram.
-  earned = [1, 2].sum(id => manager().get("/collectors/{id}/balance").int_at("earned_kobo"))
-  expect earned == @certificates.sum(one => if one.is_withdrawn { 0 } else { one.grams * 3 / 2 })
+  expect listed_positions("/orders?status=unfilled") == unfilled
+  for id in collector_ids {
+    expect manager().get("/collectors/{id}/balance").int_at("owed_kobo") == @owed(id)
+  }
 }
 
 test "the server agrees with a model that certifies a gram at a time" {
   set_time_limit(120s)
-  var rng = random.new(each(0..12))
-  with_network(ikeja => {
+  var rng = random.new(each(0..16))
+  scene.with_network(ikeja => {
+    _ = created(ikeja.kiosk.client.post("/collectors", scene.named("Efe")))
     area_id = scene.add_area("Epe")
     epe = Network { ..copy ikeja, area_id, kiosk: scene.add_kiosk("Bola", area_id) }
     var model = Model {}
-    for step in 1..=80 {
+    for step in 1..=140 {
       model.take_a_step(if rng.below(4) == 0 { epe } else { ikeja }, edit rng)
       if step % 10 == 0 { model.compare() }
     }

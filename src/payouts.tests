@@ -1,7 +1,7 @@
 import tasks
-import server/scenarios { Reply }
+import server/scenarios
 import ./scene {
-  Network, Wanted, because, created, is_conflict, manager, run_matching, with_network,
+  Network, Wanted, because, created, is_conflict, manager, pay, run_matching, with_network,
 }
 
 with scenarios
@@ -11,12 +11,6 @@ fn earn_a_bonus(network: Network) {
   _ = network.deliver(1000, 1000)
   _ = created(network.order([Wanted { grams: 5000 }]))
   expect run_matching().size == 1
-}
-
-fn pay(reference: Str, kobo: Int, collector_id: Int = 1) -> Reply {
-  body =
-    json.object().put("collector_id", collector_id).put("reference", reference).put("kobo", kobo)
-  manager().post("/payouts", body.finish())
 }
 
 fn owed() -> Int { manager().get("/collectors/1/balance").int_at("owed_kobo") }

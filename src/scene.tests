@@ -140,3 +140,9 @@ pub fn run_matching() -> List<(Int, Int, Int)> {
     (run.int_at("{at}.number"), run.int_at("{at}.bale_id"), run.int_at("{at}.grams"))
   })
 }
+
+pub fn pay(reference: Str, kobo: Int, collector_id: Int = 1) -> Reply {
+  body =
+    json.object().put("collector_id", collector_id).put("reference", reference).put("kobo", kobo)
+  manager().post("/payouts", body.finish())
+}
