@@ -1,6 +1,7 @@
 import server/access_test { Customer }
 import server/request_search
 import server/scenarios
+import server/test_db
 import ./scene {
   Network, Wanted, add_area, add_kiosk, add_party, because, created, manager, named, run_matching,
   with_server,
@@ -19,8 +20,10 @@ fn set_up_parties(name: Str) -> Customer {
   }
 
   collector_id = created(network.kiosk.client.post("/collectors", named("{name}'s collector")))
+
+  // The test makes its own bales from a kiosk's first slips, so those have to be loose.
+  for _ in 0..3 { _ = network.buy(1000, collector_id) }
   bale_ids = List.filled_by(3, _ => created(network.bundle([network.buy(1000, collector_id)])))
-  _ = network.buy(1000, collector_id)
   for i in 0..2 {
     _ = created(network.receive(bale_ids[i], 800, reference: "{name}-{i}"))
   }
@@ -30,9 +33,28 @@ fn set_up_parties(name: Str) -> Customer {
   _ = created(network.order([Wanted { area_id, grams: 1600 }], reference: "{name}-order"))
   expect run_matching().size == 2
 
+  (kiosk, recycler, sponsor) =
+    (network.kiosk.client, network.recycler.client, network.sponsor.client)
   Customer {
-    people: [copy network.kiosk.client, copy network.recycler.client, copy network.sponsor.client],
-    staff: [manager()],
+    people: [kiosk, recycler, sponsor],
+    staff: [manager(), add_party("{name}'s deputy", "manager").client],
+
+    // Each role is kept to its own routes, so one that's added later starts out closed to it.
+    refused: [
+      (kiosk, "/* except /areas /collectors /recyclers /slips/* /bales/* /healthz"),
+      (recycler, "/* except /areas /bales /bales/:id /receipts /healthz"),
+      (recycler, "POST /bales"),
+      (sponsor, "/* except /areas /orders/* /certificates/* /healthz"),
+      (sponsor, "POST PUT PATCH DELETE /*"),
+    ],
+
+    // Only a kiosk records purchases, only a recycler reports weights, and none of them certifies.
+    never_changes: [
+      ([recycler, sponsor, manager()], "select id, kiosk_id, grams from slip"),
+      ([kiosk, sponsor, manager()], "select id, recycler_id, accepted_grams from receipt"),
+      ([kiosk, recycler, sponsor], "select * from certificate"),
+      ([kiosk, recycler, sponsor], "select * from order_line"),
+    ],
     staff_only: [
       "/accounts/*",
       "POST /areas",
@@ -50,7 +72,7 @@ fn set_up_parties(name: Str) -> Customer {
 // This finds each route by itself, and fails if one party can see or change another's records.
 test "each route keeps parties apart" {
   set_time_limit(5m)
-  access_test.run(with_server, set_up_parties, [
+  access_test.run(with_server, set_up_parties, read_rows: test_db.rows, except: [
     // The whole network shares its areas, and kiosks share its collectors and recyclers.
     :shared_reply("GET /areas"),
     :shared("/collectors"),
