@@ -33,20 +33,33 @@ data OpenLine is Row {
 data FreeBale is Row { id: Int, receipt_id: Int, evidence: matching.Bale }
 
 fn issue_certificates(manager: Manager, edit tx: Tx) -> Run {
-  var issued = List<Certificate>()
-  for line in fillable_lines(edit tx, manager, certificates_per_run) {
-    room = certificates_per_run - issued.size
-    if room == 0 { break }
-
-    bales = bales_for(edit tx, manager, line, room)
-    for index, grams in matching.fill(line.terms, bales.map(bale => bale.evidence)) {
-      if grams > 0 {
-        issued.push(issue(edit tx, manager, line, bales[index], grams))
-      }
+  // A run issues all that's planned for the lines and bales that it found, and nothing else.
+  claim before issue(_, _, line, bale, grams) {
+    any bales_for(_, _, lines) returned bales {
+      planned = plan_for(lines, bales)
+      planned.get(issue.calls.size) is some(one)
+        and (line, bale, grams) == (lines[one.line], bales[one.bale], one.grams)
     }
   }
 
+  claim bales_for.calls.size <= 1
+  claim if succeeds {
+    any bales_for(_, _, lines) returned bales { issue.calls.size == plan_for(lines, bales).size }
+  }
+
+  lines = fillable_lines(edit tx, manager, certificates_per_run)
+  bales = bales_for(edit tx, manager, lines)
+  var issued = List<Certificate>()
+  for one in plan_for(lines, bales) {
+    issued.push(issue(edit tx, manager, lines[one.line], bales[one.bale], one.grams))
+  }
+
   Run { certificates: issued, has_more: not fillable_lines(edit tx, manager, 1).is_empty() }
+}
+
+fn plan_for(lines: [OpenLine], bales: [FreeBale]) -> List<matching.Allotment> {
+  (terms, evidence) = (lines.map(line => line.terms), bales.map(bale => bale.evidence))
+  matching.plan(terms, evidence, certificates_per_run)
 }
 
 const bale_can_fill_line: Sql = """
@@ -70,14 +83,19 @@ fn fillable_lines(edit tx: Tx, manager: Manager, limit: Int) -> List<OpenLine> {
     """)
 }
 
-fn bales_for(edit tx: Tx, manager: Manager, line: OpenLine, limit: Int) -> List<FreeBale> {
+// Returns the oldest bales that can fill each line, each bale once. A certificate uses up at most
+// one bale, so no line can get further down its list than a run has certificates.
+fn bales_for(edit tx: Tx, manager: Manager, lines: [OpenLine]) -> List<FreeBale> {
   tx.all<FreeBale>("""
     select bale.*, receipt.id as receipt_id
-    from {access.order_lines(manager.caller)}
-      join {access.bales(manager.caller)} on {bale_can_fill_line}
+    from {access.bales(manager.caller)}
       join {access.receipts(manager.caller)} on receipt.bale_id = bale.id
-    where order_line.id = {line.id} and receipt.voided_at is null
-    order by bale.first_day, bale.id limit {limit}
+    where receipt.voided_at is null and bale.id = any(array(
+      select oldest.id from {access.order_lines(manager.caller)} cross join lateral (
+        select bale.id from {access.bales(manager.caller)} where {bale_can_fill_line}
+        order by bale.first_day, bale.id limit {certificates_per_run}) oldest
+      where order_line.id = any({lines.map(line => line.id)})))
+    order by bale.first_day, bale.id
     """)
 }
 

@@ -81,6 +81,29 @@ test "a run stops at 100 certificates, and the next one carries on" {
   })
 }
 
+test "a run finds each line's oldest bales, among more than it can use" {
+  with_network(network => {
+    // Each of these is older than the one before, and the bale of PP is the newest of all.
+    pp_bale = created(network.bundle([network.buy(10, material: "pp")]))
+    _ = created(network.receive(pp_bale, 10))
+    for year in reverse 2000..2021 {
+      for month in reverse 1..6 {
+        slip_id = network.buy(10, purchased_on: "{year}-0{month}-01")
+        _ = created(network.receive(created(network.bundle([slip_id])), 10))
+      }
+    }
+
+    any_year = Wanted { grams: 5000, first_day: "2000-01-01" }
+    _ = created(network.order([Wanted { grams: 10, material: "pp" }]))
+    _ = created(network.order([Wanted { ..any_year, grams: 15 }, any_year]))
+    first = manager().post("/matching", "")
+    expect first.json_at("has_more") == "true"
+    expect List.filled_by(100, i => first.int_at("certificates.{i}.bale_id"))
+      == [pp_bale, 106, 105] + List.filled_by(97, i => 105 - i)
+    expect run_matching() == List.filled_by(7, i => (101 + i, 8 - i, 10))
+  })
+}
+
 fn numbers() -> List<Text?> {
   test_db.rows("select number from certificate order by 1").map(row => row[0])
 }

@@ -1,4 +1,4 @@
-// Decides how much of each bale goes to an order line. It reads and writes nothing.
+// Decides how much of each bale goes to each order line. It reads and writes nothing.
 import json { Json }
 import sql { Row }
 import time { Date }
@@ -96,4 +96,118 @@ pub proof fn no_gram_is_sold_twice(bale: Bale, first: Line, second: Line) {
   spec to_first = fill(first, [bale])[0]
   spec to_second = fill(second, [Bale { ..bale, certified_grams: to_first }])[0]
   claim to_first + to_second <= min(bale.purchased_grams, bale.accepted_grams else 0)
+}
+
+// The weight for one certificate. Its line and its bale are positions in the lists that were given.
+pub data Allotment { line: Size, bale: Size, grams: Grams }
+
+spec fn taken_from(allotments: [Allotment], bale: Int) -> Int {
+  allotments.sum(one => if one.bale == bale { one.grams } else { 0 })
+}
+
+spec fn given_to(allotments: [Allotment], line: Int) -> Int {
+  allotments.sum(one => if one.line == line { one.grams } else { 0 })
+}
+
+// Whether the line wants nothing more of the bale, or the bale has nothing more to give it.
+spec fn is_settled(lines: [Line], bales: [Bale], allotments: [Allotment], l: Int, b: Int) -> Bool {
+  require 0 <= l < lines.size, 0 <= b < bales.size
+
+  not meets(bales[b], lines[l])
+    or not supports(bales[b], taken_from(allotments, b) + 1)
+    or lines[l].filled_grams + given_to(allotments, l) >= lines[l].grams
+}
+
+// Whether these would be safe to certify, all together.
+spec fn is_sound(lines: [Line], bales: [Bale], allotments: [Allotment]) -> Bool {
+  // Each has some weight, from a bale that meets its line's conditions.
+  (every one in allotments {
+    one.line < lines.size
+      and one.bale < bales.size
+      and one.grams > 0
+      and meets(bales[one.bale], lines[one.line])
+  })
+    and (every b in 0..bales.size {
+      taken_from(allotments, b) == 0 or supports(bales[b], taken_from(allotments, b))
+    })
+    and (every l in 0..lines.size {
+      given_to(allotments, l) == 0
+        or lines[l].filled_grams + given_to(allotments, l) <= lines[l].grams
+    })
+}
+
+// Whether nobody jumps the queue. A bale goes to a line only if each earlier line that it fits is
+// full, and each earlier bale that fits the line is used up.
+spec fn is_in_turn(lines: [Line], bales: [Bale], allotments: [Allotment]) -> Bool {
+  every one in allotments {
+    one.line < lines.size
+      and one.bale < bales.size
+      and (every l in 0..one.line {
+        if meets(bales[one.bale], lines[l]) {
+          lines[l].filled_grams + given_to(allotments, l) >= lines[l].grams
+        }
+      })
+      and (every b in 0..one.bale {
+        if meets(bales[b], lines[one.line]) {
+          not supports(bales[b], taken_from(allotments, b) + 1)
+        }
+      })
+  }
+}
+
+// Plans a run of up to `limit` certificates. Each line in turn takes from what the earlier ones
+// left.
+pub fn plan(lines: [Line], bales: [Bale], limit: Size) -> List<Allotment> {
+  claim result.size <= limit
+  claim is_sound(lines, bales, result)
+  claim is_in_turn(lines, bales, result)
+
+  // Short of the limit, no line is left wanting while a bale that fits it has a gram to give.
+  claim if result.size < limit {
+    every l in 0..lines.size {
+      every b in 0..bales.size { is_settled(lines, bales, result, l, b) }
+    }
+  }
+
+  var allotments = List<Allotment>(), left = copy bales
+  for l, line in lines {
+    invariant allotments.size <= limit and is_sound(lines, bales, allotments)
+    invariant is_in_turn(lines, bales, allotments) and is_left(bales, allotments, left)
+    invariant every later in l..lines.size { given_to(allotments, later) == 0 }
+    invariant every k in 0..l {
+      every j in 0..bales.size { is_settled(lines, bales, allotments, k, j) }
+    }
+
+    spec start = left
+    taken = fill(line, left)
+    for b, grams in taken {
+      invariant allotments.size <= limit and is_sound(lines, bales, allotments)
+      invariant is_in_turn(lines, bales, allotments) and is_left(bales, allotments, left)
+      invariant every later in l + 1..lines.size { given_to(allotments, later) == 0 }
+      invariant every k in 0..l {
+        every j in 0..bales.size { is_settled(lines, bales, allotments, k, j) }
+      }
+
+      invariant given_to(allotments, l) == taken[..b].sum()
+      invariant every j in 0..bales.size {
+        left[j].certified_grams == start[j].certified_grams + if j < b { taken[j] } else { 0 }
+      }
+
+      if grams == 0 { continue }
+      if allotments.size == limit { return allotments }
+
+      allotments.push(Allotment { line: l, bale: b, grams })
+      left[b].certified_grams += grams
+    }
+  }
+
+  allotments
+}
+
+// Whether `left` is the bales, with these allotments certified.
+spec fn is_left(bales: [Bale], allotments: [Allotment], left: [Bale]) -> Bool {
+  left.size == bales.size and every b in 0..bales.size {
+    left[b].certified_grams == bales[b].certified_grams + taken_from(allotments, b)
+      and left[b] == Bale { ..bales[b], certified_grams: left[b].certified_grams }
+  }
 }

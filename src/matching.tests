@@ -47,3 +47,15 @@ test "a bale that misses any one condition gives nothing" {
 
   expect fill(line_of(100), [misfit, bale]) == [0, 60]
 }
+
+fn planned(lines: [Line], bales: [Bale], limit: Size) -> List<(Int, Int, Int)> {
+  plan(lines, bales, limit).map(one => (Int(one.line), Int(one.bale), Int(one.grams)))
+}
+
+test "each line of a run takes from what the earlier ones left, up to the run's limit" {
+  lines = [line_of(100), Line { ..line_of(100), material: :pp }, line_of(100)]
+  bales = [bale_of(60, 60), bale_of(90, 70), bale_of(60, none)]
+  expect planned(lines, bales, 9) == [(0, 0, 60), (0, 1, 40), (2, 1, 30)]
+  expect planned(lines, bales, 2) == [(0, 0, 60), (0, 1, 40)]
+  expect planned(lines, [], 9).is_empty() and planned([], bales, 9).is_empty()
+}
