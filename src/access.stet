@@ -218,10 +218,12 @@ pub Certificates is row_ids.Table {
   fn column() -> row_ids.Column { Certificates.whole().ids_in("number") }
 }
 
-pub fn certificates(caller: Caller) -> Writable<Certificates> {
+pub fn writable_certificates(_: Manager) -> Writable<Certificates> { Certificates.rows() }
+
+pub fn certificates(caller: Caller) -> sql.Rows<Certificates> {
   match caller.role {
-    :manager => Certificates.rows()
-    :sponsor => Certificates.rows().restrict_to("sponsor_id = {caller.id}")
+    :manager => Certificates.rows().read_only()
+    :sponsor => Certificates.rows().where("sponsor_id = {caller.id}").read_only()
     :kiosk | :recycler => fail error.forbidden()
   }
 }
@@ -229,7 +231,8 @@ pub fn certificates(caller: Caller) -> Writable<Certificates> {
 pub type Bonuses {}
 Bonuses is tables.Shared { name = "bonus" }
 
-pub fn bonuses(_: Manager) -> Writable<Bonuses> { Bonuses.rows() }
+pub fn bonuses(_: Manager) -> sql.Rows<Bonuses> { Bonuses.rows().read_only() }
+pub fn writable_bonuses(_: Manager) -> Writable<Bonuses> { Bonuses.rows() }
 
 pub type Payouts {}
 Payouts is tables.Shared { name = "payout" }
@@ -239,4 +242,5 @@ pub Payouts is row_ids.Table {
   fn column() -> row_ids.Column { Payouts.whole().ids_in("id") }
 }
 
-pub fn payouts(_: Manager) -> Writable<Payouts> { Payouts.rows() }
+pub fn payouts(_: Manager) -> sql.Rows<Payouts> { Payouts.rows().read_only() }
+pub fn writable_payouts(_: Manager) -> Writable<Payouts> { Payouts.rows() }

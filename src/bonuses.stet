@@ -49,7 +49,7 @@ pub fn award(edit tx: Tx, manager: Manager, certificate: Certificate) {
 
   shares = bonus.shares(certificate.bonus_kobo, sellers.map(seller => seller.sold_grams))
   _ = tx.insert_all(
-    access.bonuses(manager),
+    access.writable_bonuses(manager),
     List.filled_by(sellers.size, i => NewBonus {
       certificate_number: certificate.number.value,
       collector_id: sellers[i].collector_id,

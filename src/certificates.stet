@@ -78,7 +78,7 @@ pub fn withdraw_for_voided_receipt(edit tx: Tx, manager: Manager, bale_id: Int) 
 // the order line.
 fn withdraw(edit tx: Tx, manager: Manager, which: sql.Where<Certificates>, reason: Str) {
   withdrawn = tx.execute_all<Certificate>("""
-    update {access.certificates(manager.caller).where(which)}
+    update {access.writable_certificates(manager).where(which)}
     set status = 'withdrawn', withdrawn_at = now(), withdrawal_reason = {reason}
     where status = 'in_force' returning *
     """)

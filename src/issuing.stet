@@ -108,7 +108,7 @@ fn issue(
   bale: FreeBale,
   grams: Grams,
 ) -> Certificate {
-  (rows, evidence) = (access.certificates(manager.caller), bale.evidence)
+  (rows, evidence) = (access.writable_certificates(manager), bale.evidence)
   certificate = row.required(tx.execute_one<Certificate>("""
     insert into {rows} (number, grams, sponsor_id, order_id, line_id, bale_id, receipt_id,
       material, area_id, first_day, last_day, purchased_grams, accepted_grams, bonus_kobo)

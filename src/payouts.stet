@@ -61,13 +61,19 @@ data NewPayout is Json { collector_id: Int, reference: Reference, kobo: Int wher
 
 // The manager records a payout before handing the money over, so a refusal comes in time.
 fn add_payout(manager: Manager, edit tx: Tx, new: NewPayout) -> Created<Payout> {
+  claim if succeeds {
+    any balance_of(_, _, id) returned balance {
+      id == new.collector_id and new.kobo <= balance.earned_kobo - balance.paid_kobo
+    }
+  }
+
   if not collectors.exists(edit tx, manager.caller, new.collector_id) {
     fail fields.invalid("collector_id", "There's no such collector.")
   }
 
   owed_kobo = balance_of(edit tx, manager, new.collector_id).owed_kobo
   payout = tx.execute_one<Payout>("""
-    insert into {access.payouts(manager)} (collector_id, reference, kobo)
+    insert into {access.writable_payouts(manager)} (collector_id, reference, kobo)
     values ({new.collector_id}, {new.reference}, {new.kobo}) on conflict do nothing returning *
     """)
     else fail error.conflict("That payout is already recorded.", code: "reference_taken")
