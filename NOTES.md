@@ -5,6 +5,7 @@
 - **How large is a bonus?** The spec doesn't say. Here each order line has a rate per kilogram, and a certificate's bonus is shared by the weight that each collector sold into the bale.
 - **Does a bale that was collected partly outside a line's period count in part?** Here it doesn't count at all, since nobody can say whose plastic the recycler accepted.
 - **Should matching run by itself?** Here the manager starts each run. That leaves time to void a doubtful receipt, and to deal with the cause of a withdrawal before the same weight is certified again.
+- **May a party know how busy the network is?** Ids are counted across the whole network, so from the gaps in their own, a kiosk, a recycler or a sponsor can tell how many slips, bales, receipts or orders others have had, though not whose or what they say. Certificate numbers have to work that way. If the other counts are private, those ids should be random.
 
 ## Rules that must always hold
 1. A bale never backs more weight than the kiosk bought or the recycler accepted, and backs nothing until it has a receipt.
@@ -22,12 +23,14 @@
 - A recycler may accept nothing, or more than was purchased.
 - A slip's reference is used once by its kiosk, a receipt's by its recycler, an order's by its sponsor and a payout's by the network, whatever its case. Voiding or canceling frees it.
 - Evidence is never edited. A wrong slip or receipt is voided and entered again. A slip can't be voided while it's in a bale, and a bale can't be unbundled while it has a receipt.
+- An order's lines are never edited either, and nor is an account's role. A wrong order is canceled and entered again.
 - An unbundled bale keeps its weight and days on record, but not the list of its slips.
 - Voiding a receipt withdraws its certificates. Canceling an order withdraws none.
 - Voiding, unbundling, canceling or withdrawing a second time succeeds and changes nothing.
 - Spare kobo of a bonus go to the collectors who lost most by rounding, and on a tie to whoever was registered first.
 - A bonus is withdrawn with its certificate. If it was already paid, the collector's balance may go negative, and later bonuses make that up first.
 - A payout is a record of money that's handed over elsewhere, and can't be undone.
+- A bale's kiosk and recycler see how much of it is certified, but not for whom. A sponsor sees both weights of each bale that their certificates are from.
 - All kiosks share one register of collectors' names, and see every recycler's name.
 - `ADMIN_TOKEN` can't be revoked by a route. Change the setting.
 - The most that's accepted: 10 tonnes and ₦100 million on a slip, 1,000 slips in a bale, 100 lines in an order, a million tonnes on a line or a receipt, and a bonus of ₦10,000 a kilogram.
