@@ -10,7 +10,7 @@ import ./scene {
 with scenarios
 
 // A kiosk, a recycler and a sponsor who deal only with each other, and have one of every record.
-fn set_up_parties(name: Str) -> Customer {
+fn set_up_parties(name: Str, spare_slips: Int) -> Customer {
   area_id = add_area("{name}'s area")
   network = Network {
     area_id,
@@ -20,10 +20,9 @@ fn set_up_parties(name: Str) -> Customer {
   }
 
   collector_id = created(network.kiosk.client.post("/collectors", named("{name}'s collector")))
-
-  // The test makes its own bales from a kiosk's first slips, so those have to be loose.
-  for _ in 0..3 { _ = network.buy(1000, collector_id) }
+  for _ in 0..spare_slips { _ = network.buy(1000, collector_id) }
   bale_ids = List.filled_by(3, _ => created(network.bundle([network.buy(1000, collector_id)])))
+  _ = network.buy(1000, collector_id)
   for i in 0..2 {
     _ = created(network.receive(bale_ids[i], 800, reference: "{name}-{i}"))
   }
@@ -33,10 +32,30 @@ fn set_up_parties(name: Str) -> Customer {
   _ = created(network.order([Wanted { area_id, grams: 1600 }], reference: "{name}-order"))
   expect run_matching().size == 2
 
-  (kiosk, recycler, sponsor) =
-    (network.kiosk.client, network.recycler.client, network.sponsor.client)
   Customer {
-    people: [kiosk, recycler, sponsor],
+    people: [copy network.kiosk.client, copy network.recycler.client, copy network.sponsor.client],
+    staff: [manager()],
+    staff_only: [
+      "/accounts/*",
+      "POST /areas",
+      "POST /receipts/:id/void",
+      "POST /orders/*",
+      "POST /matching",
+      "POST /certificates/*",
+      "/bonuses",
+      "/payouts",
+      "/collectors/:id/balance",
+    ],
+  }
+}
+
+// The access test makes its own bales from a kiosk's first slips, so those have to be loose. They
+// would make the request search take twice as long.
+fn set_up_roles(name: Str) -> Customer {
+  parties = set_up_parties(name, spare_slips: 3)
+  (kiosk, recycler, sponsor) = (parties.people[0], parties.people[1], parties.people[2])
+  Customer {
+    ..copy parties,
     staff: [manager(), add_party("{name}'s deputy", "manager").client],
 
     // Each role is kept to its own routes, so one that's added later starts out closed to it.
@@ -55,24 +74,13 @@ fn set_up_parties(name: Str) -> Customer {
       ([kiosk, recycler, sponsor], "select * from certificate"),
       ([kiosk, recycler, sponsor], "select * from order_line"),
     ],
-    staff_only: [
-      "/accounts/*",
-      "POST /areas",
-      "POST /receipts/:id/void",
-      "POST /orders/*",
-      "POST /matching",
-      "POST /certificates/*",
-      "/bonuses",
-      "/payouts",
-      "/collectors/:id/balance",
-    ],
   }
 }
 
 // This finds each route by itself, and fails if one party can see or change another's records.
 test "each route keeps parties apart" {
   set_time_limit(5m)
-  access_test.run(with_server, set_up_parties, read_rows: test_db.rows, except: [
+  access_test.run(with_server, set_up_roles, read_rows: test_db.rows, except: [
     // The whole network shares its areas, and kiosks share its collectors and recyclers.
     :shared_reply("GET /areas"),
     :shared("/collectors"),
@@ -86,5 +94,5 @@ test "no sequence of requests breaks one of the database's rules, or gets a 500"
   seed: request_search.Seed,
 ) {
   set_time_limit(5m)
-  request_search.run(with_server, seed, set_up_parties, requests: 250)
+  request_search.run(with_server, seed, name => set_up_parties(name, spare_slips: 0), requests: 250)
 }
