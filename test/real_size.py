@@ -1,10 +1,12 @@
 #!/usr/bin/env python3
 """Runs two copies of the built server on one database, and sends them the largest requests that the
 limits allow, and then a busy day's work from several callers at once."""
+import contextlib
 import itertools
 import json
 import os
 import subprocess
+import threading
 import time
 import urllib.error
 import urllib.request
@@ -48,6 +50,16 @@ def all_pages(path):
         page = call(MANAGER, f"{path}&after={page['next']}")
         items += page["items"]
     return items
+
+
+def match_all():
+    """Runs the matching until nothing is left, and returns the certificates that it issued."""
+    certificates = []
+    while True:
+        run = call(MANAGER, "/matching", {})
+        certificates += run["certificates"]
+        if not run["has_more"]:
+            return certificates
 
 
 def wait_until_ready(port):
@@ -95,13 +107,32 @@ class Network:
         })
 
 
+@contextlib.contextmanager
+def kiosk_at_work(network):
+    """Meanwhile, small bales that nobody has ordered are delivered, a few in each second."""
+    is_closed = threading.Event()
+
+    def work():
+        while not is_closed.wait(0.2):
+            network.deliver([network.buy(network.collector_ids[0], "ldpe", 500)], 400)
+
+    with ThreadPoolExecutor(1) as pool:
+        working = pool.submit(work)
+        try:
+            yield
+        finally:
+            is_closed.set()
+        working.result()
+
+
 def largest_requests(network):
     """One bale of 1000 collectors' heaviest slips fills 100 lines, with 100,000 bonuses."""
     slip_ids = in_parallel(lambda who: network.buy(who, "pet", 10**7), network.collector_ids)
     receipt = timed("the largest bale", lambda: network.deliver(slip_ids, 10**12))
     timed("the largest order", lambda: network.order("pet", [10**8] * 99 + [10**12]))
-    run = timed("the largest run", lambda: call(MANAGER, "/matching", {}))
-    assert [one["grams"] for one in run["certificates"]] == [10**8] * 100 and not run["has_more"]
+    with kiosk_at_work(network):
+        certificates = timed("matching them", match_all)
+    assert [one["grams"] for one in certificates] == [10**8] * 100
 
     balance = f"/collectors/{network.collector_ids[0]}/balance"
     assert call(MANAGER, balance)["owed_kobo"] == 10**10
@@ -125,8 +156,7 @@ def busy_day(network):
             call(MANAGER, "/matching", {})
 
     timed("a busy day", lambda: in_parallel(deliver_and_match, range(300)))
-    while call(MANAGER, "/matching", {})["has_more"]:
-        pass
+    match_all()
 
     certificates = all_pages("/certificates?limit=100")
     assert [one["number"] for one in certificates] == list(range(1, len(certificates) + 1))
