@@ -1,6 +1,7 @@
 #!/usr/bin/env python3
-"""Runs two copies of the built server on one database, and sends them the largest requests that the
-limits allow, and then a busy day's work from several callers at once."""
+"""Runs two copies of the built server on one database. It sends them the largest requests that the
+limits allow while a kiosk is at work, since a long transaction can lose to short ones every time,
+and then a busy day's work from several callers at once."""
 import contextlib
 import itertools
 import json
@@ -130,8 +131,7 @@ def largest_requests(network):
     slip_ids = in_parallel(lambda who: network.buy(who, "pet", 10**7), network.collector_ids)
     receipt = timed("the largest bale", lambda: network.deliver(slip_ids, 10**12))
     timed("the largest order", lambda: network.order("pet", [10**8] * 99 + [10**12]))
-    with kiosk_at_work(network):
-        certificates = timed("matching them", match_all)
+    certificates = timed("matching them", match_all)
     assert [one["grams"] for one in certificates] == [10**8] * 100
 
     balance = f"/collectors/{network.collector_ids[0]}/balance"
@@ -178,7 +178,8 @@ def main():
             wait_until_ready(port)
 
         network = Network()
-        largest_requests(network)
+        with kiosk_at_work(network):
+            largest_requests(network)
         busy_day(network)
     finally:
         for server in servers:
