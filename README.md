@@ -63,7 +63,7 @@ Weights are whole grams, and money is whole kobo. A material is `pet`, `hdpe`, `
 | `POST /orders` | manager | `sponsor_id`, `reference`, `lines`, as above |
 | `GET /orders`, `/orders/:id` | sponsor, manager | `status` (**`unfilled`**, `filled` or `canceled`) |
 | `POST /orders/:id/cancel` | manager | |
-| `POST /matching` | manager | Issues up to 100 certificates. Call it again while `has_more` is true |
+| `POST /matching` | manager | Issues up to 100 certificates, or fewer if their bales have over 50 collectors. Call it again while `has_more` is true |
 | `GET /certificates`, `/certificates/:number` | sponsor, manager | `status` (`in_force` or `withdrawn`), `order_id`, `bale_id` |
 | `POST /certificates/:number/withdraw` | manager | `reason`, which the sponsor sees |
 | `GET /bonuses` | manager | `certificate_number`, `collector_id` |

@@ -17,8 +17,11 @@ pub fn add_routes(edit router: http.Router<Text>) {
   router.change("POST /matching", issue_certificates)
 }
 
-// This keeps a run's transaction short, however much is waiting.
+// These keep a run's transaction short, however much is waiting. A run conflicts with any kiosk
+// that bundles meanwhile, and other writes only wait for it if it takes under two seconds. A longer
+// one would lose every time.
 const certificates_per_run = 100
+const shares_per_run = 5000
 
 data Run is Json { certificates: List<Certificate>, has_more: Bool }
 
@@ -33,33 +36,60 @@ data OpenLine is Row {
 data FreeBale is Row { id: Int, receipt_id: Int, evidence: matching.Bale }
 
 fn issue_certificates(manager: Manager, edit tx: Tx) -> Run {
-  // A run issues all that's planned for the lines and bales that it found, and nothing else.
-  claim before issue(_, _, line, bale, grams) {
-    any bales_for(_, _, lines) returned bales {
-      planned = plan_for(lines, bales)
-      planned.get(issue.calls.size) is some(one)
-        and (line, bale, grams) == (lines[one.line], bales[one.bale], one.grams)
-    }
-  }
-
-  claim bales_for.calls.size <= 1
-  claim if succeeds {
-    any bales_for(_, _, lines) returned bales { issue.calls.size == plan_for(lines, bales).size }
+  // A run carries out one plan, for the lines and bales that it found, and with room for at least
+  // one certificate.
+  claim issue_planned.calls.size <= 1
+  claim if succeeds { issue_planned returned _ }
+  claim before issue_planned(_, _, lines, bales, limit) {
+    limit >= 1 and any bales_for(_, _, asked) returned found { asked == lines and found == bales }
   }
 
   lines = fillable_lines(edit tx, manager, certificates_per_run)
   bales = bales_for(edit tx, manager, lines)
-  var issued = List<Certificate>()
-  for one in plan_for(lines, bales) {
-    issued.push(issue(edit tx, manager, lines[one.line], bales[one.bale], one.grams))
-  }
-
+  next_bale_ids = plan_for(lines, bales, certificates_per_run).map(one => bales[one.bale].id)
+  limit = limit_for(edit tx, manager, next_bale_ids)
+  issued = issue_planned(edit tx, manager, lines, bales, limit)
   Run { certificates: issued, has_more: not fillable_lines(edit tx, manager, 1).is_empty() }
 }
 
-fn plan_for(lines: [OpenLine], bales: [FreeBale]) -> List<matching.Allotment> {
+fn issue_planned(
+  edit tx: Tx,
+  manager: Manager,
+  lines: [OpenLine],
+  bales: [FreeBale],
+  limit: Size,
+) -> List<Certificate> {
+  // It issues all that's planned, and nothing else.
+  claim if succeeds { issue.calls.size == plan_for(lines, bales, limit).size }
+  claim before issue(_, _, line, bale, grams) {
+    plan_for(lines, bales, limit).get(issue.calls.size) is some(one)
+      and (line, bale, grams) == (lines[one.line], bales[one.bale], one.grams)
+  }
+
+  var issued = List<Certificate>()
+  for one in plan_for(lines, bales, limit) {
+    issued.push(issue(edit tx, manager, lines[one.line], bales[one.bale], one.grams))
+  }
+
+  issued
+}
+
+fn plan_for(lines: [OpenLine], bales: [FreeBale], limit: Size) -> List<matching.Allotment> {
   (terms, evidence) = (lines.map(line => line.terms), bales.map(bale => bale.evidence))
-  matching.plan(terms, evidence, certificates_per_run)
+  matching.plan(terms, evidence, limit)
+}
+
+// Returns how many certificates one run may issue from these bales. Each saves a share of its bonus
+// for every collector who sold into its bale.
+fn limit_for(edit tx: Tx, manager: Manager, bale_ids: [Int]) -> Size {
+  claim if succeeds { 1 <= result <= certificates_per_run }
+
+  sellers = tx.all<Int>("""
+    select count(distinct collector_id) from {access.slips(manager.caller)}
+    where bale_id = any({bale_ids}) group by bale_id
+    """)
+
+  (shares_per_run / (sellers.max() else 1)).clamp(1, certificates_per_run)
 }
 
 const bale_can_fill_line: Sql = """

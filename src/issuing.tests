@@ -81,6 +81,21 @@ test "a run stops at 100 certificates, and the next one carries on" {
   })
 }
 
+test "a run stops short of 5000 shares, and the next one carries on" {
+  with_network(network => {
+    for n in 3..=51 {
+      _ = created(manager().post("/collectors", scene.named("Collector {n}")))
+    }
+
+    crowded = created(network.bundle(List.filled_by(51, i => network.buy(100, i + 1))))
+    _ = created(network.receive(crowded, 5100))
+    _ = created(network.order(List.filled(100, Wanted { grams: 1 })))
+    first = manager().post("/matching", "")
+    expect first.int_at("certificates.size") == 98 and first.json_at("has_more") == "true"
+    expect run_matching() == [(99, crowded, 1), (100, crowded, 1)]
+  })
+}
+
 test "a run finds each line's oldest bales, among more than it can use" {
   with_network(network => {
     // Each of these is older than the one before, and the bale of PP is the newest of all.

@@ -26,7 +26,8 @@ import ./slips
 // No route, even a later one, can go around the functions whose claims say what may be certified
 // and paid.
 claim never uses access.writable_certificates except [issuing.issue, certificates.withdraw]
-claim never uses issuing.issue except [issuing.issue_certificates]
+claim never uses issuing.issue except [issuing.issue_planned]
+claim never uses issuing.issue_planned except [issuing.issue_certificates]
 claim never uses access.writable_bonuses except [bonuses.award]
 claim never uses bonuses.award except [issuing.issue]
 claim never uses access.writable_payouts except [payouts.add_payout]
