@@ -167,6 +167,20 @@ def busy_day(network):
     assert list(by_bale.values()) == [800] * 300
 
 
+def most_divided_bale(network):
+    """One bale fills 12,000 small lines, and then its receipt is voided."""
+    receipt = network.deliver([network.buy(network.collector_ids[0], "pvc", 10**7)], 10**7)
+    orders = [network.order("pvc", [100] * 100) for _ in range(120)]
+    assert len(timed("matching 12,000 lines", match_all)) == 12_000
+
+    void = f"/receipts/{receipt['id']}/void"
+    timed("withdrawing them at once", lambda: call(MANAGER, void, {"reason": "forged"}))
+    assert call(MANAGER, f"/bales/{receipt['bale_id']}")["certified_grams"] == 0
+    for order in orders:
+        lines = call(MANAGER, f"/orders/{order['id']}")["lines"]
+        assert [line["filled_grams"] for line in lines] == [0] * 100
+
+
 def main():
     servers = []
     try:
@@ -181,6 +195,7 @@ def main():
         with kiosk_at_work(network):
             largest_requests(network)
         busy_day(network)
+        most_divided_bale(network)
     finally:
         for server in servers:
             server.terminate()
