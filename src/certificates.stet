@@ -83,20 +83,24 @@ fn withdraw(edit tx: Tx, manager: Manager, which: sql.Where<Certificates>, reaso
     where status = 'in_force' returning *
     """)
 
-  for certificate in withdrawn {
-    add_to_totals(edit tx, manager, certificate, -certificate.grams)
-  }
+  update_totals(edit tx, manager, withdrawn)
 }
 
-// A bale and an order line each keep the total of their certificates that are in force.
-pub fn add_to_totals(edit tx: Tx, manager: Manager, certificate: Certificate, grams: Int) {
-  tx.must_change("""
-    update {access.bales(manager.caller)} set certified_grams = certified_grams + {grams}
-    where id = {certificate.bale_id}
+// A bale and an order line each keep the total of their certificates that are in force. Pass all
+// that have changed at once, since a row takes longer to update each time in one transaction.
+pub fn update_totals(edit tx: Tx, manager: Manager, changed: [Certificate]) {
+  in_force = access.certificates(manager.caller).where("status = 'in_force'")
+  tx.execute("""
+    update {access.bales(manager.caller)}
+    set certified_grams = (select coalesce(sum(certificate.grams), 0) from {in_force}
+      where certificate.bale_id = bale.id)
+    where id = any({changed.map(one => one.bale_id)})
     """)
 
-  tx.must_change("""
-    update {access.order_lines(manager.caller)} set filled_grams = filled_grams + {grams}
-    where id = {certificate.line_id}
+  tx.execute("""
+    update {access.order_lines(manager.caller)}
+    set filled_grams = (select coalesce(sum(certificate.grams), 0) from {in_force}
+      where certificate.line_id = order_line.id)
+    where id = any({changed.map(one => one.line_id)})
     """)
 }

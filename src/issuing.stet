@@ -71,6 +71,7 @@ fn issue_planned(
     issued.push(issue(edit tx, manager, lines[one.line], bales[one.bale], one.grams))
   }
 
+  certificates.update_totals(edit tx, manager, issued)
   issued
 }
 
@@ -149,7 +150,6 @@ fn issue(
     returning *
     """))
 
-  certificates.add_to_totals(edit tx, manager, certificate, grams)
   bonuses.award(edit tx, manager, certificate)
   certificate
 }
