@@ -1,3 +1,5 @@
+import tasks
+import unicode
 import server/scenarios { anonymous }
 import ./scene { is_conflict, manager, named, with_server }
 
@@ -19,5 +21,35 @@ test "an area isn't added again when its accents are typed in another way" {
     expect manager().post("/areas", named("\u{1eb8}\u{300}p\u{1eb9}\u{301}")).status() == 201
     again = manager().post("/areas", named("E\u{323}\u{300}pe\u{323}\u{301}"))
     expect is_conflict(again, "name_taken")
+  })
+}
+
+// Returns each mix of case, accents, spaces and invisible characters that reads as this name does.
+fn spellings_of(name: Str) -> List<Text> {
+  [unicode.lower(name), unicode.upper(name)]
+    .flat_map(text => [unicode.nfc(text), unicode.nfd(text)])
+    .flat_map(text => [" ", "  ", "\u{a0}", "\t", " \u{200b} "].map(gap => text.replace(" ", gap)))
+    .flat_map(text => ["", "\u{200b}", "\u{feff}", "\u{200e}"].map(unseen => unseen + text))
+}
+
+test "names that read alike are one area, and those that don't are separate ones" {
+  with_server(() => {
+    for name in ["Lagos Island", "Òkè Ọdàn", "Okè Ọdàn", "Oke Odan", "Oke Odan 2"] {
+      expect manager().post("/areas", named(name)).text_at("name") == name
+      for spelling in spellings_of(name) {
+        expect is_conflict(manager().post("/areas", named(spelling)), "name_taken")
+      }
+    }
+  })
+}
+
+test "when two spellings are added at once, only one is kept" {
+  with_server(() => {
+    names = ["Lagos Island", "Lagos  Island"]
+    statuses = simulate(only: [], () => tasks.map_index(2, i => {
+      manager().post("/areas", named(names[i])).status()
+    }))
+
+    expect statuses.sorted() == [201, 409]
   })
 }
