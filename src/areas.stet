@@ -2,6 +2,7 @@
 import error
 import json { Json }
 import sql { Row }
+import unicode
 import server/db { Page, Tx }
 import server/http { Created, SignedIn }
 import server/row_ids { Id }
@@ -24,11 +25,27 @@ pub fn exists(edit tx: Tx, id: Int) -> Bool { tx.find<Area>(access.areas(), id) 
 
 data NewArea is Json { name: Name }
 
+// An order is only filled from its own area, so two areas mustn't have names that read alike.
 fn add_area(manager: Manager, edit tx: Tx, new: NewArea) -> Created<Area> {
-  added = tx.execute_one<Area>("""
-    insert into {access.managed_areas(manager)} (name) values ({new.name})
-    on conflict do nothing returning *
-    """)
+  (areas, key) = (access.managed_areas(manager), name_key(new.name))
+  if tx.all<Text>("select name from {areas}").any(name => name_key(name) == key) {
+    fail name_taken()
+  }
 
-  Created(added else fail error.conflict("There's an area of that name.", code: "name_taken"))
+  added = tx.execute_one<Area>(
+    "insert into {areas} (name) values ({new.name}) on conflict do nothing returning *"
+  )
+
+  Created(added else fail name_taken())
+}
+
+fn name_taken() -> error.Error {
+  error.conflict("There's an area of that name.", code: "name_taken")
+}
+
+// Names have the same key if they differ only in case, in how their accents were typed, in the
+// spaces between their words, or by characters that can't be seen.
+fn name_key(name: Str) -> Text {
+  visible = unicode.split_where(name, c => unicode.is_default_ignorable(c)).join("")
+  unicode.name_key(unicode.words(visible).join(" "))
 }
