@@ -319,6 +319,18 @@ test "the database refuses to change a bonus, even as it's withdrawn or afterwar
   })
 }
 
+test "the database refuses to add a share to an earlier certificate, even one of no kobo" {
+  with_certificates(_ => {
+    for number in [1, 2] {
+      for sold_grams in [-1, 0, 1, 1000] {
+        expect_refused("shares_cover_the_bale", [
+          "insert into bonus values ({number}, 2, {sold_grams}, 0)",
+        ])
+      }
+    }
+  })
+}
+
 test "the database refuses to give an account another role, or to move a kiosk" {
   with_certificates(network => {
     kiosk = scene.add_kiosk("Bola", network.area_id)
