@@ -439,5 +439,15 @@ pub Migrations is db.Schema {
       "account",
       "(new.id, new.role) = (old.id, old.role) and new.area_id is not distinct from old.area_id",
     ),
+
+    // A certificate's first shares account for its whole bale, so there's no room for a later one.
+    db_rules.always(
+      "shares_cover_the_bale",
+      "certificate",
+      """
+        purchased_grams = (select case when min(sold_grams) > 0 then sum(sold_grams) end from bonus
+          where certificate_number = certificate.number)
+        """,
+    ),
   ]
 }
