@@ -155,12 +155,22 @@ spec fn is_in_turn(lines: [Line], bales: [Bale], allotments: [Allotment]) -> Boo
   }
 }
 
+// Whether they're listed by line and then by bale, with no pair twice. Each certificate's bonus is
+// rounded down, so collectors would lose by having a weight split among several.
+spec fn is_listed_once(allotments: [Allotment]) -> Bool {
+  every i in 1..allotments.size {
+    (earlier, later) = (allotments[i - 1], allotments[i])
+    earlier.line < later.line or (earlier.line == later.line and earlier.bale < later.bale)
+  }
+}
+
 // Plans a run of up to `limit` certificates. Each line in turn takes from what the earlier ones
 // left.
 pub fn plan(lines: [Line], bales: [Bale], limit: Size) -> List<Allotment> {
   claim result.size <= limit
   claim is_sound(lines, bales, result)
   claim is_in_turn(lines, bales, result)
+  claim is_listed_once(result)
 
   // Short of the limit, no line is left wanting while a bale that fits it has a gram to give.
   claim if result.size < limit {
@@ -173,6 +183,7 @@ pub fn plan(lines: [Line], bales: [Bale], limit: Size) -> List<Allotment> {
   for l, line in lines {
     invariant allotments.size <= limit and is_sound(lines, bales, allotments)
     invariant is_in_turn(lines, bales, allotments) and is_left(bales, allotments, left)
+    invariant is_listed_once(allotments) and every one in allotments { one.line < l }
     invariant every later in l..lines.size { given_to(allotments, later) == 0 }
     invariant every k in 0..l {
       every j in 0..bales.size { is_settled(lines, bales, allotments, k, j) }
@@ -188,6 +199,8 @@ pub fn plan(lines: [Line], bales: [Bale], limit: Size) -> List<Allotment> {
         every j in 0..bales.size { is_settled(lines, bales, allotments, k, j) }
       }
 
+      invariant is_listed_once(allotments)
+      invariant every one in allotments { one.line < l or (one.line == l and one.bale < b) }
       invariant given_to(allotments, l) == taken[..b].sum()
       invariant every j in 0..bales.size {
         left[j].certified_grams == start[j].certified_grams + if j < b { taken[j] } else { 0 }
