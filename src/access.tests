@@ -1,6 +1,6 @@
 import server/access_test { Customer }
 import server/request_search
-import server/scenarios
+import server/scenarios { TestClient }
 import server/test_db
 import ./scene {
   Network, Wanted, add_area, add_kiosk, add_party, because, created, manager, named, run_matching,
@@ -49,11 +49,23 @@ fn set_up_parties(name: Str, spare_slips: Int) -> Customer {
   }
 }
 
+// The access test only tries `after` on a list where it has seen that work.
+fn page_shared_lists(name: Str, kiosk: TestClient) {
+  _ = add_area("{name}'s other area")
+  _ = add_party("{name}'s other mill", "recycler")
+  _ = created(kiosk.post("/collectors", named("{name}'s other collector")))
+  for path in ["/areas", "/collectors", "/recyclers"] {
+    next = kiosk.get("{path}?limit=1").text_at("next")
+    expect kiosk.get("{path}?after={next}").status() == 200
+  }
+}
+
 // The access test makes its own bales from a kiosk's first slips, so those have to be loose. They
 // would make the request search take twice as long.
 fn set_up_roles(name: Str) -> Customer {
   parties = set_up_parties(name, spare_slips: 3)
   (kiosk, recycler, sponsor) = (parties.people[0], parties.people[1], parties.people[2])
+  page_shared_lists(name, kiosk)
   Customer {
     ..copy parties,
     staff: [manager(), add_party("{name}'s deputy", "manager").client],

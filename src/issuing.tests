@@ -55,6 +55,22 @@ test "a bale fills only a line of its material and area, whose period covers all
   })
 }
 
+test "each material fills only its own line, and its slips are only its own kiosk's" {
+  with_network(network => {
+    materials = ["pet", "hdpe", "pvc", "ldpe", "pp", "ps"]
+    rival = add_kiosk("Bola", network.area_id)
+    for material in materials.reversed() {
+      slip_id = network.buy(100, material: material)
+      expect rival.client.post("/slips/{slip_id}/void", "").status() == 404
+      _ = created(network.receive(created(network.bundle([slip_id])), 100))
+    }
+
+    _ = created(network.order(materials.map(material => Wanted { material, grams: 1000 })))
+    expect run_matching() == List.filled_by(6, i => (i + 1, 6 - i, 100))
+    expect rival.client.get("/slips").int_at("items.size") == 0
+  })
+}
+
 test "a certificate shows its evidence to its own sponsor" {
   with_network(network => {
     _ = network.deliver(1000, 800)
