@@ -5,6 +5,12 @@
 - **How large is a bonus?** The spec doesn't say. Here each order line has a rate per kilogram, and a certificate's bonus is shared by the weight that each collector sold into the bale.
 - **Does a bale that was collected partly outside a line's period count in part?** Here it doesn't count at all, since nobody can say whose plastic the recycler accepted.
 - **Should matching run by itself?** Here the manager starts each run. That leaves time to void a doubtful receipt, and to deal with the cause of a withdrawal before the same weight is certified again.
+- **Should an order that's canceled and entered again count what it already has?** Here it doesn't. If PO-1 for a tonne is filled, canceled and entered again, the sponsor ends up with two tonnes, and collectors with both bonuses, unless the manager withdraws the first certificates or enters only what's left. Canceling could withdraw them instead.
+- **Should the slips behind a withdrawn certificate stay traceable?** Here, once a receipt is voided, the bale's kiosk can unbundle it. After that nothing says which slips it held, though the certificate's shares still show each collector's weight. An audit of a forged bale may need that list.
+- **How late may a slip be entered?** Here a kiosk can date one on any day since 2000, and so choose which order's period it falls in. Only `recorded_at` shows that. There could be a limit, such as 30 days.
+- **Are A-1, A/1, A1 and A-01 one reference?** Here they're four, so the same paper can be entered again with other punctuation. Ignoring that would also confuse 1-12 with 11-2.
+- **How is a collector identified?** Here only by an id and a name, which needn't be unique and can't be corrected. A kiosk that picks the wrong Chidi gives the bonus to the wrong person. A phone or card number would prevent that.
+- **May a manager act as a kiosk or a recycler?** Here a manager issues every token, and so could use one to enter both slips and their receipt. The party would only notice that their own token had stopped working.
 - **May a party know how busy the network is?** Ids are counted across the whole network, so from the gaps in their own, a kiosk, a recycler or a sponsor can tell how many slips, bales, receipts or orders others have had, though not whose or what they say. Certificate numbers have to work that way. If the other counts are private, those ids should be random.
 
 ## Rules that must always hold
@@ -20,6 +26,7 @@
 - A bale holds one material from one kiosk, and its area is the kiosk's. A kiosk that moves needs a new account.
 - A slip can't be dated after today in Lagos, and no date is before 2000. A period includes its first and its last day.
 - A run serves orders in the order they were entered, and each line from the bales whose first slip is oldest. It doesn't hold a bale back for a later order that has no other.
+- A run stops at 100 certificates, or sooner if they could have more than 5,000 collectors' shares between them.
 - A certificate is for one bale and one line, and is issued even if the line is then only partly filled.
 - A recycler may accept nothing, or more than was purchased.
 - A slip's reference is used once by its kiosk, a receipt's by its recycler, an order's by its sponsor and a payout's by the network, whatever its case. Voiding or canceling frees it.

@@ -79,30 +79,32 @@ A list has up to 100 `items`. If it has a `next`, pass that as `after` for the f
 - It takes nothing from a bale with no receipt, and all of its certificates together never take a bale's certified weight past what was purchased or what was accepted.
 - A line gets only bales of its material and area whose first and last days are in its period, and no more weight than it still needs.
 - Nobody jumps the queue. A bale goes to a line only if each earlier line that it fits is full, and each earlier bale that fits the line is used up.
+- What one bale gives one line in a run is a single certificate, so its bonus is rounded down only once.
 - Unless the run reaches its limit, no line is left short while one of those bales could give it a gram.
 
 **Proved,** of a bonus's calculation (src/bonus.stet): it's the weight times the rate, rounded down to a kobo. Its shares add up to it exactly, none is negative, and each is less than a kobo from that collector's exact share by weight.
 
 **Proved,** of the routes, including any that are added later:
-- A run that succeeds has issued what was planned for the lines and bales that it found, and nothing else.
+- A run that succeeds has issued what was planned for the lines and bales that it found, and nothing else. Its limit is never less than one certificate.
 - A payout succeeds only if it's no more than the balance that it has just read for that collector.
 - Only a run and a withdrawal can write certificates, only a run bonuses, and only `POST /payouts` payouts. This trusts src/access.stet to offer no other way to write them.
 
-The proofs stop at the SQL. Finding the lines, bales, sellers and balances, handing them to those calculations in the right order, and saving the answers are only tested. No rule about the saved rows is proved. They're checked as the service runs.
+The proofs stop at the SQL. Finding the lines, bales, sellers and balances, choosing a run's limit, handing them to those calculations in the right order, and saving the answers are only tested. No rule about the saved rows is proved. They're checked as the service runs.
 
 **Checked by the database** at every commit, whichever route or program writes:
 - A bale's weight, material and days agree with its slips and its one receipt, which is from its own recycler. A slip is in at most one bale, and leaves it only if that's unbundled.
 - The certificates in force add up to no more than their bale supports, or than their line ordered. Each meets its line's conditions, and none is in force on a voided receipt.
 - Certificate numbers have no gaps, and a certificate is never deleted, renumbered or brought back.
-- A new certificate's bonus is at its line's rate, and it has a share for each collector who sold into its bale and for nobody else. The shares add up to the bonus, and each is less than a kobo from the exact one. A new payout is no more than the collector is owed.
+- A new certificate's bonus is at its line's rate, and it has a share for each collector who sold into its bale and for nobody else. The shares add up to the bonus, and each is less than a kobo from the exact one. No share can be added later. A new payout is no more than the collector is owed.
 - Slips, bales, receipts, order lines, shares and payouts are never deleted. What was entered on those, on an order or on a certificate is never edited, and nor is an account's role or area. Voiding, unbundling and canceling are final.
 
-Anyone who may alter the tables can turn those checks off.
+The database doesn't stop another program from adding a line to an earlier order, though no route does that. Anyone who may alter the tables can turn the checks off.
 
 **Only tested:**
 - Who may see and do what. Each route is tried by every role, and on another party's records.
 - That no reply or refusal to a kiosk, a recycler or a sponsor depends on dealings that they have no part in. Scenes are played with and without those, and the replies compared. Timing isn't compared, and a new record's id does show how many came before it (see NOTES.md).
 - That the oldest orders and bales come first, who gets a spare kobo, and the manager's lists. Random histories are compared with a plain model, down to each collector's share and balance.
-- Races, crashes and retries, and the largest requests on two copies of the built server.
+- That no two areas have names that read alike.
+- Races, crashes and retries. The largest requests are sent to two copies of the built server while a kiosk is at work.
 
 Nothing here can tell whether a kiosk's or a recycler's scale told the truth.

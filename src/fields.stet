@@ -10,7 +10,7 @@ pub type Name = Text
     "must be 1 to 100 characters, with no space at either end"
 
 // The number on a piece of paper, such as a slip or a receipt. The database compares these without
-// their case, and they have no spaces, so the same one can't be entered twice in two spellings.
+// their case, and they have no spaces. Hyphens and slashes count, so A-1 isn't A1.
 pub type Reference = Text
   where 1 <= it.size <= 60 and it.bytes.all(is_in_reference),
     "must be 1 to 60 letters, digits, hyphens or slashes"
