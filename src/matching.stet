@@ -183,7 +183,7 @@ pub fn plan(lines: [Line], bales: [Bale], limit: Size) -> List<Allotment> {
   for l, line in lines {
     invariant allotments.size <= limit and is_sound(lines, bales, allotments)
     invariant is_in_turn(lines, bales, allotments) and is_left(bales, allotments, left)
-    invariant is_listed_once(allotments) and every one in allotments { one.line < l }
+    invariant is_listed_once(allotments) and ends_before(allotments, l, 0)
     invariant every later in l..lines.size { given_to(allotments, later) == 0 }
     invariant every k in 0..l {
       every j in 0..bales.size { is_settled(lines, bales, allotments, k, j) }
@@ -199,8 +199,7 @@ pub fn plan(lines: [Line], bales: [Bale], limit: Size) -> List<Allotment> {
         every j in 0..bales.size { is_settled(lines, bales, allotments, k, j) }
       }
 
-      invariant is_listed_once(allotments)
-      invariant every one in allotments { one.line < l or (one.line == l and one.bale < b) }
+      invariant is_listed_once(allotments) and ends_before(allotments, l, b)
       invariant given_to(allotments, l) == taken[..b].sum()
       invariant every j in 0..bales.size {
         left[j].certified_grams == start[j].certified_grams + if j < b { taken[j] } else { 0 }
@@ -208,6 +207,12 @@ pub fn plan(lines: [Line], bales: [Bale], limit: Size) -> List<Allotment> {
 
       if grams == 0 { continue }
       if allotments.size == limit { return allotments }
+
+      // The line wasn't full before this bale, so it has used up the earlier ones that fit it.
+      prove every j in 0..b { line.filled_grams + taken[..j + 1].sum() < line.grams }
+      prove every j in 0..b {
+        if meets(bales[j], line) { not supports(bales[j], taken_from(allotments, j) + 1) }
+      }
 
       allotments.push(Allotment { line: l, bale: b, grams })
       left[b].certified_grams += grams
@@ -223,4 +228,10 @@ spec fn is_left(bales: [Bale], allotments: [Allotment], left: [Bale]) -> Bool {
     left[b].certified_grams == bales[b].certified_grams + taken_from(allotments, b)
       and left[b] == Bale { ..bales[b], certified_grams: left[b].certified_grams }
   }
+}
+
+// Whether the latest allotment comes before one for this line and bale would.
+spec fn ends_before(allotments: [Allotment], l: Int, b: Int) -> Bool {
+  latest = allotments.last() else return true
+  latest.line < l or (latest.line == l and latest.bale < b)
 }
