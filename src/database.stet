@@ -449,5 +449,24 @@ pub Migrations is db.Schema {
           where certificate_number = certificate.number)
         """,
     ),
+
+    // A canceled order gets no more certificates, so checking each new order is enough.
+    db.step(
+      "index_canceled_order_by_reference",
+      """
+        create index concurrently if not exists canceled_order_by_reference
+          on sponsor_order (sponsor_id, upper(reference)) where canceled_at is not null
+        """,
+    ),
+    db_rules.on_insert(
+      "order_is_not_certified_twice",
+      "sponsor_order",
+      """
+        not exists (select 1
+          from sponsor_order earlier join certificate on certificate.order_id = earlier.id
+          where earlier.sponsor_id = new.sponsor_id and upper(earlier.reference) = upper(new.reference)
+            and earlier.canceled_at is not null and certificate.status = 'in_force')
+        """,
+    ),
   ]
 }

@@ -236,6 +236,20 @@ test "the database refuses to change what a sponsor ordered" {
   })
 }
 
+test "the database refuses an order under the reference of a canceled one that's still certified" {
+  with_certificates(_ => {
+    enter_again: Sql = """
+      insert into sponsor_order (sponsor_id, reference)
+      select sponsor_id, lower(reference) from sponsor_order where id = 1
+      """
+
+    cancel: Sql = "update sponsor_order set canceled_at = now() where id = 1"
+    expect_refused("order_is_not_certified_twice", [cancel, enter_again])
+    expect manager().post("/certificates/1/withdraw", because("wrong order")).status() == 200
+    expect outcome([cancel, enter_again]) == "saved"
+  })
+}
+
 test "the database refuses to swap a baled slip for one of the same weight" {
   with_certificates(network => {
     (loose, baled) = (network.buy(1000, collector_id: 2), network.buy(1000, collector_id: 2))

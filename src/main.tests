@@ -10,7 +10,7 @@ with scenarios
 const collector_ids: List<Int> = [1, 2, 3]
 
 // Records refer to each other by their positions in the model's lists. The server's ids and numbers
-// are one more.
+// are one more, apart from an order's, since one that's refused may use up an id.
 data ModelSlip {
   collector_id: Int,
   material: Text,
@@ -33,7 +33,7 @@ data ModelLine {
   rate: Int,
 }
 
-data ModelOrder { is_canceled: Bool = false }
+data ModelOrder { id: Int, sponsor_id: Int, po_number: Int, is_canceled: Bool = false }
 data Share { collector_id: Int, sold_grams: Int, kobo: Int }
 
 data ModelCertificate {
@@ -69,6 +69,16 @@ fn Model.in_force(self, counts: fn(ModelCertificate) -> Bool) -> Int {
   @certificates
     .filter(each_one => not each_one.is_withdrawn and counts(each_one))
     .sum(one => one.grams)
+}
+
+fn Model.is_for_order(
+  self,
+  certificate: ModelCertificate,
+  sponsor_id: Int,
+  po_number: Int,
+) -> Bool {
+  order = @orders[@lines[certificate.line].order]
+  order.sponsor_id == sponsor_id and order.po_number == po_number
 }
 
 fn Model.is_short(self, line_at: Int) -> Bool {
@@ -196,18 +206,48 @@ fn Model.unbundle(edit self, at: Int) {
   }
 }
 
-fn Model.add_order(edit self, network: Network, edit rng: random.Rng) {
-  var lines = List<Wanted>()
+fn Model.add_order(edit self, network: Network, po_number: Int, edit rng: random.Rng) {
+  var wanted = List<Wanted>(), lines = List<ModelLine>()
   for _ in 0..=rng.below(3) {
     (material, area_id) = (any_material(edit rng), if rng.below(4) == 0 { 2 } else { 1 })
     (from, to, grams, rate) = (rng.below(2), 2 + rng.below(2), 1 + rng.below(12), rng.below(9000))
     (first_day, last_day) = (date_text(from), date_text(to))
-    lines.push(Wanted { material, area_id, first_day, last_day, grams, bonus_kobo_per_kg: rate })
-    @lines.push(ModelLine { order: @orders.size, material, area_id, from, to, grams, rate })
+    wanted.push(Wanted { material, area_id, first_day, last_day, grams, bonus_kobo_per_kg: rate })
+    lines.push(ModelLine { order: @orders.size, material, area_id, from, to, grams, rate })
   }
 
-  expect created(network.order(lines)) == @orders.size + 1
-  @orders.push(ModelOrder {})
+  (sponsor_id, prefix) = (network.sponsor.id, ["PO", "po", "Po"][rng.below(3)])
+  reply = network.order(wanted, "{prefix}-{po_number}")
+  namesakes = @orders.filter(one => one.sponsor_id == sponsor_id and one.po_number == po_number)
+  if namesakes.any(order => not order.is_canceled) {
+    expect is_conflict(reply, "reference_taken")
+  } else if @in_force(certificate => @is_for_order(certificate, sponsor_id, po_number)) > 0 {
+    expect is_conflict(reply, "has_certificates")
+  } else {
+    @orders.push(ModelOrder { id: created(reply), sponsor_id, po_number })
+    @lines.append(lines)
+  }
+}
+
+fn Model.cancel(edit self, at: Int) {
+  expect manager().post("/orders/{@orders[at].id}/cancel", "").status() == 200
+  @orders[at].is_canceled = true
+}
+
+fn Model.withdraw(edit self, at: Int) {
+  expect manager().post("/certificates/{at + 1}/withdraw", because("wrong")).status() == 200
+  @certificates[at].is_withdrawn = true
+}
+
+// Enters an order again, perhaps for another sponsor. It's usually canceled first, and any of its
+// certificates may be withdrawn.
+fn Model.correct_order(edit self, network: Network, at: Int, edit rng: random.Rng) {
+  if rng.below(4) > 0 { @cancel(at) }
+  for certificate in positions(@certificates, one => @lines[one.line].order == at) {
+    if rng.below(2) == 0 { @withdraw(certificate) }
+  }
+
+  @add_order(network, @orders[at].po_number, edit rng)
 }
 
 fn Model.receive(edit self, network: Network, at: Int, grams: Int) {
@@ -245,9 +285,9 @@ fn Model.pay(edit self, edit rng: random.Rng) {
 }
 
 fn Model.take_a_step(edit self, network: Network, edit rng: random.Rng) {
-  match rng.below(26) {
+  match rng.below(28) {
     0..=5 => @add_bale(network, edit rng)
-    6..=8 => @add_order(network, edit rng)
+    6..=8 => @add_order(network, @orders.size, edit rng)
     9..=14 if not @bales.is_empty() => @receive(network, rng.below(@bales.size), rng.below(16))
     15 if not @bales.is_empty() => {
       at = rng.below(@bales.size)
@@ -256,17 +296,10 @@ fn Model.take_a_step(edit self, network: Network, edit rng: random.Rng) {
     }
     16 if not @bales.is_empty() => @unbundle(rng.below(@bales.size))
     17 if not @slips.is_empty() => @void_slip(rng.below(@slips.size))
-    18 if not @orders.is_empty() => {
-      at = rng.below(@orders.size)
-      expect manager().post("/orders/{at + 1}/cancel", "").status() == 200
-      @orders[at].is_canceled = true
-    }
-    19 if not @certificates.is_empty() => {
-      at = rng.below(@certificates.size)
-      expect manager().post("/certificates/{at + 1}/withdraw", because("wrong")).status() == 200
-      @certificates[at].is_withdrawn = true
-    }
+    18 if not @orders.is_empty() => @cancel(rng.below(@orders.size))
+    19 if not @certificates.is_empty() => @withdraw(rng.below(@certificates.size))
     20..=22 if not @certificates.is_empty() => @pay(edit rng)
+    23..=24 if not @orders.is_empty() => @correct_order(network, rng.below(@orders.size), edit rng)
     else => {
       _ = run_matching()
       @run_matching()
@@ -295,7 +328,7 @@ fn Model.compare(self) {
   expect page.int_at("items.size") == @certificates.size
   for at, certificate in @certificates {
     expect page.int_at("items.{at}.number") == at + 1
-    expect page.int_at("items.{at}.order_id") == @lines[certificate.line].order + 1
+    expect page.int_at("items.{at}.order_id") == @orders[@lines[certificate.line].order].id
     expect page.int_at("items.{at}.bonus_kobo") == certificate.shares.sum(share => share.kobo)
     expect certificate == ModelCertificate {
       bale: page.int_at("items.{at}.bale_id") - 1,
@@ -316,7 +349,7 @@ fn Model.compare(self) {
     if @is_short(at) { unfilled.push_unique(line.order) }
   }
 
-  expect listed_positions("/orders?status=unfilled") == unfilled
+  expect listed_positions("/orders?status=unfilled") == unfilled.map(at => @orders[at].id - 1)
   for id in collector_ids {
     expect manager().get("/collectors/{id}/balance").int_at("owed_kobo") == @owed(id)
   }
@@ -328,7 +361,8 @@ test "the server agrees with a model that certifies a gram at a time" {
   scene.with_network(ikeja => {
     _ = created(ikeja.kiosk.client.post("/collectors", scene.named("Efe")))
     area_id = scene.add_area("Epe")
-    epe = Network { ..copy ikeja, area_id, kiosk: scene.add_kiosk("Bola", area_id) }
+    (kiosk, sponsor) = (scene.add_kiosk("Bola", area_id), scene.add_party("Fizz", "sponsor"))
+    epe = Network { ..copy ikeja, area_id, kiosk, sponsor }
     var model = Model {}
     for step in 1..=140 {
       model.take_a_step(if rng.below(4) == 0 { epe } else { ikeja }, edit rng)
