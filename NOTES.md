@@ -5,7 +5,6 @@
 - **How large is a bonus?** The spec doesn't say. Here each order line has a rate per kilogram, and a certificate's bonus is shared by the weight that each collector sold into the bale.
 - **Does a bale that was collected partly outside a line's period count in part?** Here it doesn't count at all, since nobody can say whose plastic the recycler accepted.
 - **Should matching run by itself?** Here the manager starts each run. That leaves time to void a doubtful receipt, and to deal with the cause of a withdrawal before the same weight is certified again.
-- **Should an order that's canceled and entered again count what it already has?** Here it doesn't. If PO-1 for a tonne is filled, canceled and entered again, the sponsor ends up with two tonnes, and collectors with both bonuses, unless the manager withdraws the first certificates or enters only what's left. Canceling could withdraw them instead.
 - **Should the slips behind a withdrawn certificate stay traceable?** Here, once a receipt is voided, the bale's kiosk can unbundle it. After that nothing says which slips it held, though the certificate's shares still show each collector's weight. An audit of a forged bale may need that list.
 - **How late may a slip be entered?** Here a kiosk can date one on any day since 2000, and so choose which order's period it falls in. Only `recorded_at` shows that. There could be a limit, such as 30 days.
 - **Are A-1, A/1, A1 and A-01 one reference?** Here they're four, so the same paper can be entered again with other punctuation. Ignoring that would also confuse 1-12 with 11-2.
@@ -20,6 +19,7 @@
 4. Certificates are numbered 1, 2, 3 and so on, with no gaps. A withdrawn one keeps its number.
 5. Collectors get all of a certificate's bonus, shared by the weight that each sold, and no payout is more than its collector is owed.
 6. Only a kiosk records its purchases, only the bale's recycler reports its weight, and no kiosk, recycler or sponsor sees another's dealings.
+7. No sponsor is certified twice for one order because it was entered again under its reference.
 
 ## Other rules
 - An area's name is used once, whatever its case, its spacing, its invisible characters or the way its accents were typed. Accents themselves count, so Epe and Ẹ̀pẹ́ can be two areas.
@@ -29,9 +29,10 @@
 - A run stops at 100 certificates, or sooner if they could have more than 5,000 collectors' shares between them.
 - A certificate is for one bale and one line, and is issued even if the line is then only partly filled.
 - A recycler may accept nothing, or more than was purchased.
-- A slip's reference is used once by its kiosk, a receipt's by its recycler, an order's by its sponsor and a payout's by the network, whatever its case. Voiding or canceling frees it.
+- A slip's reference is used once by its kiosk, a receipt's by its recycler, an order's by its sponsor and a payout's by the network, whatever its case. Voiding frees it.
+- Canceling frees an order's reference only once none of its certificates is in force. Until then, entering it again gives `has_certificates`, unless an uncanceled order has it too, which gives `reference_taken`. An order that was entered again before this rule stays, and is still filled.
 - Evidence is never edited. A wrong slip or receipt is voided and entered again. A slip can't be voided while it's in a bale, and a bale can't be unbundled while it has a receipt.
-- An order's lines are never edited either, and nor is an account's role. A wrong order is canceled and entered again.
+- An order's lines are never edited either, and nor is an account's role. A wrong order is canceled. It's then entered again once its certificates are withdrawn, or what's left of it is entered under a new reference.
 - An unbundled bale keeps its weight and days on record, but not the list of its slips.
 - Voiding a receipt withdraws its certificates. Canceling an order withdraws none.
 - Voiding, unbundling, canceling or withdrawing a second time succeeds and changes nothing.

@@ -94,6 +94,7 @@ The proofs stop at the SQL. Finding the lines, bales, sellers and balances, choo
 **Checked by the database** at every commit, whichever route or program writes:
 - A bale's weight, material and days agree with its slips and its one receipt, which is from its own recycler. A slip is in at most one bale, and leaves it only if that's unbundled.
 - The certificates in force add up to no more than their bale supports, or than their line ordered. Each meets its line's conditions, and none is in force on a voided receipt.
+- A new order doesn't have the sponsor and reference of a canceled one with a certificate in force.
 - Certificate numbers have no gaps, and a certificate is never deleted, renumbered or brought back.
 - A new certificate's bonus is at its line's rate, and it has a share for each collector who sold into its bale and for nobody else. The shares add up to the bonus, and each is less than a kobo from the exact one. No share can be added later. A new payout is no more than the collector is owed.
 - Slips, bales, receipts, order lines, shares and payouts are never deleted. What was entered on those, on an order or on a certificate is never edited, and nor is an account's role or area. Voiding, unbundling and canceling are final.

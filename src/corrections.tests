@@ -1,4 +1,5 @@
 // What's left after the manager cancels, withdraws or voids something that was already certified.
+import tasks
 import server/scenarios { Reply }
 import ./scene {
   Network, Wanted, add_party, because, created, is_conflict, manager, run_matching, with_network,
@@ -47,5 +48,32 @@ test "a canceled order can be entered again once its certificates are withdrawn"
     expect manager().post("/certificates/1/withdraw", because("wrong order")).status() == 200
     expect network.order_50_kg("PO-1").status() == 201
     expect run_matching() == [(2, 1, 50_000)] and owed_kobo() == 75_000
+  })
+}
+
+test "an order that's canceled and entered again during a run is filled once" {
+  set_time_limit(120s)
+  with_filled_order(network => {
+    _ = created(network.order_50_kg("PO-2"))
+    (_, again) = simulate(
+      only: [],
+      () => tasks.all(
+        () => run_matching(),
+        () => {
+          expect manager().post("/orders/2/cancel", "").status() == 200
+          network.order_50_kg("PO-2")
+        },
+      ),
+    )
+
+    was_filled_first = manager().get("/certificates?order_id=2").int_at("items.size") > 0
+    expect if was_filled_first {
+      is_conflict(again, "has_certificates")
+    } else {
+      again.status() == 201
+    }
+
+    _ = run_matching()
+    expect owed_kobo() == 150_000
   })
 }

@@ -113,6 +113,13 @@ fn add_order(manager: Manager, edit tx: Tx, new: NewOrder) -> Created<Order> {
     """)
     else fail error.conflict("That order is already recorded.", code: "reference_taken")
 
+  if has_canceled_order_with_certificates(edit tx, manager, new.sponsor_id, new.reference) {
+    fail error.conflict(
+      "A canceled order with that reference has certificates in force. Withdraw those certificates, or enter what's left under a new reference.",
+      code: "has_certificates",
+    )
+  }
+
   for index, line in new.lines {
     if not areas.exists(edit tx, line.area_id) {
       fail fields.invalid("lines[{index}].area_id", "There's no such area.")
@@ -127,6 +134,24 @@ fn add_order(manager: Manager, edit tx: Tx, new: NewOrder) -> Created<Order> {
   }
 
   Created(show_order(manager.caller, edit tx, id))
+}
+
+fn has_canceled_order_with_certificates(
+  edit tx: Tx,
+  manager: Manager,
+  sponsor_id: Int,
+  reference: Str,
+) -> Bool {
+  number = tx.one<Int>("""
+    select certificate.number
+    from {access.orders(manager.caller)}
+      join {access.certificates(manager.caller)} on certificate.order_id = sponsor_order.id
+    where sponsor_order.sponsor_id = {sponsor_id} and upper(reference) = upper({reference})
+      and canceled_at is not null and certificate.status = 'in_force'
+    limit 1
+    """)
+
+  number is not none
 }
 
 // Nothing more is certified for a canceled order. The certificates that it has stay in force.
