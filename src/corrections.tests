@@ -3,6 +3,7 @@ import tasks
 import server/scenarios { Reply }
 import ./scene {
   Network, Wanted, add_party, because, created, is_conflict, manager, run_matching, with_network,
+  withdraw,
 }
 
 with scenarios
@@ -75,5 +76,66 @@ test "an order that's canceled and entered again during a run is filled once" {
 
     _ = run_matching()
     expect owed_kobo() == 150_000
+  })
+}
+
+fn certified_and_retired(bale_id: Int) -> (Int, Int) {
+  bale = manager().get("/bales/{bale_id}")
+  (bale.int_at("certified_grams"), bale.int_at("retired_grams"))
+}
+
+fn with_retired_certificate(steps: fn(Network)) {
+  with_filled_order(network => {
+    retired = withdraw(1, retire: true)
+    expect retired.status() == 200
+    expect retired.text_at("status") == "withdrawn" and retired.json_at("retired") == "true"
+    expect certified_and_retired(1) == (0, 50_000) and owed_kobo() == 0
+    expect run_matching() == [(2, 1, 30_000), (3, 2, 20_000)]
+    steps(network)
+  })
+}
+
+test "retired weight isn't certified again, and withdrawing it again changes nothing" {
+  with_retired_certificate(network => {
+    shown = network.sponsor.client.get("/certificates/1").body
+    for again in [
+      withdraw(1, retire: true),
+      withdraw(1, retire: false),
+      manager().post("/certificates/1/withdraw", because("again")),
+    ] {
+      expect again.status() == 200 and again.body == shown
+    }
+
+    expect certified_and_retired(1) == (30_000, 50_000) and owed_kobo() == 75_000
+    expect run_matching().is_empty()
+  })
+}
+
+test "weight stays retired when its receipt is replaced, and its bale stays bundled" {
+  (accepted_grams, issued): (Int, List<(Int, Int, Int)>) =
+    each((40_000, [(4, 2, 30_000)]), (60_000, [(4, 1, 10_000), (5, 2, 20_000)]))
+
+  with_retired_certificate(network => {
+    expect is_conflict(manager().post("/bales/1/unbundle", ""), "has_retired_weight")
+    expect manager().post("/receipts/1/void", because("faulty scale")).status() == 200
+    second = manager().get("/certificates/2")
+    expect second.text_at("status") == "withdrawn" and second.json_at("retired") == "false"
+    expect certified_and_retired(1) == (0, 50_000)
+    for client in [network.kiosk.client, manager()] {
+      expect is_conflict(client.post("/bales/1/unbundle", ""), "has_retired_weight")
+    }
+
+    expect network.receive(1, accepted_grams).status() == 201
+    expect run_matching() == issued
+  })
+}
+
+test "a certificate that's already withdrawn can't be retired" {
+  with_filled_order(_ => {
+    expect manager().post("/certificates/1/withdraw", because("unpaid")).status() == 200
+    expect is_conflict(withdraw(1, retire: true), "already_withdrawn")
+    expect withdraw(2, retire: true).status() == 404
+    expect certified_and_retired(1) == (0, 0)
+    expect run_matching() == [(2, 1, 50_000)]
   })
 }

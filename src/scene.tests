@@ -105,6 +105,11 @@ pub fn Network.receive(self, bale_id: Int, grams: Int, reference: Str? = none) -
 
 pub fn because(reason: Str) -> Text { json.object().put("reason", reason).finish() }
 
+pub fn withdraw(number: Int, retire: Bool) -> Reply {
+  body = json.object().put("reason", "sold elsewhere").put("retire", retire)
+  manager().post("/certificates/{number}/withdraw", body.finish())
+}
+
 // An order line. By default, it takes what `Network.buy` does.
 pub data Wanted is Json {
   material: Text = "pet",
