@@ -468,5 +468,37 @@ pub Migrations is db.Schema {
             and earlier.canceled_at is not null and certificate.status = 'in_force')
         """,
     ),
+
+    // A certificate is retired as it's withdrawn or never, since it can't be updated after that. An
+    // older build would take retired weight to be free, so it must not start.
+    db.step(
+      "retire_certificates",
+      """
+        alter table certificate
+          add retired boolean not null default false,
+          add constraint only_the_withdrawn_are_retired check (status = 'withdrawn' or not retired)
+        """,
+    ).block_rollback(),
+
+    // A later receipt may be for less than is retired. The slips stay in their bale, or they could
+    // be bundled again, or voided and entered again.
+    db.step(
+      "retire_weight",
+      """
+        alter table bale
+          add retired_grams bigint not null default 0,
+          add constraint retired_weight_is_not_certified check (certified_grams = 0
+            or certified_grams + retired_grams <= least(purchased_grams, coalesce(accepted_grams, 0))),
+          add constraint retired_weight_stays_bundled check (retired_grams = 0 or status <> 'unbundled')
+        """,
+    ),
+    db_rules.always(
+      "bale_counts_its_retired_weight",
+      "bale",
+      """
+        retired_grams
+          = (select coalesce(sum(grams), 0) from certificate where bale_id = bale.id and retired)
+        """,
+    ),
   ]
 }

@@ -139,6 +139,53 @@ test "the database refuses a gap in the numbers, and any change but a withdrawal
   })
 }
 
+// Retires certificate 1, which leaves bale 1 with 300 g to give.
+fn retire_first() -> List<Sql> {
+  [
+    """
+      update certificate set status = 'withdrawn', withdrawn_at = now(), withdrawal_reason = 'sold',
+        retired = true where number = 1
+      """,
+    "update order_line set filled_grams = 0 where id = 1",
+    "update bale set certified_grams = 0, retired_grams = 500 where id = 1",
+  ]
+}
+
+test "the database refuses to retire a certificate except as it's withdrawn, and for good" {
+  with_certificates(_ => {
+    expect_refused("only_the_withdrawn_are_retired", [
+      "update certificate set retired = true where number = 1",
+    ])
+    expect_refused("certificate_is_only_withdrawn", [
+      "update certificate set retired = true where number = 2",
+      "update bale set retired_grams = 100 where id = 1",
+    ])
+
+    forget: Sql = "update bale set retired_grams = 0 where id = 1"
+    expect_refused("bale_counts_its_retired_weight", retire_first() + [forget])
+    expect outcome(retire_first()) == "saved"
+    expect_refused("bale_counts_its_retired_weight", [forget])
+    expect_refused("certificate_is_only_withdrawn", [
+      "update certificate set retired = false where number = 1",
+      forget,
+    ])
+  })
+}
+
+test "the database refuses to certify retired weight, or to unbundle it" {
+  with_certificates(_ => {
+    expect outcome(retire_first()) == "saved"
+    expect_refused("retired_weight_is_not_certified", certify(3, 1, 3, 301))
+    expect outcome(certify(3, 1, 3, 300)) == "saved"
+
+    expect manager().post("/receipts/1/void", because("wrong")).status() == 200
+    expect_refused("retired_weight_stays_bundled", [
+      "update bale set status = 'unbundled' where id = 1",
+      "update slip set status = 'loose', bale_id = null where bale_id = 1",
+    ])
+  })
+}
+
 test "the database refuses shares that don't add up to their certificate's bonus" {
   with_certificates(_ => {
     expect_refused("bonus_is_shared_in_full", ["update bonus set kobo = kobo + 1"])
@@ -359,6 +406,7 @@ test "the database refuses to give an account another role, or to move a kiosk" 
 fn can_edit(table_name: Str, column_name: Str, column_type: Str) -> Bool {
   change = match column_type {
     "bigint" | "date" => "- 1"
+    "boolean" => "= false"
     "text" | "bytea" => "|| 'x'"
     "timestamp with time zone" => "- interval '1 hour'"
     else => panic("this test needs a way to change a {column_type}")

@@ -42,6 +42,7 @@ data ModelCertificate {
   grams: Int = 0,
   shares: List<Share> = [],
   is_withdrawn: Bool = false,
+  is_retired: Bool = false,
 }
 
 data ModelPayout { collector_id: Int, kobo: Int }
@@ -71,6 +72,10 @@ fn Model.in_force(self, counts: fn(ModelCertificate) -> Bool) -> Int {
     .sum(one => one.grams)
 }
 
+fn Model.retired_from(self, bale: Int) -> Int {
+  @certificates.filter(one => one.is_retired and one.bale == bale).sum(one => one.grams)
+}
+
 fn Model.is_for_order(
   self,
   certificate: ModelCertificate,
@@ -89,7 +94,7 @@ fn Model.is_short(self, line_at: Int) -> Bool {
 
 fn Model.can_certify_a_gram(self, bale_at: Int, line_at: Int) -> Bool {
   (bale, slips, line) = (@bales[bale_at], @slips_in(bale_at), @lines[line_at])
-  used = @in_force(certificate => certificate.bale == bale_at)
+  used = @in_force(certificate => certificate.bale == bale_at) + @retired_from(bale_at)
   @is_short(line_at)
     and bale.receipt_id is not none
     and used < bale.accepted
@@ -194,6 +199,11 @@ fn Model.void_slip(edit self, at: Int) {
 
 fn Model.unbundle(edit self, at: Int) {
   reply = manager().post("/bales/{at + 1}/unbundle", "")
+  if @retired_from(at) > 0 {
+    expect is_conflict(reply, "has_retired_weight")
+    return
+  }
+
   if @bales[at].receipt_id is not none {
     expect is_conflict(reply, "has_receipt")
     return
@@ -234,9 +244,18 @@ fn Model.cancel(edit self, at: Int) {
   @orders[at].is_canceled = true
 }
 
-fn Model.withdraw(edit self, at: Int) {
-  expect manager().post("/certificates/{at + 1}/withdraw", because("wrong")).status() == 200
-  @certificates[at].is_withdrawn = true
+fn Model.withdraw(edit self, at: Int, edit rng: random.Rng) {
+  retire = rng.below(2) == 0
+  reply = scene.withdraw(at + 1, retire)
+  edit certificate = @certificates[at]
+  if retire and certificate.is_withdrawn and not certificate.is_retired {
+    expect is_conflict(reply, "already_withdrawn")
+    return
+  }
+
+  expect reply.status() == 200
+  certificate.is_withdrawn = true
+  if retire { certificate.is_retired = true }
 }
 
 // Enters an order again, perhaps for another sponsor. It's usually canceled first, and any of its
@@ -244,7 +263,7 @@ fn Model.withdraw(edit self, at: Int) {
 fn Model.correct_order(edit self, network: Network, at: Int, edit rng: random.Rng) {
   if rng.below(4) > 0 { @cancel(at) }
   for certificate in positions(@certificates, one => @lines[one.line].order == at) {
-    if rng.below(2) == 0 { @withdraw(certificate) }
+    if rng.below(2) == 0 { @withdraw(certificate, edit rng) }
   }
 
   @add_order(network, @orders[at].po_number, edit rng)
@@ -285,7 +304,7 @@ fn Model.pay(edit self, edit rng: random.Rng) {
 }
 
 fn Model.take_a_step(edit self, network: Network, edit rng: random.Rng) {
-  match rng.below(28) {
+  match rng.below(29) {
     0..=5 => @add_bale(network, edit rng)
     6..=8 => @add_order(network, @orders.size, edit rng)
     9..=14 if not @bales.is_empty() => @receive(network, rng.below(@bales.size), rng.below(16))
@@ -297,9 +316,14 @@ fn Model.take_a_step(edit self, network: Network, edit rng: random.Rng) {
     16 if not @bales.is_empty() => @unbundle(rng.below(@bales.size))
     17 if not @slips.is_empty() => @void_slip(rng.below(@slips.size))
     18 if not @orders.is_empty() => @cancel(rng.below(@orders.size))
-    19 if not @certificates.is_empty() => @withdraw(rng.below(@certificates.size))
+    19 if not @certificates.is_empty() => @withdraw(rng.below(@certificates.size), edit rng)
     20..=22 if not @certificates.is_empty() => @pay(edit rng)
     23..=24 if not @orders.is_empty() => @correct_order(network, rng.below(@orders.size), edit rng)
+    25 if rng.choice(@certificates) is some(certificate) => {
+      @void_receipt(certificate.bale)
+      if rng.below(2) == 0 { @unbundle(certificate.bale) }
+      @receive(network, certificate.bale, rng.below(16))
+    }
     else => {
       _ = run_matching()
       @run_matching()
@@ -336,7 +360,14 @@ fn Model.compare(self) {
       grams: page.int_at("items.{at}.grams"),
       shares: listed_shares(at + 1),
       is_withdrawn: page.text_at("items.{at}.status") == "withdrawn",
+      is_retired: page.json_at("items.{at}.retired") == "true",
     }
+  }
+
+  bales = manager().get("/bales")
+  for at in 0..@bales.size {
+    expect bales.int_at("items.{at}.certified_grams") == @in_force(one => one.bale == at)
+    expect bales.int_at("items.{at}.retired_grams") == @retired_from(at)
   }
 
   expect listed_positions("/slips?status=loose")

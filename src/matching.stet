@@ -19,6 +19,7 @@ pub data Bale is Row {
   purchased_grams: Grams,
   accepted_grams: Grams?,  // This is none until the recycler has given a receipt.
   certified_grams: Grams,
+  retired_grams: Grams,  // This may be more than a later receipt accepts.
 }
 
 // An order line. Its collection period includes both of its days.
@@ -38,11 +39,12 @@ spec fn meets(bale: Bale, line: Line) -> Bool {
     and bale.last_day <= line.last_day
 }
 
-// Whether the slips and the receipt both support this much more of the bale.
+// Whether the slips and the receipt both support this much more of the bale, besides what's
+// certified and what's retired.
 spec fn supports(bale: Bale, more: Int) -> Bool {
   bale.accepted_grams is some(accepted)
-    and bale.certified_grams + more <= accepted
-    and bale.certified_grams + more <= bale.purchased_grams
+    and bale.certified_grams + bale.retired_grams + more <= accepted
+    and bale.certified_grams + bale.retired_grams + more <= bale.purchased_grams
 }
 
 fn Bale.grams_for(self, line: Line) -> Grams {
@@ -96,6 +98,20 @@ pub proof fn no_gram_is_sold_twice(bale: Bale, first: Line, second: Line) {
   spec to_first = fill(first, [bale])[0]
   spec to_second = fill(second, [Bale { ..bale, certified_grams: to_first }])[0]
   claim to_first + to_second <= min(bale.purchased_grams, bale.accepted_grams else 0)
+}
+
+// Retiring a certificate puts nothing back on the market: its bale gives a line just what it would
+// have with the certificate still in force.
+pub proof fn retiring_frees_nothing(line: Line, held: Bale, retired: Bale, grams: Grams) {
+  require retired.certified_grams == held.certified_grams - grams
+  require retired.retired_grams == held.retired_grams + grams
+  require retired == Bale {
+    ..held,
+    certified_grams: retired.certified_grams,
+    retired_grams: retired.retired_grams,
+  }
+
+  claim fill(line, [retired])[0] == fill(line, [held])[0]
 }
 
 // The weight for one certificate. Its line and its bale are positions in the lists that were given.

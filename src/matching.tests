@@ -20,6 +20,7 @@ fn bale_of(purchased_grams: Grams, accepted_grams: Grams?) -> Bale {
     purchased_grams,
     accepted_grams,
     certified_grams: 0,
+    retired_grams: 0,
   }
 }
 
@@ -27,6 +28,13 @@ test "a bale gives the smaller of its two weights, less what's already certified
   expect fill(line_of(1000), [bale_of(100, 80), bale_of(100, 120)]) == [80, 100]
   expect fill(line_of(1000), [Bale { ..bale_of(100, 80), certified_grams: 30 }]) == [50]
   expect fill(line_of(1000), [bale_of(100, none), bale_of(100, 0)]) == [0, 0]
+}
+
+test "a bale doesn't give its retired weight, which may be more than its receipt is for" {
+  bale = Bale { ..bale_of(100, 80), retired_grams: 50 }
+  expect fill(line_of(1000), [bale, Bale { ..bale, certified_grams: 10 }]) == [30, 20]
+  expect fill(line_of(1000), [Bale { ..bale, accepted_grams: 120 }]) == [50]
+  expect fill(line_of(1000), [Bale { ..bale, accepted_grams: 40 }, bale]) == [0, 30]
 }
 
 test "a line uses up the bales in order, and stops when it's full" {
