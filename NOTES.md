@@ -1,7 +1,6 @@
 # Notes
 
 ## Open questions
-- **May the weight of a withdrawn certificate be certified again?** The spec says that no gram is certified twice, and that a certificate can be withdrawn. Here a withdrawn certificate counts for nothing, so its weight goes back to its bale and its order line opens again. If sponsors may go on citing a withdrawn certificate, that weight should be retired instead.
 - **How large is a bonus?** The spec doesn't say. Here each order line has a rate per kilogram, and a certificate's bonus is shared by the weight that each collector sold into the bale.
 - **Does a bale that was collected partly outside a line's period count in part?** Here it doesn't count at all, since nobody can say whose plastic the recycler accepted.
 - **Should matching run by itself?** Here the manager starts each run. That leaves time to void a doubtful receipt, and to deal with the cause of a withdrawal before the same weight is certified again.
@@ -20,6 +19,7 @@
 5. Collectors get all of a certificate's bonus, shared by the weight that each sold, and no payout is more than its collector is owed.
 6. Only a kiosk records its purchases, only the bale's recycler reports its weight, and no kiosk, recycler or sponsor sees another's dealings.
 7. No sponsor is certified twice for one order because it was entered again under its reference.
+8. Retired weight is never certified again, whatever is voided, unbundled or entered afterward.
 
 ## Other rules
 - An area's name is used once, whatever its case, its spacing, its invisible characters or the way its accents were typed. Accents themselves count, so Epe and Ẹ̀pẹ́ can be two areas.
@@ -34,8 +34,11 @@
 - Evidence is never edited. A wrong slip or receipt is voided and entered again. A slip can't be voided while it's in a bale, and a bale can't be unbundled while it has a receipt.
 - An order's lines are never edited either, and nor is an account's role. A wrong order is canceled. It's then entered again once its certificates are withdrawn, or what's left of it is entered under a new reference.
 - An unbundled bale keeps its weight and days on record, but not the list of its slips.
-- Voiding a receipt withdraws its certificates. Canceling an order withdraws none.
-- Voiding, unbundling, canceling or withdrawing a second time succeeds and changes nothing.
+- Withdrawing a certificate opens its line again. Its weight goes back to its bale, unless the manager asks to retire it.
+- A bale can give the smaller of its purchased and accepted weights, less what's certified and what's retired, and never less than nothing.
+- A bale with retired weight can't be unbundled. That gives `has_retired_weight`, with or without a receipt.
+- Voiding a receipt withdraws its certificates. It retires nothing and frees no retired weight, and the next receipt may be for less than is retired. Canceling an order withdraws none.
+- Voiding, unbundling, canceling or withdrawing a second time succeeds and changes nothing. But asking to retire a certificate that's withdrawn and not retired gives `already_withdrawn`.
 - Spare kobo of a bonus go to the collectors who lost most by rounding, and on a tie to whoever was registered first.
 - A bonus is withdrawn with its certificate. If it was already paid, the collector's balance may go negative, and later bonuses make that up first.
 - A payout is a record of money that's handed over elsewhere, and can't be undone.

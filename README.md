@@ -65,7 +65,7 @@ Weights are whole grams, and money is whole kobo. A material is `pet`, `hdpe`, `
 | `POST /orders/:id/cancel` | manager | |
 | `POST /matching` | manager | Issues up to 100 certificates, or fewer if their bales have over 50 collectors. Call it again while `has_more` is true |
 | `GET /certificates`, `/certificates/:number` | sponsor, manager | `status` (`in_force` or `withdrawn`), `order_id`, `bale_id` |
-| `POST /certificates/:number/withdraw` | manager | `reason`, which the sponsor sees |
+| `POST /certificates/:number/withdraw` | manager | `reason`, which the sponsor sees, and `retire` (false by default). If that's true, the weight is never certified again, and shows as the certificate's `retired` and in its bale's `retired_grams` |
 | `GET /bonuses` | manager | `certificate_number`, `collector_id` |
 | `GET /collectors/:id/balance` | manager | |
 | `POST /payouts` | manager | `collector_id`, `reference`, `kobo` |
@@ -76,7 +76,7 @@ A list has up to 100 `items`. If it has a `next`, pass that as `after` for the f
 
 ## What's proved, and what isn't
 **Proved,** of a matching run's plan (src/matching.stet), for any order lines and bales:
-- It takes nothing from a bale with no receipt, and all of its certificates together never take a bale's certified weight past what was purchased or what was accepted.
+- It takes nothing from a bale with no receipt, and all of its certificates together never take a bale's certified and retired weight past what was purchased or what was accepted. A bale gives a line no more once weight is retired than while that weight was certified.
 - A line gets only bales of its material and area whose first and last days are in its period, and no more weight than it still needs.
 - Nobody jumps the queue. A bale goes to a line only if each earlier line that it fits is full, and each earlier bale that fits the line is used up.
 - What one bale gives one line in a run is a single certificate, so its bonus is rounded down only once.
@@ -94,6 +94,7 @@ The proofs stop at the SQL. Finding the lines, bales, sellers and balances, choo
 **Checked by the database** at every commit, whichever route or program writes:
 - A bale's weight, material and days agree with its slips and its one receipt, which is from its own recycler. A slip is in at most one bale, and leaves it only if that's unbundled.
 - The certificates in force add up to no more than their bale supports, or than their line ordered. Each meets its line's conditions, and none is in force on a voided receipt.
+- Retired weight counts against what its bale supports, under any later receipt too, and that bale can't be unbundled. A certificate is retired only as it's withdrawn, and stays retired.
 - A new order doesn't have the sponsor and reference of a canceled one with a certificate in force.
 - Certificate numbers have no gaps, and a certificate is never deleted, renumbered or brought back.
 - A new certificate's bonus is at its line's rate, and it has a share for each collector who sold into its bale and for nobody else. The shares add up to the bonus, and each is less than a kobo from the exact one. No share can be added later. A new payout is no more than the collector is owed.

@@ -37,6 +37,7 @@ data Bale is Json, Row {
   purchased_grams: Int,
   accepted_grams: Int?,
   certified_grams: Int,
+  retired_grams: Int,
   status: Status,
   bundled_at: Moment,
 }
@@ -84,6 +85,13 @@ fn bundle(kiosk: Kiosk, edit tx: Tx, new: NewBale) -> Created<Bale> {
 fn unbundle(caller: Caller, edit tx: Tx, id: Int) -> Bale {
   (own_slips, bales) = (access.slips(caller), access.bales(caller))
   bale = error.found(tx.find<Bale>(bales, id))
+  if bale.retired_grams > 0 {
+    fail error.conflict(
+      "A bale with retired weight can't be unbundled.",
+      code: "has_retired_weight",
+    )
+  }
+
   if bale.status == :received {
     fail error.conflict("The bale's receipt has to be voided first.", code: "has_receipt")
   }

@@ -9,7 +9,7 @@ import server/http
 import server/row_ids { Id }
 import server/verbs { Verbs }
 import ./access { Caller, Certificates, Manager }
-import ./fields { Because, Paging }
+import ./fields { Paging, Reason }
 import ./matching { Material }
 
 pub fn add_routes(edit router: http.Router<Text>) {
@@ -25,6 +25,7 @@ pub Status is Row
 pub data Certificate is Json {
   number: Id<Certificates>,
   status: Status,
+  retired: Bool,
   grams: Int,
   sponsor_id: Int,
   order_id: Int,
@@ -59,41 +60,63 @@ fn show_certificate(caller: Caller, number: Int) -> Certificate {
   error.found(db.find<Certificate>(access.certificates(caller), number))
 }
 
+data Withdrawal is Json { reason: Reason, retire: Bool = false }
+
 fn withdraw_certificate(
   manager: Manager,
   edit tx: Tx,
   number: Int,
-  because: Because,
+  asked: Withdrawal,
 ) -> Certificate {
-  withdraw(edit tx, manager, "number = {number}", because.reason)
-  error.found(tx.find<Certificate>(access.certificates(manager.caller), number))
+  withdraw(edit tx, manager, "number = {number}", asked.reason, asked.retire)
+  certificate = error.found(tx.find<Certificate>(access.certificates(manager.caller), number))
+
+  // Its weight went back to the bale then, and may be on another certificate by now.
+  if asked.retire and not certificate.retired {
+    fail error.conflict(
+      "It's already withdrawn, so it can't be retired.",
+      code: "already_withdrawn",
+    )
+  }
+
+  certificate
 }
 
 // The manager's own reason stays on the receipt, since sponsors don't see the network's records.
 pub fn withdraw_for_voided_receipt(edit tx: Tx, manager: Manager, bale_id: Int) {
-  withdraw(edit tx, manager, "bale_id = {bale_id}", "Its receipt was voided.")
+  withdraw(edit tx, manager, "bale_id = {bale_id}", "Its receipt was voided.", retire: false)
 }
 
-// Withdraws those of the certificates that are in force, and returns their weight to the bale and
-// the order line.
-fn withdraw(edit tx: Tx, manager: Manager, which: sql.Where<Certificates>, reason: Str) {
+// Withdraws those of the certificates that are in force, and opens their order lines again. Their
+// weight goes back to the bale, unless it's retired.
+fn withdraw(
+  edit tx: Tx,
+  manager: Manager,
+  which: sql.Where<Certificates>,
+  reason: Str,
+  retire: Bool,
+) {
   withdrawn = tx.execute_all<Certificate>("""
     update {access.writable_certificates(manager).where(which)}
-    set status = 'withdrawn', withdrawn_at = now(), withdrawal_reason = {reason}
+    set status = 'withdrawn', withdrawn_at = now(), withdrawal_reason = {reason}, retired = {retire}
     where status = 'in_force' returning *
     """)
 
   update_totals(edit tx, manager, withdrawn)
 }
 
-// A bale and an order line each keep the total of their certificates that are in force. Pass all
-// that have changed at once, since a row takes longer to update each time in one transaction.
+// A bale and an order line each keep the total of their certificates that are in force, and a bale
+// of those that are retired. Pass all that have changed at once, since a row takes longer to update
+// each time in one transaction.
 pub fn update_totals(edit tx: Tx, manager: Manager, changed: [Certificate]) {
   in_force = access.certificates(manager.caller).where("status = 'in_force'")
+  retired = access.certificates(manager.caller).where("retired")
   tx.execute("""
     update {access.bales(manager.caller)}
     set certified_grams = (select coalesce(sum(certificate.grams), 0) from {in_force}
-      where certificate.bale_id = bale.id)
+        where certificate.bale_id = bale.id),
+      retired_grams = (select coalesce(sum(certificate.grams), 0) from {retired}
+        where certificate.bale_id = bale.id)
     where id = any({changed.map(one => one.bale_id)})
     """)
 

@@ -139,3 +139,31 @@ test "a certificate that's already withdrawn can't be retired" {
     expect run_matching() == [(2, 1, 50_000)]
   })
 }
+
+test "when retiring races with a run and a voiding, only weight that was retired is held back" {
+  set_time_limit(120s)
+  with_filled_order(network => {
+    _ = created(network.order_50_kg("PO-2"))
+    (retiring, _, voiding) = simulate(
+      only: [],
+      () => tasks.all(
+        () => withdraw(1, retire: true),
+        () => run_matching(),
+        () => manager().post("/receipts/1/void", because("faulty scale")),
+      ),
+    )
+
+    was_retired = manager().get("/certificates/1").json_at("retired") == "true"
+    expect if was_retired {
+      retiring.status() == 200
+    } else {
+      is_conflict(retiring, "already_withdrawn")
+    }
+
+    expect voiding.status() == 200 and network.receive(1, 80_000).status() == 201
+
+    for reference in ["PO-3", "PO-4"] { _ = created(network.order_50_kg(reference)) }
+    _ = run_matching()
+    expect certified_and_retired(1) == if was_retired { (30_000, 50_000) } else { (80_000, 0) }
+  })
+}

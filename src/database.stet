@@ -500,5 +500,18 @@ pub Migrations is db.Schema {
           = (select coalesce(sum(grams), 0) from certificate where bale_id = bale.id and retired)
         """,
     ),
+    db.step(
+      "index_bale_with_weight_to_give",
+      """
+        create index concurrently if not exists bale_with_weight_to_give
+          on bale (material, area_id, first_day, id)
+          where certified_grams + retired_grams < purchased_grams
+            and certified_grams + retired_grams < accepted_grams
+        """,
+    ),
+    db.step(
+      "drop_bale_with_free_weight",
+      "drop index concurrently if exists bale_with_free_weight",
+    ),
   ]
 }

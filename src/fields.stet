@@ -1,6 +1,5 @@
 // The kinds of field that several requests share, each with its limits.
 import error
-import json { Json }
 import time { Date }
 import unicode
 import server/owned
@@ -21,9 +20,6 @@ pub type Day = Date where it.year >= 2000, "must be a date in 2000 or later"
 
 pub type Reason = Text
   where it.char_count() <= 1000 and not unicode.trim(it).is_empty(), "must be 1 to 1000 characters"
-
-// The body of a request that takes something back.
-pub data Because is Json { reason: Reason }
 
 // A list's `after` and `limit`, from the query string.
 pub type Paging = owned.Wanted<100>

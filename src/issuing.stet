@@ -94,7 +94,8 @@ fn limit_for(edit tx: Tx, manager: Manager, bale_ids: [Int]) -> Size {
 }
 
 const bale_can_fill_line: Sql = """
-  bale.certified_grams < bale.purchased_grams and bale.certified_grams < bale.accepted_grams
+  bale.certified_grams + bale.retired_grams < bale.purchased_grams
+  and bale.certified_grams + bale.retired_grams < bale.accepted_grams
   and bale.material = order_line.material and bale.area_id = order_line.area_id
   and bale.first_day between order_line.first_day and order_line.last_day
   and bale.last_day <= order_line.last_day

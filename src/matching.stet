@@ -52,7 +52,7 @@ fn Bale.grams_for(self, line: Line) -> Grams {
   if @first_day < line.first_day or @last_day > line.last_day { return 0 }
 
   accepted = @accepted_grams else return 0
-  max(min(@purchased_grams, accepted) - @certified_grams, 0)
+  max(min(@purchased_grams, accepted) - @certified_grams - @retired_grams, 0)
 }
 
 // Returns the grams that the line takes from each bale, using up the bales in the order given.

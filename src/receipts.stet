@@ -10,7 +10,7 @@ import server/verbs { Verbs }
 import ./access { Caller, Manager, Receipts, Recycler }
 import ./bales
 import ./certificates
-import ./fields { Because, Paging, Reference }
+import ./fields { Paging, Reason, Reference }
 import ./matching { Grams }
 
 pub fn add_routes(edit router: http.Router<Text>) {
@@ -52,6 +52,8 @@ fn add_receipt(recycler: Recycler, edit tx: Tx, new: NewReceipt) -> Created<Rece
     added else fail error.conflict("That receipt is for another bale.", code: "reference_taken")
   )
 }
+
+data Because is Json { reason: Reason }
 
 // The receipt stays on record. Its certificates are withdrawn, and its bale waits for another.
 fn void_receipt(manager: Manager, edit tx: Tx, id: Int, because: Because) -> Receipt {
