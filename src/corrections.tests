@@ -1,9 +1,9 @@
 // What's left after the manager cancels, withdraws or voids something that was already certified.
 import tasks
-import server/scenarios { Reply }
+import server/scenarios { Reply, TestClient }
 import ./scene {
-  Network, Wanted, add_party, because, created, is_conflict, manager, run_matching, with_network,
-  withdraw,
+  Network, Wanted, add_kiosk, add_party, because, created, is_conflict, manager, run_matching,
+  with_network, withdraw,
 }
 
 with scenarios
@@ -165,5 +165,50 @@ test "when retiring races with a run and a voiding, only weight that was retired
     for reference in ["PO-3", "PO-4"] { _ = created(network.order_50_kg(reference)) }
     _ = run_matching()
     expect certified_and_retired(1) == if was_retired { (30_000, 50_000) } else { (80_000, 0) }
+  })
+}
+
+// Returns each listed slip's id and status, and the bale that it's in now.
+fn listed_slips(client: TestClient, query: Str) -> List<Text> {
+  page = client.get("/slips?{query}")
+  List.filled_by(page.int_at("items.size"), i => {
+    (id, status) = (page.int_at("items.{i}.id"), page.text_at("items.{i}.status"))
+    "{id} {status}" + if status == "baled" { " in {page.int_at("items.{i}.bale_id")}" } else { "" }
+  })
+}
+
+test "a bale's slips are listed after it's unbundled, as they stand today" {
+  with_filled_order(network => {
+    (ada, bola) = (network.kiosk.client, add_kiosk("Bola", network.area_id).client)
+    expect manager().post("/receipts/1/void", because("forged")).status() == 200
+    expect ada.post("/bales/1/unbundle", "").status() == 200
+    expect created(network.bundle([1])) == 3
+    for query in ["bale_id=1", "bale_id=3"] {
+      for client in [manager(), ada] { expect listed_slips(client, query) == ["1 baled in 3"] }
+      expect listed_slips(bola, query).is_empty()
+    }
+
+    for path in ["/bales/3/unbundle", "/slips/1/void"] { expect ada.post(path, "").status() == 200 }
+    for client in [manager(), ada] {
+      for query in ["bale_id=1", "bale_id=3"] { expect listed_slips(client, query) == ["1 void"] }
+      expect listed_slips(client, "bale_id=1&status=loose").is_empty()
+    }
+  })
+}
+
+test "an unbundled bale's slips are filtered and paged as usual" {
+  with_network(network => {
+    ada = network.kiosk.client
+    for _ in 0..5 { _ = network.buy(100) }
+    expect created(network.bundle([5, 1, 4, 3])) == 1
+    for path in ["/bales/1/unbundle", "/bales/1/unbundle", "/slips/3/void"] {
+      expect ada.post(path, "").status() == 200
+    }
+
+    expect created(network.bundle([2, 4])) == 2
+    expect listed_slips(ada, "bale_id=1&status=loose") == ["1 loose", "5 loose"]
+    expect listed_slips(ada, "bale_id=1&limit=2") == ["1 loose", "3 void"]
+    next = ada.get("/slips?bale_id=1&limit=2").text_at("next")
+    expect listed_slips(ada, "bale_id=1&limit=2&after={next}") == ["4 baled in 2", "5 loose"]
   })
 }
