@@ -21,7 +21,12 @@ data ModelSlip {
   is_void: Bool = false,
 }
 
-data ModelBale { receipt_id: Int? = none, accepted: Int = 0, is_unbundled: Bool = false }
+data ModelBale {
+  held: List<Int>,
+  receipt_id: Int? = none,
+  accepted: Int = 0,
+  is_unbundled: Bool = false,
+}
 
 data ModelLine {
   order: Int,
@@ -182,7 +187,7 @@ fn Model.add_bale(edit self, network: Network, edit rng: random.Rng) {
   } else {
     expect created(reply) == @bales.size + 1
     for at in chosen { @slips[at].bale = @bales.size }
-    @bales.push(ModelBale {})
+    @bales.push(ModelBale { held: chosen.sorted() })
   }
 }
 
@@ -365,9 +370,10 @@ fn Model.compare(self) {
   }
 
   bales = manager().get("/bales")
-  for at in 0..@bales.size {
+  for at, bale in @bales {
     expect bales.int_at("items.{at}.certified_grams") == @in_force(one => one.bale == at)
     expect bales.int_at("items.{at}.retired_grams") == @retired_from(at)
+    expect listed_positions("/slips?bale_id={at + 1}") == bale.held
   }
 
   expect listed_positions("/slips?status=loose")

@@ -70,6 +70,7 @@ const probes: List<Text> = [
   "/orders/2",
   "/certificates/2",
   "/slips?bale_id=3",
+  "/slips?bale_id=4",
   "/receipts?bale_id=3",
   "/certificates?bale_id=3",
   "/certificates?order_id=2",
