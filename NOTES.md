@@ -4,7 +4,6 @@
 - **How large is a bonus?** The spec doesn't say. Here each order line has a rate per kilogram, and a certificate's bonus is shared by the weight that each collector sold into the bale.
 - **Does a bale that was collected partly outside a line's period count in part?** Here it doesn't count at all, since nobody can say whose plastic the recycler accepted.
 - **Should matching run by itself?** Here the manager starts each run. That leaves time to void a doubtful receipt, and to deal with the cause of a withdrawal before the same weight is certified again.
-- **Should the slips behind a withdrawn certificate stay traceable?** Here, once a receipt is voided, the bale's kiosk can unbundle it. After that nothing says which slips it held, though the certificate's shares still show each collector's weight. An audit of a forged bale may need that list.
 - **How late may a slip be entered?** Here a kiosk can date one on any day since 2000, and so choose which order's period it falls in. Only `recorded_at` shows that. There could be a limit, such as 30 days.
 - **Are A-1, A/1, A1 and A-01 one reference?** Here they're four, so the same paper can be entered again with other punctuation. Ignoring that would also confuse 1-12 with 11-2.
 - **How is a collector identified?** Here only by an id and a name, which needn't be unique and can't be corrected. A kiosk that picks the wrong Chidi gives the bonus to the wrong person. A phone or card number would prevent that.
@@ -20,6 +19,7 @@
 6. Only a kiosk records its purchases, only the bale's recycler reports its weight, and no kiosk, recycler or sponsor sees another's dealings.
 7. No sponsor is certified twice for one order because it was entered again under its reference.
 8. Retired weight is never certified again, whatever is voided, unbundled or entered afterward.
+9. The slips behind a certificate can always be listed, unless its bale was unbundled before their record was kept (see README.md).
 
 ## Other rules
 - An area's name is used once, whatever its case, its spacing, its invisible characters or the way its accents were typed. Accents themselves count, so Epe and Ẹ̀pẹ́ can be two areas.
@@ -33,7 +33,7 @@
 - Canceling frees an order's reference only once none of its certificates is in force. Until then, entering it again gives `has_certificates`, unless an uncanceled order has it too, which gives `reference_taken`. An order that was entered again before this rule stays, and is still filled.
 - Evidence is never edited. A wrong slip or receipt is voided and entered again. A slip can't be voided while it's in a bale, and a bale can't be unbundled while it has a receipt.
 - An order's lines are never edited either, and nor is an account's role. A wrong order is canceled. It's then entered again once its certificates are withdrawn, or what's left of it is entered under a new reference.
-- An unbundled bale keeps its weight and days on record, but not the list of its slips.
+- An unbundled bale keeps its weight, its days and the list of its slips, which its kiosk and the manager see. Each slip is shown as it stands today.
 - Withdrawing a certificate opens its line again. Its weight goes back to its bale, unless the manager asks to retire it.
 - A bale can give the smaller of its purchased and accepted weights, less what's certified and what's retired, and never less than nothing.
 - A bale with retired weight can't be unbundled. That gives `has_retired_weight`, with or without a receipt.

@@ -52,7 +52,7 @@ Weights are whole grams, and money is whole kobo. A material is `pet`, `hdpe`, `
 | `GET /recyclers` | kiosk | |
 | `POST`, `GET /collectors` | kiosk, manager | `name` |
 | `POST /slips` | kiosk | `reference`, `collector_id`, `material`, `grams`, `paid_kobo`, `purchased_on` |
-| `GET /slips` | kiosk, manager | `status` (`loose`, `baled` or `void`), `bale_id` |
+| `GET /slips` | kiosk, manager | `status` (`loose`, `baled` or `void`), `bale_id` (the slips that the bale held, even if it's been unbundled) |
 | `POST /slips/:id/void` | kiosk, manager | |
 | `POST /bales` | kiosk | `recycler_id`, `slip_ids` |
 | `GET /bales`, `/bales/:id` | kiosk, recycler, manager | `status` (**`waiting`**, `received` or `unbundled`) |
@@ -71,6 +71,8 @@ Weights are whole grams, and money is whole kobo. A material is `pet`, `hdpe`, `
 | `POST /payouts` | manager | `collector_id`, `reference`, `kobo` |
 | `GET /payouts` | manager | `collector_id` |
 | `GET /healthz` | anyone | |
+
+Earlier builds kept no record of an unbundled bale's slips, so a bale that one of them unbundled lists none.
 
 A list has up to 100 `items`. If it has a `next`, pass that as `after` for the following page. A refusal has an `error`, and may have a `code` or the `field` at fault. A write that's repeated within a day under the same `Idempotency-Key` header is done once, except that a token is always replaced.
 
@@ -93,6 +95,7 @@ The proofs stop at the SQL. Finding the lines, bales, sellers and balances, choo
 
 **Checked by the database** at every commit, whichever route or program writes:
 - A bale's weight, material and days agree with its slips and its one receipt, which is from its own recycler. A slip is in at most one bale, and leaves it only if that's unbundled.
+- The record of a bale's slips has every slip that it held and no other, and is never edited or deleted.
 - The certificates in force add up to no more than their bale supports, or than their line ordered. Each meets its line's conditions, and none is in force on a voided receipt.
 - Retired weight counts against what its bale supports, under any later receipt too, and that bale can't be unbundled. A certificate is retired only as it's withdrawn, and stays retired.
 - A new order doesn't have the sponsor and reference of a canceled one with a certificate in force.

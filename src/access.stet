@@ -170,6 +170,14 @@ pub fn bales(caller: Caller) -> Writable<Bales> {
   }
 }
 
+pub type BaleSlips {}
+BaleSlips is tables.Shared { name = "bale_slip" }
+
+pub fn bale_slips(caller: Caller) -> Writable<BaleSlips> {
+  if caller.role == :manager { return BaleSlips.rows() }
+  BaleSlips.rows().where("slip_id in (select slip.id from {slips(caller)})")
+}
+
 pub type Receipts {}
 Receipts is tables.Shared { name = "receipt" }
 

@@ -78,10 +78,16 @@ fn bundle(kiosk: Kiosk, edit tx: Tx, new: NewBale) -> Created<Bale> {
     where id = any({new.slip_ids})
     """)
 
+  tx.execute("""
+    insert into {access.bale_slips(kiosk.caller)} (bale_id, slip_id)
+    select {bale.id}, unnest({new.slip_ids}::bigint[])
+    """)
+
   Created(bale)
 }
 
-// Frees a bale's slips, as when it has a wrong one or was sent to the wrong recycler.
+// Frees a bale's slips, as when it has a wrong one or was sent to the wrong recycler. The
+// record of which they were stays.
 fn unbundle(caller: Caller, edit tx: Tx, id: Int) -> Bale {
   (own_slips, bales) = (access.slips(caller), access.bales(caller))
   bale = error.found(tx.find<Bale>(bales, id))

@@ -513,5 +513,28 @@ pub Migrations is db.Schema {
       "drop_bale_with_free_weight",
       "drop index concurrently if exists bale_with_free_weight",
     ),
+
+    // The slips that each bale was made of, which stay on record if it's unbundled. Nothing says
+    // which those were for a bale that was unbundled before this step. An older build can't bundle
+    // once it has run.
+    db.step(
+      "create_bale_slip",
+      """
+        create table bale_slip (
+          bale_id bigint not null references bale,
+          slip_id bigint not null references slip,
+          primary key (bale_id, slip_id));
+        insert into bale_slip select bale_id, id from slip where bale_id is not null;
+        alter table slip add constraint baled_slip_is_on_record
+          foreign key (bale_id, id) references bale_slip deferrable initially deferred
+        """,
+    ).block_rollback(),
+    db_rules.on_insert(
+      "bale_slip_is_in_its_bale",
+      "bale_slip",
+      "exists (select 1 from slip where id = new.slip_id and bale_id = new.bale_id)",
+    ),
+    db_rules.on_update("bale_slip_is_never_edited", "bale_slip", "false"),
+    db_rules.on_delete("bale_slip_is_never_deleted", "bale_slip", "false"),
   ]
 }

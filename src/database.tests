@@ -48,6 +48,11 @@ fn outcome(statements: [Sql]) -> Text {
 
 fn expect_refused(rule: Str, statements: [Sql]) { expect outcome(statements).contains(rule) }
 
+// After slips are moved, this puts them on their new bales' records, as a careful forger would.
+const record_slips: Sql = """
+  insert into bale_slip select bale_id, id from slip where bale_id is not null on conflict do nothing
+  """
+
 // Each share of a bonus is a collector, the grams that they sold and their kobo.
 type Share = (Int, Int, Int)
 
@@ -97,7 +102,7 @@ test "the database refuses weight that the evidence or the order doesn't support
 test "the database refuses a change to the evidence under a certificate" {
   with_certificates(_ => {
     expect_refused("slip_is_never_edited", ["update slip set grams = 2000"])
-    expect_refused("bale_weighs_what_its_slips_do", ["update slip set bale_id = 2"])
+    expect_refused("bale_weighs_what_its_slips_do", ["update slip set bale_id = 2", record_slips])
     expect_refused("bale_weighs_what_its_slips_do", ["update bale set purchased_grams = 2000"])
     expect_refused("bale_describes_its_slips", ["update bale set material = 'pp'"])
     expect_refused("bale_agrees_with_its_receipt", ["update bale set accepted_grams = 900"])
@@ -232,7 +237,10 @@ test "the database refuses to edit a bale's description, or to delete or revive 
       "update bale set status = 'waiting' where id = 4",
       "update slip set status = 'baled', bale_id = 4 where id = 4",
     ])
-    expect_refused("bale_is_never_deleted", ["delete from bale where id = 4"])
+    expect_refused("bale_is_never_deleted", [
+      "delete from bale_slip where bale_id = 4",
+      "delete from bale where id = 4",
+    ])
   })
 }
 
@@ -306,11 +314,43 @@ test "the database refuses to swap a baled slip for one of the same weight" {
     expect_refused(rule, [
       "update slip set bale_id = {other_bale} where id = 1",
       "update slip set bale_id = 1 where id = {baled}",
+      record_slips,
     ])
     expect_refused(rule, [
       "update slip set status = 'loose', bale_id = null where id = 1",
       "update slip set status = 'baled', bale_id = 1 where id = {loose}",
+      record_slips,
     ])
+  })
+}
+
+test "the database refuses to lose or pad the record of a bale's slips" {
+  with_certificates(network => {
+    expect manager().post("/receipts/1/void", because("forged")).status() == 200
+    expect manager().post("/bales/1/unbundle", "").status() == 200
+    expect_refused("bale_slip_is_never_deleted", ["delete from bale_slip where bale_id = 1"])
+    expect_refused("bale_slip_is_never_edited", [
+      "update bale_slip set slip_id = 2 where bale_id = 1",
+    ])
+
+    loose = network.buy(1000)
+    for bale_id in [1, 2] {
+      expect_refused("bale_slip_is_in_its_bale", [
+        "insert into bale_slip values ({bale_id}, {loose})",
+      ])
+    }
+
+    bundle: List<Sql> = [
+      """
+        insert into bale (id, kiosk_id, recycler_id, area_id, material, first_day, last_day, purchased_grams)
+        select 3, kiosk_id, recycler_id, area_id, material, first_day, last_day, purchased_grams
+        from bale where id = 1
+        """,
+      "update slip set status = 'baled', bale_id = 3 where id = 1",
+    ]
+
+    expect_refused("baled_slip_is_on_record", bundle)
+    expect outcome(bundle + [record_slips]) == "saved"
   })
 }
 

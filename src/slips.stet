@@ -41,7 +41,13 @@ data Filter is http.Query { status: Status? = none, bale_id: Int? = none }
 fn list_slips(caller: Caller, filter: Filter, paging: Paging) -> Page<Slip> {
   var rows = access.slips(caller)
   if filter.status is some(status) { rows = rows.where("status = {status}") }
-  if filter.bale_id is some(bale_id) { rows = rows.where("bale_id = {bale_id}") }
+
+  // These are the slips that the bale was made of, wherever they are now.
+  if filter.bale_id is some(bale_id) {
+    held = access.bale_slips(caller).where("bale_id = {bale_id}")
+    rows = rows.where("id = any(array(select bale_slip.slip_id from {held}))")
+  }
+
   db.page<Slip>(rows, "id", paging.page())
 }
 
