@@ -1,6 +1,7 @@
 // Helpers for the tests that run the real server beside an empty database, on a simulated network
 // and clock. The clock starts on 2027-03-01, just after 10:00 in Lagos.
 import json { Json }
+import sql
 import server/db { Schema }
 import server/scenarios { Reply, TestClient, as_user }
 import server/test_db
@@ -11,6 +12,17 @@ const admin_token: Str = "the-first-managers-token-for-tests"
 
 pub fn with_server(scene: fn()) {
   test_db.run(main.main, database.Migrations.steps, settings: ["ADMIN_TOKEN={admin_token}"], scene)
+}
+
+// The database has had only its first steps when it gets these rows. The server runs the rest.
+pub fn with_earlier_database(steps: Size, rows: Sql, scene: fn()) {
+  test_db.run(
+    main.main,
+    database.Migrations.steps[..steps],
+    settings: ["ADMIN_TOKEN={admin_token}"],
+    inserts: [rows],
+    scene,
+  )
 }
 
 pub fn with_token(name: Str, token: Str) -> TestClient {

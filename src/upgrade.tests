@@ -1,0 +1,81 @@
+// Starts the server on a database that a build from before retiring wrote.
+import json
+import sql
+import server/scenarios
+import ./scene { is_conflict, manager, run_matching, with_earlier_database }
+
+with scenarios
+
+// The last of them is shares_cover_the_bale.
+const earlier_steps = 47
+
+// Slips 1 and 2 were in bale 1, which was unbundled. Slip 1 is now in bale 2, which has given
+// certificate 1 to PO-1. That order was canceled, and what was left of it entered again as po-1.
+const earlier_rows: Sql = """
+  do $$ begin
+    insert into area (name) values ('Ikeja');
+    insert into account (name, role, area_id)
+      values ('Ada', 'kiosk', 1), ('Mill', 'recycler', null), ('Cola', 'sponsor', null);
+    insert into collector (name) values ('Chidi');
+    insert into bale (kiosk_id, recycler_id, area_id, material, first_day, last_day,
+        purchased_grams, status, accepted_grams, certified_grams)
+      values (2, 3, 1, 'pet', '2027-02-15', '2027-02-15', 1100, 'unbundled', null, 0),
+        (2, 3, 1, 'pet', '2027-02-15', '2027-02-15', 1000, 'received', 800, 500);
+    insert into slip (kiosk_id, reference, collector_id, material, grams, paid_kobo, purchased_on,
+        status, bale_id)
+      values (2, 'A-1', 1, 'pet', 1000, 0, '2027-02-15', 'baled', 2),
+        (2, 'A-2', 1, 'pet', 100, 0, '2027-02-15', 'loose', null);
+    insert into receipt (bale_id, recycler_id, reference, accepted_grams) values (2, 3, 'W-1', 800);
+    insert into sponsor_order (sponsor_id, reference) values (4, 'PO-1');
+    insert into order_line (order_id, material, area_id, first_day, last_day, grams, filled_grams,
+        bonus_kobo_per_kg)
+      values (1, 'pet', 1, '2027-02-01', '2027-02-28', 600, 500, 0);
+    insert into certificate (number, grams, sponsor_id, order_id, line_id, bale_id, receipt_id,
+        material, area_id, first_day, last_day, purchased_grams, accepted_grams)
+      values (1, 500, 4, 1, 1, 2, 1, 'pet', 1, '2027-02-15', '2027-02-15', 1000, 800);
+    insert into bonus values (1, 1, 1000, 0);
+    set constraints all immediate;
+
+    update sponsor_order set canceled_at = now();
+    insert into sponsor_order (sponsor_id, reference) values (4, 'po-1');
+    insert into order_line (order_id, material, area_id, first_day, last_day, grams, bonus_kobo_per_kg)
+      values (2, 'pet', 1, '2027-02-01', '2027-02-28', 100, 0);
+  end $$
+  """
+
+test "earlier certificates and bales have nothing retired, and can be retired now" {
+  with_earlier_database(earlier_steps, earlier_rows, () => {
+    expect manager().get("/certificates/1").json_at("retired") == "false"
+    for id in 1..=2 {
+      expect manager().get("/bales/{id}").int_at("retired_grams") == 0
+    }
+
+    expect scene.withdraw(1, retire: true).status() == 200
+    expect manager().get("/bales/2").int_at("retired_grams") == 500
+  })
+}
+
+test "an earlier bale keeps its slips on record, unless it was already unbundled" {
+  with_earlier_database(earlier_steps, earlier_rows, () => {
+    expect manager().post("/receipts/1/void", scene.because("forged")).status() == 200
+    expect manager().post("/bales/2/unbundle", "").status() == 200
+    held = manager().get("/slips?bale_id=2")
+    expect held.int_at("items.size") == 1 and held.int_at("items.0.id") == 1
+    expect manager().get("/slips?bale_id=1").int_at("items.size") == 0
+  })
+}
+
+test "an order that was already entered again stays, and its reference is taken" {
+  with_earlier_database(earlier_steps, earlier_rows, () => {
+    order = json.object()
+      .put("sponsor_id", 4)
+      .put("reference", "PO-1")
+      .put("lines", [scene.Wanted { grams: 1 }])
+      .finish()
+    expect is_conflict(manager().post("/orders", order), "reference_taken")
+    expect run_matching() == [(2, 2, 100)]
+    expect manager().post("/orders/2/cancel", "").status() == 200
+    expect scene.withdraw(2, retire: false).status() == 200
+    expect is_conflict(manager().post("/orders", order), "has_certificates")
+  })
+}
