@@ -97,18 +97,63 @@ test "a run stops at 100 certificates, and the next one carries on" {
   })
 }
 
+// Delivers a bale of 100 g slips, which that many collectors sold in turn, and returns its id.
+fn Network.deliver_shared(self, slips: Size, collectors: Size) -> Int {
+  for n in 3..=collectors {
+    _ = created(manager().post("/collectors", scene.named("Collector {n}")))
+  }
+
+  bale_id = created(@bundle(List.filled_by(slips, i => @buy(100, 1 + i % collectors))))
+  _ = created(@receive(bale_id, 100 * slips))
+  bale_id
+}
+
+// Orders 100 lines of a gram. Returns how many certificates one run issues, and its `has_more`.
+fn Network.run_for_100_lines(self) -> (Int, Bool) {
+  _ = created(@order(List.filled(100, Wanted { grams: 1 })))
+  run = manager().post("/matching", "")
+  (run.int_at("certificates.size"), run.json_at("has_more") == "true")
+}
+
 test "a run stops short of 5000 shares, and the next one carries on" {
   with_network(network => {
-    for n in 3..=51 {
-      _ = created(manager().post("/collectors", scene.named("Collector {n}")))
-    }
-
-    crowded = created(network.bundle(List.filled_by(51, i => network.buy(100, i + 1))))
-    _ = created(network.receive(crowded, 5100))
-    _ = created(network.order(List.filled(100, Wanted { grams: 1 })))
-    first = manager().post("/matching", "")
-    expect first.int_at("certificates.size") == 98 and first.json_at("has_more") == "true"
+    crowded = network.deliver_shared(slips: 51, collectors: 51)
+    expect network.run_for_100_lines() == (98, true)
     expect run_matching() == [(99, crowded, 1), (100, crowded, 1)]
+  })
+}
+
+test "a small bale doesn't lift the limit that a crowded one sets" {
+  with_network(network => {
+    _ = [network.deliver(1, 1), network.deliver_shared(slips: 51, collectors: 51)]
+    expect network.run_for_100_lines() == (98, true)
+    expect test_db.rows("select count(*) from bonus")[0][0] == "4948"
+  })
+}
+
+test "a run's limit goes by a bale's collectors, however many slips each sold" {
+  (slips, collectors, issued) = each((51, 1, 100), (60, 50, 100), (60, 52, 96))
+  with_network(network => {
+    _ = network.deliver_shared(slips, collectors)
+    expect network.run_for_100_lines() == (issued, issued < 100)
+  })
+}
+
+test "a crowded bale sets the limit only if one of the next 100 certificates would be from it" {
+  (older_grams, issued) = each((100, 100), (99, 98))
+  with_network(network => {
+    _ = [network.deliver(100, older_grams), network.deliver_shared(slips: 51, collectors: 51)]
+    expect network.run_for_100_lines() == (issued, issued < 100)
+  })
+}
+
+test "collectors are counted for each bale, and not across a run's bales" {
+  with_network(network => {
+    _ = network.deliver_shared(slips: 50, collectors: 50)
+    another = created(manager().post("/collectors", scene.named("Efe")))
+    older = network.buy(1, another, purchased_on: "2027-02-14")
+    _ = created(network.receive(created(network.bundle([older])), 1))
+    expect network.run_for_100_lines() == (100, false)
   })
 }
 
