@@ -26,7 +26,7 @@
 - A bale holds one material from one kiosk, and its area is the kiosk's. A kiosk that moves needs a new account.
 - A slip can't be dated after today in Lagos, and no date is before 2000. A period includes its first and its last day.
 - A run serves orders in the order they were entered, and each line from the bales whose first slip is oldest. It doesn't hold a bale back for a later order that has no other.
-- A run stops at 100 certificates, or sooner if they could have more than 5,000 collectors' shares between them.
+- A run issues up to 100 certificates. If the most crowded of the bales that those would come from has over 50 collectors, it issues up to 5,000 divided by that number, rounded down.
 - A certificate is for one bale and one line, and is issued even if the line is then only partly filled.
 - A recycler may accept nothing, or more than was purchased.
 - A slip's reference is used once by its kiosk, a receipt's by its recycler, an order's by its sponsor and a payout's by the network, whatever its case. Voiding frees it.

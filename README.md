@@ -87,11 +87,12 @@ A list has up to 100 `items`. If it has a `next`, pass that as `after` for the f
 **Proved,** of a bonus's calculation (src/bonus.stet): it's the weight times the rate, rounded down to a kobo. Its shares add up to it exactly, none is negative, and each is less than a kobo from that collector's exact share by weight.
 
 **Proved,** of the routes, including any that are added later:
-- A run that succeeds has issued what was planned for the lines and bales that it found, and nothing else. Its limit is never less than one certificate.
+- A run that succeeds has issued what was planned for the lines and bales that it found, and nothing else.
+- A run's limit is 100 certificates. If the most crowded of the bales that those would come from was counted as having over 50 collectors, it's 5,000 divided by that count, rounded down, and at least one. The counting is SQL, so it's only tested that each collector counts once for each bale.
 - A payout succeeds only if it's no more than the balance that it has just read for that collector.
 - Only a run and a withdrawal can write certificates, only a run bonuses, and only `POST /payouts` payouts. This trusts src/access.stet to offer no other way to write them.
 
-The proofs stop at the SQL. Finding the lines, bales, sellers and balances, choosing a run's limit, handing them to those calculations in the right order, and saving the answers are only tested. No rule about the saved rows is proved. They're checked as the service runs.
+The proofs stop at the SQL. Finding the lines, bales, sellers and balances, handing them to those calculations in the right order, and saving the answers are only tested. No rule about the saved rows is proved. They're checked as the service runs.
 
 **Checked by the database** at every commit, whichever route or program writes:
 - A bale's weight, material and days agree with its slips and its one receipt, which is from its own recycler. A slip is in at most one bale, and leaves it only if that's unbundled.

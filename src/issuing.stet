@@ -35,19 +35,46 @@ data OpenLine is Row {
 
 data FreeBale is Row { id: Int, receipt_id: Int, evidence: matching.Bale }
 
+type SellerCount = Int where it >= 1
+
+// Whether a run has the right limit, given how many collectors each of its bales has. It's 100, or
+// if the most crowded has over 50, it's 5,000 divided by that number. The numbers are written out
+// here, so that a change to a constant above is caught.
+spec fn is_limit_for(sellers: [SellerCount], limit: Int) -> Bool {
+  if (every count in sellers { count <= 50 }) {
+    limit == 100
+  } else {
+    any most in sellers {
+      (every count in sellers { count <= most }) and limit == max(5000 / most, 1)
+    }
+  }
+}
+
 fn issue_certificates(manager: Manager, edit tx: Tx) -> Run {
-  // A run carries out one plan, for the lines and bales that it found, and with room for at least
-  // one certificate.
+  // A run carries out one plan, for the first 100 lines that it can fill and the bales that it
+  // found for them. It reports what that issued.
   claim issue_planned.calls.size <= 1
-  claim if succeeds { issue_planned returned _ }
+  claim if succeeds {
+    any issue_planned returned issued { issued == result.certificates }
+  }
+
+  claim before issue_planned(_, _, lines, bales, _) {
+    (any fillable_lines(_, _, asked) returned found { asked == 100 and found == lines })
+      and (any bales_for(_, _, asked) returned found { asked == lines and found == bales })
+  }
+
+  // Its limit is set by the bales that its first 100 certificates would come from.
   claim before issue_planned(_, _, lines, bales, limit) {
-    limit >= 1 and any bales_for(_, _, asked) returned found { asked == lines and found == bales }
+    any count_sellers(_, _, bale_ids) returned sellers {
+      bale_ids == plan_for(lines, bales, 100).map(one => bales[one.bale].id)
+        and is_limit_for(sellers, limit)
+    }
   }
 
   lines = fillable_lines(edit tx, manager, certificates_per_run)
   bales = bales_for(edit tx, manager, lines)
   next_bale_ids = plan_for(lines, bales, certificates_per_run).map(one => bales[one.bale].id)
-  limit = limit_for(edit tx, manager, next_bale_ids)
+  limit = limit_for(count_sellers(edit tx, manager, next_bale_ids))
   issued = issue_planned(edit tx, manager, lines, bales, limit)
   Run { certificates: issued, has_more: not fillable_lines(edit tx, manager, 1).is_empty() }
 }
@@ -80,15 +107,22 @@ fn plan_for(lines: [OpenLine], bales: [FreeBale], limit: Size) -> List<matching.
   matching.plan(terms, evidence, limit)
 }
 
-// Returns how many certificates one run may issue from these bales. Each saves a share of its bonus
-// for every collector who sold into its bale.
-fn limit_for(edit tx: Tx, manager: Manager, bale_ids: [Int]) -> Size {
-  claim if succeeds { 1 <= result <= certificates_per_run }
-
-  sellers = tx.all<Int>("""
+// Returns how many collectors sold into each of these bales, in any order.
+fn count_sellers(edit tx: Tx, manager: Manager, bale_ids: [Int]) -> List<SellerCount> {
+  tx.all<SellerCount>("""
     select count(distinct collector_id) from {access.slips(manager.caller)}
     where bale_id = any({bale_ids}) group by bale_id
     """)
+}
+
+// Returns how many certificates one run may issue. Each saves a share of its bonus for every
+// collector who sold into its bale.
+fn limit_for(sellers: [SellerCount]) -> Size {
+  claim is_limit_for(sellers, result)
+
+  // A run always gets somewhere, and never has more shares than it can save on a busy day.
+  claim 1 <= result <= 100
+  claim every count in sellers { result * count <= 5000 or result == 1 }
 
   (shares_per_run / (sellers.max() else 1)).clamp(1, certificates_per_run)
 }
