@@ -492,6 +492,13 @@ pub Migrations is db.Schema {
           add constraint retired_weight_stays_bundled check (retired_grams = 0 or status <> 'unbundled')
         """,
     ),
+    db.step(
+      "index_retired_certificate_by_bale",
+      """
+        create index concurrently if not exists retired_certificate_by_bale on certificate (bale_id)
+          where retired
+        """,
+    ),
     db_rules.always(
       "bale_counts_its_retired_weight",
       "bale",
