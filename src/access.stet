@@ -174,8 +174,11 @@ pub type BaleSlips {}
 BaleSlips is tables.Shared { name = "bale_slip" }
 
 pub fn bale_slips(caller: Caller) -> Writable<BaleSlips> {
-  if caller.role == :manager { return BaleSlips.rows() }
-  BaleSlips.rows().where("slip_id in (select slip.id from {slips(caller)})")
+  match caller.role {
+    :manager => BaleSlips.rows()
+    :kiosk => BaleSlips.rows().where("bale_id in (select bale.id from {bales(caller)})")
+    :recycler | :sponsor => fail error.forbidden()
+  }
 }
 
 pub type Receipts {}
