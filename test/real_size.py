@@ -98,13 +98,14 @@ class Network:
             "bale_id": bale["id"], "reference": f"W-{next(serials)}", "accepted_grams": accepted_grams,
         })
 
-    def order(self, material, line_grams):
+    def order(self, material, line_grams, reference=None):
         lines = [{
             "material": material, "area_id": self.area_id, "first_day": "2020-02-01",
             "last_day": "2020-02-29", "grams": grams, "bonus_kobo_per_kg": 10**6,
         } for grams in line_grams]
         return call(MANAGER, "/orders", {
-            "sponsor_id": self.sponsor_id, "reference": f"O-{next(serials)}", "lines": lines,
+            "sponsor_id": self.sponsor_id, "reference": reference or f"O-{next(serials)}",
+            "lines": lines,
         })
 
 
@@ -140,6 +141,8 @@ def largest_requests(network):
     timed("voiding its receipt", lambda: call(MANAGER, void, {"reason": "é" * 1000}))
     assert call(MANAGER, balance)["owed_kobo"] == 0
     timed("unbundling it", lambda: call(MANAGER, f"/bales/{receipt['bale_id']}/unbundle", {}))
+    held = timed("listing its slips", lambda: all_pages(f"/slips?bale_id={receipt['bale_id']}"))
+    assert [slip["id"] for slip in held] == sorted(slip_ids)
 
     in_parallel(lambda _: network.order("ps", [10**12] * 100), range(100))
     page = timed("the largest page", lambda: call(MANAGER, "/orders?status=unfilled"))
@@ -168,17 +171,25 @@ def busy_day(network):
 
 
 def most_divided_bale(network):
-    """One bale fills 12,000 small lines, and then its receipt is voided."""
+    """One bale fills 12,000 small lines, one of which is retired, and then its receipt is voided."""
     receipt = network.deliver([network.buy(network.collector_ids[0], "pvc", 10**7)], 10**7)
     orders = [network.order("pvc", [100] * 100) for _ in range(120)]
-    assert len(timed("matching 12,000 lines", match_all)) == 12_000
+    certificates = timed("matching 12,000 lines", match_all)
+    assert len(certificates) == 12_000
+
+    withdraw = f"/certificates/{certificates[0]['number']}/withdraw"
+    timed("retiring one", lambda: call(MANAGER, withdraw, {"reason": "sold", "retire": True}))
 
     void = f"/receipts/{receipt['id']}/void"
     timed("withdrawing them at once", lambda: call(MANAGER, void, {"reason": "forged"}))
-    assert call(MANAGER, f"/bales/{receipt['bale_id']}")["certified_grams"] == 0
+    bale = call(MANAGER, f"/bales/{receipt['bale_id']}")
+    assert (bale["certified_grams"], bale["retired_grams"]) == (0, 100)
     for order in orders:
         lines = call(MANAGER, f"/orders/{order['id']}")["lines"]
         assert [line["filled_grams"] for line in lines] == [0] * 100
+
+    call(MANAGER, f"/orders/{orders[0]['id']}/cancel", {})
+    timed("entering an order again", lambda: network.order("pvc", [100] * 100, orders[0]["reference"]))
 
 
 def main():
