@@ -1,15 +1,5 @@
 # Notes
 
-## Open questions
-- **How large is a bonus?** The spec doesn't say. Here each order line has a rate per kilogram, and a certificate's bonus is shared by the weight that each collector sold into the bale.
-- **Does a bale that was collected partly outside a line's period count in part?** Here it doesn't count at all, since nobody can say whose plastic the recycler accepted.
-- **Should matching run by itself?** Here the manager starts each run. That leaves time to void a doubtful receipt, and to deal with the cause of a withdrawal before the same weight is certified again.
-- **How late may a slip be entered?** Here a kiosk can date one on any day since 2000, and so choose which order's period it falls in. Only `recorded_at` shows that. There could be a limit, such as 30 days.
-- **Are A-1, A/1, A1 and A-01 one reference?** Here they're four, so the same paper can be entered again with other punctuation. Ignoring that would also confuse 1-12 with 11-2.
-- **How is a collector identified?** Here only by an id and a name, which needn't be unique and can't be corrected. A kiosk that picks the wrong Chidi gives the bonus to the wrong person. A phone or card number would prevent that.
-- **May a manager act as a kiosk or a recycler?** Here a manager issues every token, and so could use one to enter both slips and their receipt. The party would only notice that their own token had stopped working.
-- **May a party know how busy the network is?** Ids are counted across the whole network, so from the gaps in their own, a kiosk, a recycler or a sponsor can tell how many slips, bales, receipts or orders others have had, though not whose or what they say. Certificate numbers have to work that way. If the other counts are private, those ids should be random.
-
 ## Rules that must always hold
 1. A bale never backs more weight than the kiosk bought or the recycler accepted, and backs nothing until it has a receipt.
 2. No gram is certified twice: a slip is in one bale, a bale has one receipt, and each gram of it is on at most one certificate in force.
@@ -25,11 +15,15 @@
 - An area's name is used once, whatever its case, its spacing, its invisible characters or the way its accents were typed. Accents themselves count, so Epe and Ẹ̀pẹ́ can be two areas.
 - A bale holds one material from one kiosk, and its area is the kiosk's. A kiosk that moves needs a new account.
 - A slip can't be dated after today in Lagos, and no date is before 2000. A period includes its first and its last day.
+- A slip may be entered however late, so a kiosk can choose which order's period it falls in. Only `recorded_at` shows that.
+- A bale that was collected partly outside a line's period doesn't count for that line at all, since nobody can say whose plastic the recycler accepted.
+- The manager starts each matching run. Nothing is certified in between, which leaves time to void a doubtful receipt.
 - A run serves orders in the order they were entered, and each line from the bales whose first slip is oldest. It doesn't hold a bale back for a later order that has no other.
 - A run issues up to 100 certificates. If the most crowded of the bales that those would come from has over 50 collectors, it issues up to 5,000 divided by that number, rounded down.
 - A certificate is for one bale and one line, and is issued even if the line is then only partly filled.
 - A recycler may accept nothing, or more than was purchased.
 - A slip's reference is used once by its kiosk, a receipt's by its recycler, an order's by its sponsor and a payout's by the network, whatever its case. Voiding frees it.
+- Punctuation counts in a reference, so A-1, A/1, A1 and A-01 are four. Nothing stops the same paper or order from being entered again under another of them.
 - Canceling frees an order's reference only once none of its certificates is in force. Until then, entering it again gives `has_certificates`, unless an uncanceled order has it too, which gives `reference_taken`. An order that was entered again before this rule stays, and is still filled.
 - Evidence is never edited. A wrong slip or receipt is voided and entered again. A slip can't be voided while it's in a bale, and a bale can't be unbundled while it has a receipt.
 - An order's lines are never edited either, and nor is an account's role. A wrong order is canceled. It's then entered again once its certificates are withdrawn, or what's left of it is entered under a new reference.
@@ -38,11 +32,15 @@
 - A bale can give the smaller of its purchased and accepted weights, less what's certified and what's retired, and never less than nothing.
 - A bale with retired weight can't be unbundled. That gives `has_retired_weight`, with or without a receipt.
 - Voiding a receipt withdraws its certificates. It retires nothing and frees no retired weight, and the next receipt may be for less than is retired. Canceling an order withdraws none.
-- Voiding, unbundling, canceling or withdrawing a second time succeeds and changes nothing. But asking to retire a certificate that's withdrawn and not retired gives `already_withdrawn`.
+- Voiding, unbundling, canceling or withdrawing a second time succeeds and changes nothing. But asking to retire a certificate that's withdrawn and not retired gives `already_withdrawn`, so a certificate has to be retired before its receipt is voided.
+- Each order line has a bonus rate per kilogram. A certificate's bonus is its weight at that rate, rounded down to a kobo, and is shared by the weight that each collector sold into the bale.
 - Spare kobo of a bonus go to the collectors who lost most by rounding, and on a tie to whoever was registered first.
 - A bonus is withdrawn with its certificate. If it was already paid, the collector's balance may go negative, and later bonuses make that up first.
 - A payout is a record of money that's handed over elsewhere, and can't be undone.
-- A bale's kiosk and recycler see how much of it is certified, but not for whom. A sponsor sees both weights of each bale that their certificates are from.
+- A bale's kiosk and recycler see how much of it is certified or retired, but not for whom. A sponsor sees both weights of each bale that their certificates are from.
 - All kiosks share one register of collectors' names, and see every recycler's name.
+- A collector has only an id and a name, which needn't be unique and can't be corrected. A kiosk that picks the wrong Chidi gives the bonus to the wrong person.
+- Ids are counted across the whole network. From the gaps in their own, a kiosk, a recycler or a sponsor can tell how many slips, bales, receipts or orders others have had, though not whose or what they say.
+- A manager issues every token, and so can use one to act as a kiosk or a recycler. The party would only notice that their own token had stopped working.
 - `ADMIN_TOKEN` can't be revoked by a route. Change the setting.
 - The most that's accepted: 10 tonnes and ₦100 million on a slip, 1,000 slips in a bale, 100 lines in an order, a million tonnes on a line or a receipt, and a bonus of ₦10,000 a kilogram.

@@ -2,7 +2,7 @@
 
 An HTTP service on Postgres for a buyback network. It fills sponsors' orders for recovered plastic only when kiosk purchase slips and a recycler's receipt support the same weight.
 
-Kiosks record **slips** and bundle them into **bales**. A bale's recycler gives it a **receipt**. The manager enters sponsors' **orders** and runs the **matching**, which issues numbered **certificates** and collectors' **bonuses**. NOTES.md has the open questions and the finer rules.
+Kiosks record **slips** and bundle them into **bales**. A bale's recycler gives it a **receipt**. The manager enters sponsors' **orders** and runs the **matching**, which issues numbered **certificates** and collectors' **bonuses**. NOTES.md has the finer rules and the limits.
 
 ## Running it
 It needs Postgres 14 or later, and makes its own tables. Any number of copies can share a database.
@@ -12,6 +12,8 @@ It needs Postgres 14 or later, and makes its own tables. Any number of copies ca
     kit/bin/with-database tmp/main &
 
 That serves http://127.0.0.1:8080 on a development database. For a real one, set `DATABASE_URL` and run the program directly. `HOST` and `PORT` say where it listens, and `HOSTS` lists the names that it answers to. `ADMIN_TOKEN` is the first manager's token.
+
+To upgrade from a build that couldn't retire weight, stop its copies first. They can't bundle once the new build has changed the tables, and won't start again.
 
 On an empty database, this takes one bale from purchase to certificate:
 
@@ -109,7 +111,7 @@ The database doesn't stop another program from adding a line to an earlier order
 **Only tested:**
 - Who may see and do what. Each route is tried by every role, and on another party's records.
 - That no reply or refusal to a kiosk, a recycler or a sponsor depends on dealings that they have no part in. Scenes are played with and without those, and the replies compared. Timing isn't compared, and a new record's id does show how many came before it (see NOTES.md).
-- That the oldest orders and bales come first, who gets a spare kobo, and the manager's lists. Random histories are compared with a plain model, down to each collector's share and balance.
+- That the oldest orders and bales come first, who gets a spare kobo, and the manager's lists. Random histories, with orders entered again and certificates retired, are compared with a plain model, down to each bale's slips and each collector's share and balance.
 - That no two areas have names that read alike.
 - Races, crashes and retries. The largest requests are sent to two copies of the built server while a kiosk is at work.
 
