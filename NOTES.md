@@ -7,7 +7,7 @@
 4. Certificates are numbered 1, 2, 3 and so on, with no gaps. A withdrawn one keeps its number.
 5. Collectors get all of a certificate's bonus, shared by the weight that each sold, and no payout is more than its collector is owed.
 6. Only a kiosk records its purchases, only the bale's recycler reports its weight, and no kiosk, recycler or sponsor sees another's dealings.
-7. No sponsor is certified twice for one order because it was entered again under its reference.
+7. No sponsor is certified twice for one order because it was entered again under its reference. Orders that were entered again before this rule are left as they are (see below).
 8. Retired weight is never certified again, whatever is voided, unbundled or entered afterward.
 9. The slips behind a certificate can always be listed, unless its bale was unbundled before their record was kept (see README.md).
 
