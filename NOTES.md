@@ -6,10 +6,13 @@
 3. A sponsor gets only the material, area and collection period that they ordered, and no more weight than they ordered.
 4. Certificates are numbered 1, 2, 3 and so on, with no gaps. A withdrawn one keeps its number.
 5. Collectors get all of a certificate's bonus, shared by the weight that each sold, and no payout is more than its collector is owed.
-6. Only a kiosk records its purchases, only the bale's recycler reports its weight, and no kiosk, recycler or sponsor sees another's dealings.
+6. Only a kiosk records its purchases, only the bale's recycler reports its weight, and no kiosk, recycler or sponsor sees another's dealings. Dealings elsewhere may lower an entry on a kiosk's pay sheet or its payment, or leave it out, and show in no other way.
 7. No sponsor is certified twice for one order because it was entered again under its reference. Orders that were entered again before this rule are left as they are (see below).
 8. Retired weight is never certified again, whatever is voided, unbundled or entered afterward.
 9. The slips behind a certificate can always be listed, unless its bale was unbundled before their record was kept (see README.md).
+10. What one pay sheet holds is never put on another sheet or paid directly.
+11. An entry is paid at most once, never above its amount, and never above what its collector is then owed.
+12. A sheet's `paid_kobo` is exactly the sum of its payouts, and never changes once it's closed.
 
 ## Other rules
 - An area's name is used once, whatever its case, its spacing, its invisible characters or the way its accents were typed. Accents themselves count, so Epe and Ẹ̀pẹ́ can be two areas.
@@ -37,10 +40,18 @@
 - Spare kobo of a bonus go to the collectors who lost most by rounding, and on a tie to whoever was registered first.
 - A bonus is withdrawn with its certificate. If it was already paid, the collector's balance may go negative, and later bonuses make that up first.
 - A payout is a record of money that's handed over elsewhere, and can't be undone.
+- A collector's due at a kiosk is their bonuses in force from its bales, less what its sheets have paid them. A direct payout lowers what's owed, and no kiosk's due. So a kiosk may pay, out of a bonus from elsewhere, a due that was once paid directly.
+- A kiosk has one open sheet at a time, and a second gives `sheet_open`. A sheet that would be empty gives `nothing_owed`.
+- An entry is for the smaller of its collector's due there and what they're owed less what's held, and there's none if that's below `min_kobo`. Its amount never changes, and none is added later.
+- A waiting entry's whole amount is held, even once its bonuses are withdrawn, so more can be held than is owed. A direct payout that's owed, but is more than owed less held, gives `held`. That comes after `reference_taken` and `not_owed`.
+- Only a sheet's own kiosk pays from it. It pays the smallest of the entry's amount, the due there now and what's owed now, whatever other sheets hold and whatever `min_kobo` was. An entry that's paid short is paid, and holds nothing.
+- Paying is refused, in this order, for no entry (404), `already_paid`, `sheet_closed` and `not_owed`. After `not_owed` the entry is still waiting.
+- Closing a sheet releases its waiting entries, and is final. Closing it again succeeds and changes nothing.
 - A bale's kiosk and recycler see how much of it is certified or retired, but not for whom. A sponsor sees both weights of each bale that their certificates are from.
+- A kiosk sees its own sheets, and no balances, bonuses or payouts. From an entry and its own bales' weights it may work out a bonus rate, but not whose it is.
 - All kiosks share one register of collectors' names, and see every recycler's name.
 - A collector has only an id and a name, which needn't be unique and can't be corrected. A kiosk that picks the wrong Chidi gives the bonus to the wrong person.
-- Ids are counted across the whole network. From the gaps in their own, a kiosk, a recycler or a sponsor can tell how many slips, bales, receipts or orders others have had, though not whose or what they say.
+- Ids are counted across the whole network. From the gaps in their own, a kiosk, a recycler or a sponsor can tell how many slips, bales, receipts, orders or sheets others have had, though not whose or what they say.
 - A manager issues every token, and so can use one to act as a kiosk or a recycler. The party would only notice that their own token had stopped working.
 - `ADMIN_TOKEN` can't be revoked by a route. Change the setting.
 - The most that's accepted: 10 tonnes and ₦100 million on a slip, 1,000 slips in a bale, 100 lines in an order, a million tonnes on a line or a receipt, and a bonus of ₦10,000 a kilogram.
