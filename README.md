@@ -70,6 +70,7 @@ Weights are whole grams, and money is whole kobo. A material is `pet`, `hdpe`, `
 | `POST /certificates/:number/withdraw` | manager | `reason`, which the sponsor sees, and `retire` (false by default). If that's true, the weight is never certified again, and shows as the certificate's `retired` and in its bale's `retired_grams` |
 | `GET /bonuses` | manager | `certificate_number`, `collector_id` |
 | `GET /collectors/:id/balance` | manager | |
+| `GET /balances` | manager | Everyone whose `owed_kobo` isn't 0 |
 | `POST /payouts` | manager | `collector_id`, `reference`, `kobo` |
 | `GET /payouts` | manager | `collector_id` |
 | `GET /healthz` | anyone | |

@@ -255,3 +255,18 @@ pub Payouts is row_ids.Table {
 
 pub fn payouts(_: Manager) -> sql.Rows<Payouts> { Payouts.rows().read_only() }
 pub fn writable_payouts(_: Manager) -> Writable<Payouts> { Payouts.rows() }
+
+// ## The ledger
+
+// One amount that counts in a collector's balance: a bonus in force, or a payout.
+pub data LedgerLine is Row { collector_id: Int, earned: Int, paid: Int }
+
+pub fn ledger(_: Manager) -> sql.Rows<LedgerLine> {
+  """
+    select bonus.collector_id, bonus.kobo as earned, 0::bigint as paid
+    from {Bonuses.rows()} join {Certificates.rows()} on certificate.number = bonus.certificate_number
+    where certificate.status = 'in_force'
+    union all
+    select collector_id, 0::bigint, kobo from {Payouts.rows()}
+    """
+}

@@ -44,6 +44,7 @@ fn set_up_parties(name: Str, spare_slips: Int) -> Customer {
       "POST /certificates/*",
       "/bonuses",
       "/payouts",
+      "/balances",
       "/collectors/:id/balance",
     ],
   }

@@ -12,6 +12,7 @@ import server/http
 import ./access
 import ./accounts
 import ./areas
+import ./balances
 import ./bales
 import ./bonuses
 import ./certificates
@@ -43,6 +44,7 @@ fn add_routes(edit router: http.Router<Text>) {
   issuing.add_routes(edit router)
   certificates.add_routes(edit router)
   bonuses.add_routes(edit router)
+  balances.add_routes(edit router)
   payouts.add_routes(edit router)
   router.health("/healthz", () => true)
 }

@@ -1,44 +1,19 @@
-// What collectors are owed, and the record of what they've been paid. No money moves here.
+// The record of what collectors have been paid. No money moves here.
 import error
 import json { Json }
 import sql { Row }
 import server/db { Page, Tx }
 import server/http { Created }
-import server/row
 import server/row_ids { Id }
 import server/verbs { Verbs }
 import ./access { Manager, Payouts }
+import ./balances { balance_of }
 import ./collectors
 import ./fields { Paging, Reference }
 
 pub fn add_routes(edit router: http.Router<Text>) {
-  router.query("GET /collectors/:id/balance", show_balance)
   router.read("GET /payouts", list_payouts)
   router.change("POST /payouts", add_payout)
-}
-
-// What's owed is negative if a bonus was paid and then withdrawn. Later bonuses make that up first.
-data Balance is Json { earned_kobo: Int, paid_kobo: Int, owed_kobo: Int }
-
-fn balance_of(edit tx: Tx, manager: Manager, collector_id: Int) -> Balance {
-  earned_kobo = row.required(tx.one<Int>("""
-    select coalesce(sum(bonus.kobo), 0)::bigint
-    from {access.bonuses(manager)}
-      join {access.certificates(manager.caller)} on certificate.number = bonus.certificate_number
-    where bonus.collector_id = {collector_id} and certificate.status = 'in_force'
-    """))
-
-  paid_kobo = row.required(tx.one<Int>("""
-    select coalesce(sum(kobo), 0)::bigint from {access.payouts(manager)}
-    where collector_id = {collector_id}
-    """))
-
-  Balance { earned_kobo, paid_kobo, owed_kobo: earned_kobo - paid_kobo }
-}
-
-fn show_balance(manager: Manager, edit tx: Tx, id: Int) -> Balance {
-  if not collectors.exists(edit tx, manager.caller, id) { fail error.not_found() }
-  balance_of(edit tx, manager, id)
 }
 
 data Payout is Json, Row {

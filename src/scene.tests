@@ -163,3 +163,49 @@ pub fn pay(reference: Str, kobo: Int, collector_id: Int = 1) -> Reply {
     json.object().put("collector_id", collector_id).put("reference", reference).put("kobo", kobo)
   manager().post("/payouts", body.finish())
 }
+
+pub const ada = 1
+pub const bola = 2
+pub const chidi = 3
+pub const dayo = 4
+
+// The scene is given two kiosks, A and B. Certificates 1 to 3 are from bales 1 to 3, and have
+// earned these bonuses, in kobo. Dayo has sold nothing.
+//
+//     1, from A: Ada 60,000, Bola 39,000 and Chidi 1,000
+//     2, from B: Ada 50,000
+//     3, from A: Ada 20,000
+pub fn with_bonuses(scene: fn(Network, Network)) {
+  with_server(() => {
+    area_id = add_area("Ikeja")
+    (recycler, sponsor) = (add_party("Mill", "recycler"), add_party("Cola", "sponsor"))
+    a = Network { area_id, kiosk: add_kiosk("A", area_id), recycler, sponsor }
+    b = Network { ..copy a, kiosk: add_kiosk("B", area_id) }
+    for name in ["Ada", "Bola", "Chidi", "Dayo"] {
+      _ = created(manager().post("/collectors", named(name)))
+    }
+
+    slip_ids = [a.buy(60_000, ada), a.buy(39_000, bola), a.buy(1000, chidi)]
+    _ = created(a.receive(created(a.bundle(slip_ids)), 100_000))
+    _ = [b.deliver(50_000, 50_000), a.deliver(20_000, 20_000)]
+    _ = created(a.order([Wanted { grams: 170_000, bonus_kobo_per_kg: 1000 }]))
+    expect run_matching() == [(1, 1, 100_000), (2, 2, 50_000), (3, 3, 20_000)]
+    scene(a, b)
+  })
+}
+
+// Describes each item of `GET /balances`, and checks it against that collector's own balance.
+pub fn balances() -> List<Text> {
+  page = manager().get("/balances")
+  List.filled_by(page.int_at("items.size"), i => {
+    own = manager().get("/collectors/{page.int_at("items.{i}.collector_id")}/balance")
+    var figures = List<Text>()
+    for figure in ["earned", "paid", "owed"] {
+      kobo = page.int_at("items.{i}.{figure}_kobo")
+      expect own.int_at("{figure}_kobo") == kobo
+      figures.push("{figure} {kobo}")
+    }
+
+    "{page.text_at("items.{i}.name")}: {figures.join(", ")}"
+  })
+}

@@ -1,0 +1,53 @@
+// What collectors are owed.
+import error
+import json { Json }
+import sql { Row }
+import server/db { Page, Tx }
+import server/http
+import server/row
+import server/verbs { Verbs }
+import ./access { Manager }
+import ./collectors
+import ./fields { Paging }
+
+pub fn add_routes(edit router: http.Router<Text>) {
+  router.read("GET /balances", list_balances)
+  router.query("GET /collectors/:id/balance", show_balance)
+}
+
+// What's owed is negative if a bonus was paid and then withdrawn. Later bonuses make that up first.
+pub data Balance is Json, Row { earned_kobo: Int, paid_kobo: Int, owed_kobo: Int }
+
+data NamedBalance is Json, Row {
+  collector_id: Int,
+  name: Text,
+  earned_kobo: Int,
+  paid_kobo: Int,
+  owed_kobo: Int,
+}
+
+const balance_columns: Sql = """
+  coalesce(sum(earned), 0)::bigint as earned_kobo, coalesce(sum(paid), 0)::bigint as paid_kobo,
+  coalesce(sum(earned - paid), 0)::bigint as owed_kobo
+  """
+
+pub fn balance_of(edit tx: Tx, manager: Manager, collector_id: Int) -> Balance {
+  row.required(tx.one<Balance>("""
+    select {balance_columns} from {access.ledger(manager)} ledger where collector_id = {collector_id}
+    """))
+}
+
+fn show_balance(manager: Manager, edit tx: Tx, id: Int) -> Balance {
+  if not collectors.exists(edit tx, manager.caller, id) { fail error.not_found() }
+  balance_of(edit tx, manager, id)
+}
+
+fn list_balances(manager: Manager, paging: Paging) -> Page<NamedBalance> {
+  rows: sql.Rows<NamedBalance> = """
+    select collector_id, {balance_columns},
+      (select name from {access.collectors(manager.caller)} where id = ledger.collector_id) as name
+    from {access.ledger(manager)} ledger group by collector_id
+    """
+
+  db.page<NamedBalance>(rows.where("owed_kobo <> 0"), "collector_id", paging.page())
+}
