@@ -42,7 +42,7 @@ On an empty database, this takes one bale from purchase to certificate:
     call $ADMIN_TOKEN /collectors/1/balance       # 120000 kobo owed
 
 ## Routes
-Weights are whole grams, and money is whole kobo. A material is `pet`, `hdpe`, `pvc`, `ldpe`, `pp` or `ps`. Kiosks, recyclers and sponsors reach only their own slips, bales, receipts, orders and certificates.
+Weights are whole grams, and money is whole kobo. A material is `pet`, `hdpe`, `pvc`, `ldpe`, `pp` or `ps`. Kiosks, recyclers and sponsors reach only their own slips, bales, receipts, orders, certificates and sheets.
 
 | Route | Who | Body, or filters |
 |-|-|-|
@@ -70,9 +70,12 @@ Weights are whole grams, and money is whole kobo. A material is `pet`, `hdpe`, `
 | `POST /certificates/:number/withdraw` | manager | `reason`, which the sponsor sees, and `retire` (false by default). If that's true, the weight is never certified again, and shows as the certificate's `retired` and in its bale's `retired_grams` |
 | `GET /bonuses` | manager | `certificate_number`, `collector_id` |
 | `GET /collectors/:id/balance` | manager | |
-| `GET /balances` | manager | Everyone whose `owed_kobo` isn't 0 |
+| `GET /balances` | manager | Everyone whose `owed_kobo` or `held_kobo` isn't 0 |
 | `POST /payouts` | manager | `collector_id`, `reference`, `kobo` |
 | `GET /payouts` | manager | `collector_id` |
+| `POST /sheets` | manager | `kiosk_id`, and `min_kobo` (1 by default), below which nobody gets an entry |
+| `GET /sheets`, `/sheets/:id` | kiosk, manager | `status` (`open` or `closed`), `kiosk_id` |
+| `GET /sheets/:id/entries` | kiosk, manager | `collector_id` |
 | `GET /healthz` | anyone | |
 
 Earlier builds kept no record of an unbundled bale's slips, so a bale that one of them unbundled lists none.

@@ -256,17 +256,51 @@ pub Payouts is row_ids.Table {
 pub fn payouts(_: Manager) -> sql.Rows<Payouts> { Payouts.rows().read_only() }
 pub fn writable_payouts(_: Manager) -> Writable<Payouts> { Payouts.rows() }
 
+pub type Sheets {}
+Sheets is tables.Shared { name = "sheet" }
+
+pub Sheets is row_ids.Table {
+  Key = Int
+  fn column() -> row_ids.Column { Sheets.whole().ids_in("id") }
+}
+
+pub fn writable_sheets(_: Manager) -> Writable<Sheets> { Sheets.rows() }
+
+pub fn sheets(caller: Caller) -> sql.Rows<Sheets> {
+  match caller.role {
+    :manager => Sheets.rows().read_only()
+    :kiosk => Sheets.rows().where("kiosk_id = {caller.id}").read_only()
+    :recycler | :sponsor => fail error.forbidden()
+  }
+}
+
+pub type SheetEntries {}
+SheetEntries is tables.Shared { name = "sheet_entry" }
+
+pub fn writable_sheet_entries(_: Manager) -> Writable<SheetEntries> { SheetEntries.rows() }
+
+pub fn sheet_entries(caller: Caller) -> sql.Rows<SheetEntries> {
+  if caller.role == :manager { return SheetEntries.rows().read_only() }
+  SheetEntries.rows().where("sheet_id in (select sheet.id from {sheets(caller)})").read_only()
+}
+
 // ## The ledger
 
-// One amount that counts in a collector's balance: a bonus in force, or a payout.
-pub data LedgerLine is Row { collector_id: Int, earned: Int, paid: Int }
+// One amount that counts in a collector's balance: a bonus in force from a bale, a payout, or an
+// entry that's waiting on a sheet.
+pub data LedgerLine is Row { collector_id: Int, bale_id: Int?, earned: Int, paid: Int, held: Int }
 
 pub fn ledger(_: Manager) -> sql.Rows<LedgerLine> {
   """
-    select bonus.collector_id, bonus.kobo as earned, 0::bigint as paid
+    select bonus.collector_id, certificate.bale_id, bonus.kobo as earned, 0::bigint as paid,
+      0::bigint as held
     from {Bonuses.rows()} join {Certificates.rows()} on certificate.number = bonus.certificate_number
     where certificate.status = 'in_force'
     union all
-    select collector_id, 0::bigint, kobo from {Payouts.rows()}
+    select collector_id, null::bigint, 0::bigint, kobo, 0::bigint from {Payouts.rows()}
+    union all
+    select sheet_entry.collector_id, null::bigint, 0::bigint, 0::bigint, sheet_entry.kobo
+    from {SheetEntries.rows()} join {Sheets.rows()} on sheet.id = sheet_entry.sheet_id
+    where sheet.status = 'open'
     """
 }

@@ -31,6 +31,7 @@ fn set_up_parties(name: Str, spare_slips: Int) -> Customer {
   // it.
   _ = created(network.order([Wanted { area_id, grams: 1600 }], reference: "{name}-order"))
   expect run_matching().size == 2
+  _ = created(scene.draw(network.kiosk))
 
   Customer {
     people: [copy network.kiosk.client, copy network.recycler.client, copy network.sponsor.client],
@@ -45,6 +46,7 @@ fn set_up_parties(name: Str, spare_slips: Int) -> Customer {
       "/bonuses",
       "/payouts",
       "/balances",
+      "POST /sheets",
       "/collectors/:id/balance",
     ],
   }
@@ -73,7 +75,8 @@ fn set_up_roles(name: Str) -> Customer {
 
     // Each role is kept to its own routes, so one that's added later starts out closed to it.
     refused: [
-      (kiosk, "/* except /areas /collectors /recyclers /slips/* /bales/* /healthz"),
+      (kiosk, "/* except /areas /collectors /recyclers /slips/* /bales/* /sheets/* /healthz"),
+      (kiosk, "POST /sheets"),
       (recycler, "/* except /areas /bales /bales/:id /receipts /healthz"),
       (recycler, "POST /bales"),
       (sponsor, "/* except /areas /orders/* /certificates/* /healthz"),
@@ -86,6 +89,8 @@ fn set_up_roles(name: Str) -> Customer {
       ([kiosk, sponsor, manager()], "select id, recycler_id, accepted_grams from receipt"),
       ([kiosk, recycler, sponsor], "select * from certificate"),
       ([kiosk, recycler, sponsor], "select * from order_line"),
+      ([kiosk, recycler, sponsor], "select * from sheet"),
+      ([kiosk, recycler, sponsor], "select * from sheet_entry"),
     ],
   }
 }

@@ -39,6 +39,10 @@ pub fn is_sponsor(edit tx: Tx, manager: Manager, id: Int) -> Bool {
   tx.find<Account>(access.managed_accounts(manager), id)?.role == some(:sponsor)
 }
 
+pub fn is_kiosk(edit tx: Tx, manager: Manager, id: Int) -> Bool {
+  tx.find<Account>(access.managed_accounts(manager), id)?.role == some(:kiosk)
+}
+
 pub fn area_of(edit tx: Tx, kiosk: Kiosk) -> Int {
   account = row.required(tx.one<Account>("select * from {access.own_account(kiosk.caller)}"))
   account.area_id else panic("the database gives every kiosk an area")

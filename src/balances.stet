@@ -1,4 +1,4 @@
-// What collectors are owed.
+// What collectors are owed, and how much of it pay sheets hold.
 import error
 import json { Json }
 import sql { Row }
@@ -16,7 +16,7 @@ pub fn add_routes(edit router: http.Router<Text>) {
 }
 
 // What's owed is negative if a bonus was paid and then withdrawn. Later bonuses make that up first.
-pub data Balance is Json, Row { earned_kobo: Int, paid_kobo: Int, owed_kobo: Int }
+pub data Balance is Json, Row { earned_kobo: Int, paid_kobo: Int, owed_kobo: Int, held_kobo: Int }
 
 data NamedBalance is Json, Row {
   collector_id: Int,
@@ -24,11 +24,12 @@ data NamedBalance is Json, Row {
   earned_kobo: Int,
   paid_kobo: Int,
   owed_kobo: Int,
+  held_kobo: Int,
 }
 
 const balance_columns: Sql = """
   coalesce(sum(earned), 0)::bigint as earned_kobo, coalesce(sum(paid), 0)::bigint as paid_kobo,
-  coalesce(sum(earned - paid), 0)::bigint as owed_kobo
+  coalesce(sum(earned - paid), 0)::bigint as owed_kobo, coalesce(sum(held), 0)::bigint as held_kobo
   """
 
 pub fn balance_of(edit tx: Tx, manager: Manager, collector_id: Int) -> Balance {
@@ -49,5 +50,27 @@ fn list_balances(manager: Manager, paging: Paging) -> Page<NamedBalance> {
     from {access.ledger(manager)} ledger group by collector_id
     """
 
-  db.page<NamedBalance>(rows.where("owed_kobo <> 0"), "collector_id", paging.page())
+  db.page<NamedBalance>(
+    rows.where("owed_kobo <> 0 or held_kobo <> 0"),
+    "collector_id",
+    paging.page(),
+  )
+}
+
+// A collector's due at one kiosk, and what they're owed and have held across the network.
+pub data Standing is Row { collector_id: Int, due_kobo: Int, owed_kobo: Int, held_kobo: Int }
+
+// Returns the standing of each collector who has something due at the kiosk. It adds up the ledger
+// in one pass, since a drawing has to take under two seconds for other writes to wait for it. A
+// subquery for each collector can take longer than that.
+pub fn standings_at(edit tx: Tx, manager: Manager, kiosk_id: Int) -> List<Standing> {
+  rows: sql.Rows<Standing> = """
+    select collector_id, {balance_columns},
+      coalesce(sum(earned) filter (where bale.kiosk_id = {kiosk_id}), 0)::bigint as due_kobo
+    from {access.ledger(manager)} ledger
+      left join {access.bales(manager.caller)} on bale.id = ledger.bale_id
+    group by collector_id
+    """
+
+  tx.all<Standing>("select * from {rows} standing where due_kobo > 0 order by collector_id")
 }

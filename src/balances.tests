@@ -6,9 +6,9 @@ with scenarios
 test "everyone who is owed something is listed, by id and a page at a time" {
   with_bonuses((_, _) => {
     expect balances() == [
-      "Ada: earned 130000, paid 0, owed 130000",
-      "Bola: earned 39000, paid 0, owed 39000",
-      "Chidi: earned 1000, paid 0, owed 1000",
+      "Ada: earned 130000, paid 0, owed 130000, held 0",
+      "Bola: earned 39000, paid 0, owed 39000, held 0",
+      "Chidi: earned 1000, paid 0, owed 1000, held 0",
     ]
 
     first = manager().get("/balances?limit=2")
@@ -23,7 +23,9 @@ test "someone who has been paid too much is listed, and someone who is settled i
   with_bonuses((_, _) => {
     expect pay("P-1", 130_000, ada).status() == 201 and pay("P-2", 39_000, bola).status() == 201
     expect withdraw(3, retire: false).status() == 200
-    expect balances()
-      == ["Ada: earned 110000, paid 130000, owed -20000", "Chidi: earned 1000, paid 0, owed 1000"]
+    expect balances() == [
+      "Ada: earned 110000, paid 130000, owed -20000, held 0",
+      "Chidi: earned 1000, paid 0, owed 1000, held 0",
+    ]
   })
 }

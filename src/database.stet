@@ -543,5 +543,42 @@ pub Migrations is db.Schema {
     ),
     db_rules.on_update("bale_slip_is_never_edited", "bale_slip", "false"),
     db_rules.on_delete("bale_slip_is_never_deleted", "bale_slip", "false"),
+
+    // An older build would pay out money that a sheet holds, so it must not start.
+    db.step(
+      "create_sheet",
+      """
+        create table sheet (
+          id bigserial primary key,
+          kiosk_id bigint not null references account,
+          status text not null default 'open' check (status in ('open', 'closed')),
+          total_kobo bigint not null check (total_kobo > 0));
+        create unique index one_open_sheet_for_a_kiosk on sheet (kiosk_id) where status = 'open';
+        create index sheet_by_kiosk on sheet (kiosk_id, id);
+        create table sheet_entry (
+          sheet_id bigint not null references sheet,
+          collector_id bigint not null references collector,
+          kobo bigint not null check (kobo > 0),
+          primary key (sheet_id, collector_id));
+        create index entry_by_collector on sheet_entry (collector_id, sheet_id)
+        """,
+    ).block_rollback(),
+
+    // A sheet's first entries account for its whole total, so there's no room for a later one.
+    db_rules.always(
+      "sheet_totals_its_entries",
+      "sheet",
+      "total_kobo = (select sum(kobo) from sheet_entry where sheet_id = sheet.id)",
+    ),
+    db_rules.on_update(
+      "sheet_is_only_closed",
+      "sheet",
+      """
+        old.status = 'open'
+        and (new.id, new.kiosk_id, new.total_kobo) = (old.id, old.kiosk_id, old.total_kobo)
+        """,
+    ),
+    db_rules.on_update("entry_is_never_edited", "sheet_entry", "false"),
+    db_rules.on_delete("entry_is_never_deleted", "sheet_entry", "false"),
   ]
 }

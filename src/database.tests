@@ -441,6 +441,32 @@ test "the database refuses to give an account another role, or to move a kiosk" 
   })
 }
 
+// Returns the statements that draw a sheet for the kiosk, whose one entry is collector 1's.
+fn draw(id: Int, kiosk_id: Int, kobo: Int) -> List<Sql> {
+  [
+    "insert into sheet (id, kiosk_id, total_kobo) values ({id}, {kiosk_id}, {kobo})",
+    "insert into sheet_entry values ({id}, 1, {kobo})",
+  ]
+}
+
+test "the database refuses to change a sheet's entries, to reopen it, or to open a second" {
+  with_certificates(network => {
+    (ours, theirs) = (network.kiosk.id, scene.add_kiosk("Bola", network.area_id).id)
+    expect outcome(draw(1, ours, 500)) == "saved"
+    expect_refused("one_open_sheet_for_a_kiosk", draw(2, ours, 1))
+
+    add_entry: Sql = "insert into sheet_entry values (1, 2, 1)"
+    expect_refused("sheet_totals_its_entries", [add_entry])
+    expect_refused("sheet_is_only_closed", [add_entry, "update sheet set total_kobo = 501"])
+    expect_refused("sheet_is_only_closed", ["update sheet set kiosk_id = {theirs}"])
+    expect_refused("entry_is_never_edited", ["update sheet_entry set collector_id = 2"])
+    expect_refused("entry_is_never_deleted", ["delete from sheet_entry", "delete from sheet"])
+
+    expect outcome(["update sheet set status = 'closed'"]) == "saved"
+    expect_refused("sheet_is_only_closed", ["update sheet set status = 'open'"])
+  })
+}
+
 // Returns whether the database lets the column change by itself, in the latest row that has a
 // value.
 fn can_edit(table_name: Str, column_name: Str, column_type: Str) -> Bool {
@@ -473,6 +499,7 @@ test "only names, tokens and a slip's status can be changed by themselves" {
     expect outcome(replace_receipt(2)) == "saved"
     expect outcome(["insert into payout (collector_id, reference, kobo) values (1, 'A', 2)"])
       == "saved"
+    expect outcome(draw(1, network.kiosk.id, 500)) == "saved"
 
     // The tables that this leaves out are the library's.
     columns = test_db.rows("""

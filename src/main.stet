@@ -22,6 +22,7 @@ import ./issuing
 import ./orders
 import ./payouts
 import ./receipts
+import ./sheets
 import ./slips
 
 // No route, even a later one, can go around the functions whose claims say what may be certified
@@ -46,6 +47,7 @@ fn add_routes(edit router: http.Router<Text>) {
   bonuses.add_routes(edit router)
   balances.add_routes(edit router)
   payouts.add_routes(edit router)
+  sheets.add_routes(edit router)
   router.health("/healthz", () => true)
 }
 

@@ -200,7 +200,7 @@ pub fn balances() -> List<Text> {
   List.filled_by(page.int_at("items.size"), i => {
     own = manager().get("/collectors/{page.int_at("items.{i}.collector_id")}/balance")
     var figures = List<Text>()
-    for figure in ["earned", "paid", "owed"] {
+    for figure in ["earned", "paid", "owed", "held"] {
       kobo = page.int_at("items.{i}.{figure}_kobo")
       expect own.int_at("{figure}_kobo") == kobo
       figures.push("{figure} {kobo}")
@@ -208,4 +208,22 @@ pub fn balances() -> List<Text> {
 
     "{page.text_at("items.{i}.name")}: {figures.join(", ")}"
   })
+}
+
+pub fn draw(kiosk: Party, min_kobo: Int? = none) -> Reply {
+  var body = json.object().put("kiosk_id", kiosk.id)
+  if min_kobo is some(least) { body = body.put("min_kobo", least) }
+  manager().post("/sheets", body.finish())
+}
+
+pub fn entries_of(sheet_id: Int) -> List<Text> {
+  page = manager().get("/sheets/{sheet_id}/entries")
+  List.filled_by(page.int_at("items.size"), i => {
+    "{page.text_at("items.{i}.name")} {page.int_at("items.{i}.kobo")}"
+  })
+}
+
+pub fn listed_ids(client: TestClient, path: Str, field: Str = "id") -> List<Int> {
+  page = client.get(path)
+  List.filled_by(page.int_at("items.size"), i => page.int_at("items.{i}.{field}"))
 }

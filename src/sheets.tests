@@ -1,0 +1,93 @@
+import server/scenarios
+import ./scene {
+  ada, balances, bola, chidi, created, dayo, draw, entries_of, is_conflict, listed_ids, manager,
+  pay, with_bonuses,
+}
+
+with scenarios
+
+test "a sheet has each collector's due at its kiosk, and holds that money" {
+  with_bonuses((a, b) => {
+    drawn = draw(a.kiosk, min_kobo: 5000)
+    id = created(drawn)
+    expect drawn.int_at("kiosk_id") == a.kiosk.id and drawn.text_at("status") == "open"
+    expect drawn.int_at("total_kobo") == 119_000
+    expect entries_of(id) == ["Ada 80000", "Bola 39000"]
+    expect balances() == [
+      "Ada: earned 130000, paid 0, owed 130000, held 80000",
+      "Bola: earned 39000, paid 0, owed 39000, held 39000",
+      "Chidi: earned 1000, paid 0, owed 1000, held 0",
+    ]
+
+    expect is_conflict(draw(a.kiosk), "sheet_open")
+    expect is_conflict(draw(a.kiosk, min_kobo: Int.max_value()), "sheet_open")
+    expect is_conflict(draw(b.kiosk, min_kobo: 50_001), "nothing_owed")
+    expect entries_of(created(draw(b.kiosk, min_kobo: 50_000))) == ["Ada 50000"]
+  })
+}
+
+test "an entry is lowered by a direct payout, and by what another sheet holds" {
+  with_bonuses((a, b) => {
+    expect pay("P-1", 70_000, ada).status() == 201
+    expect entries_of(created(draw(b.kiosk))) == ["Ada 50000"]
+    expect entries_of(created(draw(a.kiosk))) == ["Ada 10000", "Bola 39000", "Chidi 1000"]
+  })
+}
+
+test "a sheet is drawn for a kiosk, with a minimum of at least a kobo" {
+  with_bonuses((a, _) => {
+    for (field, reply) in [
+      ("kiosk_id", draw(a.sponsor)),
+      ("kiosk_id", draw(a.recycler)),
+      ("kiosk_id", manager().post("/sheets", `{"kiosk_id":99}`)),
+      ("min_kobo", draw(a.kiosk, min_kobo: 0)),
+    ] {
+      expect reply.status() == 400 and reply.text_at("field") == field
+    }
+  })
+}
+
+test "sheets and their entries are filtered and paged" {
+  with_bonuses((a, b) => {
+    (first, second) = (created(draw(a.kiosk)), created(draw(b.kiosk)))
+    expect listed_ids(manager(), "/sheets?status=open") == [first, second]
+    expect listed_ids(manager(), "/sheets?status=closed").is_empty()
+    expect listed_ids(manager(), "/sheets?kiosk_id={b.kiosk.id}") == [second]
+    next_sheet = manager().get("/sheets?limit=1").text_at("next")
+    expect listed_ids(manager(), "/sheets?after={next_sheet}") == [second]
+
+    (kiosk, path) = (a.kiosk.client, "/sheets/{first}/entries")
+    expect listed_ids(kiosk, "{path}?limit=2", "collector_id") == [ada, bola]
+    next = kiosk.get("{path}?limit=2").text_at("next")
+    expect listed_ids(kiosk, "{path}?after={next}", "collector_id") == [chidi]
+    expect listed_ids(kiosk, "{path}?collector_id={bola}", "collector_id") == [bola]
+    expect listed_ids(kiosk, "{path}?collector_id={dayo}", "collector_id").is_empty()
+  })
+}
+
+test "a kiosk reads only its own sheets, and only the manager draws one" {
+  with_bonuses((a, b) => {
+    id = created(draw(a.kiosk))
+    expect listed_ids(a.kiosk.client, "/sheets") == [id]
+    for path in ["/sheets", "/sheets?kiosk_id={a.kiosk.id}"] {
+      expect listed_ids(b.kiosk.client, path).is_empty()
+    }
+
+    for path in ["/sheets/{id}", "/sheets/{id}/entries"] {
+      expect a.kiosk.client.get(path).body == manager().get(path).body
+      expect b.kiosk.client.get(path).status() == 404
+    }
+
+    expect manager().get("/sheets/99/entries").status() == 404
+    for party in [a.kiosk, a.recycler, a.sponsor] {
+      expect party.client.post("/sheets", "\{\"kiosk_id\":{b.kiosk.id}}").status() == 403
+      expect party.client.get("/balances").status() == 403
+    }
+
+    for party in [a.recycler, a.sponsor] {
+      for path in ["/sheets", "/sheets/{id}", "/sheets/{id}/entries", "/sheets/99"] {
+        expect party.client.get(path).status() == 403
+      }
+    }
+  })
+}
