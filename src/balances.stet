@@ -17,6 +17,7 @@ pub fn add_routes(edit router: http.Router<Text>) {
 
 // What's owed is negative if a bonus was paid and then withdrawn. Later bonuses make that up first.
 pub data Balance is Json, Row { earned_kobo: Int, paid_kobo: Int, owed_kobo: Int, held_kobo: Int }
+  where owed_kobo == earned_kobo - paid_kobo
 
 data NamedBalance is Json, Row {
   collector_id: Int,

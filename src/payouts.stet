@@ -37,8 +37,10 @@ data NewPayout is Json { collector_id: Int, reference: Reference, kobo: Int wher
 // The manager records a payout before handing the money over, so a refusal comes in time.
 fn add_payout(manager: Manager, edit tx: Tx, new: NewPayout) -> Created<Payout> {
   claim if succeeds {
-    any balance_of(_, _, id) returned balance {
-      id == new.collector_id and new.kobo <= balance.earned_kobo - balance.paid_kobo
+    any balance_of(_, _, id) returned found {
+      id == new.collector_id
+        and new.kobo <= found.earned_kobo - found.paid_kobo
+        and new.kobo + found.held_kobo <= found.earned_kobo - found.paid_kobo
     }
   }
 
@@ -46,7 +48,7 @@ fn add_payout(manager: Manager, edit tx: Tx, new: NewPayout) -> Created<Payout> 
     fail fields.invalid("collector_id", "There's no such collector.")
   }
 
-  owed_kobo = balance_of(edit tx, manager, new.collector_id).owed_kobo
+  balance = balance_of(edit tx, manager, new.collector_id)
   payout = tx.execute_one<Payout>("""
     insert into {access.writable_payouts(manager)} (collector_id, reference, kobo)
     values ({new.collector_id}, {new.reference}, {new.kobo}) on conflict do nothing returning *
@@ -54,8 +56,12 @@ fn add_payout(manager: Manager, edit tx: Tx, new: NewPayout) -> Created<Payout> 
     else fail error.conflict("That payout is already recorded.", code: "reference_taken")
 
   // This comes second, so that a repeat is told that it's a repeat. Failing undoes the insert.
-  if new.kobo > owed_kobo {
+  if new.kobo > balance.owed_kobo {
     fail error.conflict("That's more than is owed.", code: "not_owed")
+  }
+
+  if new.kobo > balance.owed_kobo - balance.held_kobo {
+    fail error.conflict("Some of that is held for a kiosk's pay sheet.", code: "held")
   }
 
   Created(payout)

@@ -1,3 +1,4 @@
+import tasks
 import server/scenarios
 import ./scene {
   ada, balances, bola, chidi, created, dayo, draw, entries_of, is_conflict, listed_ids, manager,
@@ -89,5 +90,43 @@ test "a kiosk reads only its own sheets, and only the manager draws one" {
         expect party.client.get(path).status() == 403
       }
     }
+  })
+}
+
+test "a direct payout can't take held money" {
+  with_bonuses((a, b) => {
+    _ = created(draw(a.kiosk))
+    expect is_conflict(pay("P-1", 130_001, ada), "not_owed")
+    for kobo in [130_000, 50_001] { expect is_conflict(pay("P-1", kobo, ada), "held") }
+    expect pay("P-1", 50_000, ada).status() == 201
+    expect is_conflict(pay("P-1", 50_000, ada), "reference_taken")
+    expect is_conflict(draw(b.kiosk), "nothing_owed")
+  })
+}
+
+test "when a drawing races with a direct payout, only one of them gets the money" {
+  set_time_limit(120s)
+  with_bonuses((a, _) => {
+    (drawn, paid) =
+      simulate(only: [], () => tasks.all(() => draw(a.kiosk), () => pay("P-1", 130_000, ada)))
+
+    has_ada = listed_ids(manager(), "/sheets/{created(drawn)}/entries", "collector_id").has(ada)
+    if has_ada {
+      expect is_conflict(paid, "held") and drawn.int_at("total_kobo") == 120_000
+    } else {
+      expect paid.status() == 201 and drawn.int_at("total_kobo") == 40_000
+    }
+  })
+}
+
+test "sheets that are drawn at once don't hold the same money, or leave a kiosk with two" {
+  set_time_limit(120s)
+  with_bonuses((a, b) => {
+    expect pay("P-1", 40_000, ada).status() == 201
+    kiosks = [a.kiosk, a.kiosk, b.kiosk]
+    replies = simulate(only: [], () => tasks.map_index(3, i => draw(kiosks[i])))
+    expect replies[..2].count(reply => is_conflict(reply, "sheet_open")) == 1
+    expect replies.count(reply => reply.status() == 201) == 2
+    expect balances()[0] == "Ada: earned 130000, paid 40000, owed 90000, held 90000"
   })
 }
