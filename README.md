@@ -75,7 +75,8 @@ Weights are whole grams, and money is whole kobo. A material is `pet`, `hdpe`, `
 | `GET /payouts` | manager | `collector_id` |
 | `POST /sheets` | manager | `kiosk_id`, and `min_kobo` (1 by default), below which nobody gets an entry |
 | `GET /sheets`, `/sheets/:id` | kiosk, manager | `status` (`open` or `closed`), `kiosk_id` |
-| `GET /sheets/:id/entries` | kiosk, manager | `collector_id` |
+| `GET /sheets/:id/entries` | kiosk, manager | `status` (`waiting` or `released`), `collector_id` |
+| `POST /sheets/:id/close` | manager | |
 | `GET /healthz` | anyone | |
 
 Earlier builds kept no record of an unbundled bale's slips, so a bale that one of them unbundled lists none.

@@ -27,11 +27,16 @@ fn set_up_parties(name: Str, spare_slips: Int) -> Customer {
     _ = created(network.receive(bale_ids[i], 800, reference: "{name}-{i}"))
   }
 
-  // A run serves the whole network, so the order is filled now, or the next set-up's would add to
-  // it.
-  _ = created(network.order([Wanted { area_id, grams: 1600 }], reference: "{name}-order"))
-  expect run_matching().size == 2
+  // A run serves the whole network, so the orders are filled now, or the next set-up's would add to
+  // them.
+  _ = created(network.order([Wanted { area_id, grams: 800 }], reference: "{name}-order"))
+  expect run_matching().size == 1
+  expect scene.close(created(scene.draw(network.kiosk))).status() == 200
   _ = created(scene.draw(network.kiosk))
+
+  // No sheet holds this order's bonus, so it can be paid directly.
+  _ = created(network.order([Wanted { area_id, grams: 800 }], reference: "{name}-later"))
+  expect run_matching().size == 1
 
   Customer {
     people: [copy network.kiosk.client, copy network.recycler.client, copy network.sponsor.client],
@@ -47,6 +52,7 @@ fn set_up_parties(name: Str, spare_slips: Int) -> Customer {
       "/payouts",
       "/balances",
       "POST /sheets",
+      "POST /sheets/:id/close",
       "/collectors/:id/balance",
     ],
   }
@@ -77,6 +83,7 @@ fn set_up_roles(name: Str) -> Customer {
     refused: [
       (kiosk, "/* except /areas /collectors /recyclers /slips/* /bales/* /sheets/* /healthz"),
       (kiosk, "POST /sheets"),
+      (kiosk, "POST /sheets/:id/close"),
       (recycler, "/* except /areas /bales /bales/:id /receipts /healthz"),
       (recycler, "POST /bales"),
       (sponsor, "/* except /areas /orders/* /certificates/* /healthz"),

@@ -216,10 +216,13 @@ pub fn draw(kiosk: Party, min_kobo: Int? = none) -> Reply {
   manager().post("/sheets", body.finish())
 }
 
+pub fn close(sheet_id: Int) -> Reply { manager().post("/sheets/{sheet_id}/close", "") }
+
 pub fn entries_of(sheet_id: Int) -> List<Text> {
   page = manager().get("/sheets/{sheet_id}/entries")
   List.filled_by(page.int_at("items.size"), i => {
-    "{page.text_at("items.{i}.name")} {page.int_at("items.{i}.kobo")}"
+    at = "items.{i}"
+    "{page.text_at("{at}.name")} {page.int_at("{at}.kobo")} {page.text_at("{at}.status")}"
   })
 }
 

@@ -16,6 +16,7 @@ pub fn add_routes(edit router: http.Router<Text>) {
   router.read("GET /sheets/:id", show_sheet)
   router.query("GET /sheets/:id/entries", list_entries)
   router.change("POST /sheets", draw_sheet)
+  router.change("POST /sheets/:id/close", close_sheet)
 }
 
 // ## Reading
@@ -44,18 +45,24 @@ fn find_sheet(edit tx: Tx, caller: Caller, id: Int) -> Sheet {
   error.found(tx.find<Sheet>(access.sheets(caller), id))
 }
 
-data Entry is Json, Row { collector_id: Id<Collectors>, name: Text, kobo: Int }
+type EntryStatus = waiting | released
+EntryStatus is Json
+EntryStatus is Row
+
+data Entry is Json, Row { collector_id: Id<Collectors>, name: Text, kobo: Int, status: EntryStatus }
 
 fn entries(caller: Caller, sheet_id: Int) -> sql.Rows<Entry> {
   """
-    select sheet_entry.collector_id, collector.name, sheet_entry.kobo
+    select sheet_entry.collector_id, collector.name, sheet_entry.kobo,
+      case when sheet.status = 'open' then 'waiting' else 'released' end as status
     from {access.sheet_entries(caller)}
+      join {access.sheets(caller)} on sheet.id = sheet_entry.sheet_id
       join {access.collectors(caller)} on collector.id = sheet_entry.collector_id
     where sheet_entry.sheet_id = {sheet_id}
     """
 }
 
-data EntryFilter is http.Query { collector_id: Int? = none }
+data EntryFilter is http.Query { status: EntryStatus? = none, collector_id: Int? = none }
 
 fn list_entries(
   caller: Caller,
@@ -66,6 +73,7 @@ fn list_entries(
 ) -> Page<Entry> {
   _ = find_sheet(edit tx, caller, id)
   var rows = entries(caller, id)
+  if filter.status is some(status) { rows = rows.where("status = {status}") }
   if filter.collector_id is some(wanted) { rows = rows.where("collector_id = {wanted}") }
   tx.page<Entry>(rows, "collector_id", paging.page())
 }
@@ -123,4 +131,15 @@ fn save_sheet(edit tx: Tx, manager: Manager, kiosk_id: Int, drawn: [NewEntry]) -
     """)
 
   id
+}
+
+// ## Closing
+
+// Only an open sheet's entries hold money, so this releases those that are waiting.
+fn close_sheet(manager: Manager, edit tx: Tx, id: Int) -> Sheet {
+  tx.execute("""
+    update {access.writable_sheets(manager)} set status = 'closed' where id = {id} and status = 'open'
+    """)
+
+  find_sheet(edit tx, manager.caller, id)
 }

@@ -1,8 +1,8 @@
 import tasks
 import server/scenarios
 import ./scene {
-  ada, balances, bola, chidi, created, dayo, draw, entries_of, is_conflict, listed_ids, manager,
-  pay, with_bonuses,
+  ada, balances, bola, chidi, close, created, dayo, draw, entries_of, is_conflict, listed_ids,
+  manager, pay, with_bonuses,
 }
 
 with scenarios
@@ -13,7 +13,7 @@ test "a sheet has each collector's due at its kiosk, and holds that money" {
     id = created(drawn)
     expect drawn.int_at("kiosk_id") == a.kiosk.id and drawn.text_at("status") == "open"
     expect drawn.int_at("total_kobo") == 119_000
-    expect entries_of(id) == ["Ada 80000", "Bola 39000"]
+    expect entries_of(id) == ["Ada 80000 waiting", "Bola 39000 waiting"]
     expect balances() == [
       "Ada: earned 130000, paid 0, owed 130000, held 80000",
       "Bola: earned 39000, paid 0, owed 39000, held 39000",
@@ -23,15 +23,16 @@ test "a sheet has each collector's due at its kiosk, and holds that money" {
     expect is_conflict(draw(a.kiosk), "sheet_open")
     expect is_conflict(draw(a.kiosk, min_kobo: Int.max_value()), "sheet_open")
     expect is_conflict(draw(b.kiosk, min_kobo: 50_001), "nothing_owed")
-    expect entries_of(created(draw(b.kiosk, min_kobo: 50_000))) == ["Ada 50000"]
+    expect entries_of(created(draw(b.kiosk, min_kobo: 50_000))) == ["Ada 50000 waiting"]
   })
 }
 
 test "an entry is lowered by a direct payout, and by what another sheet holds" {
   with_bonuses((a, b) => {
     expect pay("P-1", 70_000, ada).status() == 201
-    expect entries_of(created(draw(b.kiosk))) == ["Ada 50000"]
-    expect entries_of(created(draw(a.kiosk))) == ["Ada 10000", "Bola 39000", "Chidi 1000"]
+    expect entries_of(created(draw(b.kiosk))) == ["Ada 50000 waiting"]
+    expect entries_of(created(draw(a.kiosk)))
+      == ["Ada 10000 waiting", "Bola 39000 waiting", "Chidi 1000 waiting"]
   })
 }
 
@@ -128,5 +129,27 @@ test "sheets that are drawn at once don't hold the same money, or leave a kiosk 
     expect replies[..2].count(reply => is_conflict(reply, "sheet_open")) == 1
     expect replies.count(reply => reply.status() == 201) == 2
     expect balances()[0] == "Ada: earned 130000, paid 40000, owed 90000, held 90000"
+  })
+}
+
+test "closing a sheet releases its money for a later one, and a repeat changes nothing" {
+  with_bonuses((a, b) => {
+    id = created(draw(a.kiosk))
+    for party in [a.kiosk, b.kiosk, a.recycler, a.sponsor] {
+      expect party.client.post("/sheets/{id}/close", "").status() == 403
+    }
+
+    closed = close(id)
+    expect closed.status() == 200 and closed.text_at("status") == "closed"
+    expect entries_of(id) == ["Ada 80000 released", "Bola 39000 released", "Chidi 1000 released"]
+    expect listed_ids(manager(), "/sheets/{id}/entries?status=waiting", "collector_id").is_empty()
+    expect pay("P-1", 39_000, bola).status() == 201
+
+    next = created(draw(a.kiosk))
+    again = close(id)
+    expect again.status() == 200 and again.body == closed.body
+    expect entries_of(next) == ["Ada 80000 waiting", "Chidi 1000 waiting"]
+    expect listed_ids(a.kiosk.client, "/sheets?status=closed") == [id]
+    expect close(99).status() == 404
   })
 }
