@@ -72,10 +72,11 @@ Weights are whole grams, and money is whole kobo. A material is `pet`, `hdpe`, `
 | `GET /collectors/:id/balance` | manager | |
 | `GET /balances` | manager | Everyone whose `owed_kobo` or `held_kobo` isn't 0 |
 | `POST /payouts` | manager | `collector_id`, `reference`, `kobo` |
-| `GET /payouts` | manager | `collector_id` |
+| `GET /payouts` | manager | `collector_id`, `sheet_id` |
 | `POST /sheets` | manager | `kiosk_id`, and `min_kobo` (1 by default), below which nobody gets an entry |
 | `GET /sheets`, `/sheets/:id` | kiosk, manager | `status` (`open` or `closed`), `kiosk_id` |
-| `GET /sheets/:id/entries` | kiosk, manager | `status` (`waiting` or `released`), `collector_id` |
+| `GET /sheets/:id/entries` | kiosk, manager | `status` (`waiting`, `paid` or `released`), `collector_id` |
+| `POST /sheets/:id/pay` | that sheet's kiosk | `collector_id`. The reply's `paid_kobo` is the cash to hand over |
 | `POST /sheets/:id/close` | manager | |
 | `GET /healthz` | anyone | |
 

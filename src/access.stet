@@ -284,23 +284,47 @@ pub fn sheet_entries(caller: Caller) -> sql.Rows<SheetEntries> {
   SheetEntries.rows().where("sheet_id in (select sheet.id from {sheets(caller)})").read_only()
 }
 
+// The payouts that were made from the caller's sheets.
+pub fn sheet_payouts(caller: Caller) -> sql.Rows<Payouts> {
+  Payouts.rows().where("sheet_id in (select sheet.id from {sheets(caller)})").read_only()
+}
+
+pub fn writable_sheet_payouts(kiosk: Kiosk) -> Writable<Payouts> {
+  Payouts.rows().restrict_to("sheet_id in (select sheet.id from {sheets(kiosk.caller)})")
+}
+
 // ## The ledger
 
-// One amount that counts in a collector's balance: a bonus in force from a bale, a payout, or an
-// entry that's waiting on a sheet.
-pub data LedgerLine is Row { collector_id: Int, bale_id: Int?, earned: Int, paid: Int, held: Int }
+// One amount that counts in a collector's balance: a bonus in force, a payout or a waiting entry.
+pub data LedgerLine is Row {
+  collector_id: Int,
+  bale_id: Int?,
+  sheet_id: Int?,
+  earned: Int,
+  paid: Int,
+  held: Int,
+}
 
-pub fn ledger(_: Manager) -> sql.Rows<LedgerLine> {
+fn whole_ledger() -> sql.Rows<LedgerLine> {
   """
-    select bonus.collector_id, certificate.bale_id, bonus.kobo as earned, 0::bigint as paid,
-      0::bigint as held
+    select bonus.collector_id, certificate.bale_id, null::bigint as sheet_id,
+      bonus.kobo as earned, 0::bigint as paid, 0::bigint as held
     from {Bonuses.rows()} join {Certificates.rows()} on certificate.number = bonus.certificate_number
     where certificate.status = 'in_force'
     union all
-    select collector_id, null::bigint, 0::bigint, kobo, 0::bigint from {Payouts.rows()}
+    select collector_id, null::bigint, sheet_id, 0::bigint, kobo, 0::bigint from {Payouts.rows()}
     union all
-    select sheet_entry.collector_id, null::bigint, 0::bigint, 0::bigint, sheet_entry.kobo
+    select sheet_entry.collector_id, null::bigint, sheet.id, 0::bigint, 0::bigint, sheet_entry.kobo
     from {SheetEntries.rows()} join {Sheets.rows()} on sheet.id = sheet_entry.sheet_id
-    where sheet.status = 'open'
+    where sheet.status = 'open' and not exists (select 1 from {Payouts.rows()}
+      where payout.sheet_id = sheet_entry.sheet_id and payout.collector_id = sheet_entry.collector_id)
     """
+}
+
+pub fn ledger(_: Manager) -> sql.Rows<LedgerLine> { whole_ledger() }
+
+// This has the collector's dealings at other kiosks. They may lower what this one pays, and it must
+// learn nothing else of them.
+pub fn ledger_for_paying(_: Kiosk, collector_id: Int) -> sql.Rows<LedgerLine> {
+  whole_ledger().where("collector_id = {collector_id}")
 }

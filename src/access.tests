@@ -21,7 +21,9 @@ fn set_up_parties(name: Str, spare_slips: Int) -> Customer {
 
   collector_id = created(network.kiosk.client.post("/collectors", named("{name}'s collector")))
   for _ in 0..spare_slips { _ = network.buy(1000, collector_id) }
-  bale_ids = List.filled_by(3, _ => created(network.bundle([network.buy(1000, collector_id)])))
+  neighbor_id = created(network.kiosk.client.post("/collectors", named("{name}'s neighbor")))
+  sellers = [collector_id, neighbor_id, collector_id]
+  bale_ids = sellers.map(seller => created(network.bundle([network.buy(1000, seller)])))
   _ = network.buy(1000, collector_id)
   for i in 0..2 {
     _ = created(network.receive(bale_ids[i], 800, reference: "{name}-{i}"))
@@ -29,14 +31,15 @@ fn set_up_parties(name: Str, spare_slips: Int) -> Customer {
 
   // A run serves the whole network, so the orders are filled now, or the next set-up's would add to
   // them.
-  _ = created(network.order([Wanted { area_id, grams: 800 }], reference: "{name}-order"))
-  expect run_matching().size == 1
+  _ = created(network.order([Wanted { area_id, grams: 1200 }], reference: "{name}-order"))
+  expect run_matching().size == 2
   expect scene.close(created(scene.draw(network.kiosk))).status() == 200
-  _ = created(scene.draw(network.kiosk))
+  expect network.pay_entry(created(scene.draw(network.kiosk)), neighbor_id).status() == 200
 
   // No sheet holds this order's bonus, so it can be paid directly.
-  _ = created(network.order([Wanted { area_id, grams: 800 }], reference: "{name}-later"))
+  _ = created(network.order([Wanted { area_id, grams: 400 }], reference: "{name}-later"))
   expect run_matching().size == 1
+  _ = created(scene.pay("{name}-payout", 1, neighbor_id))
 
   Customer {
     people: [copy network.kiosk.client, copy network.recycler.client, copy network.sponsor.client],
@@ -98,6 +101,8 @@ fn set_up_roles(name: Str) -> Customer {
       ([kiosk, recycler, sponsor], "select * from order_line"),
       ([kiosk, recycler, sponsor], "select * from sheet"),
       ([kiosk, recycler, sponsor], "select * from sheet_entry"),
+      ([recycler, sponsor, manager()], "select * from payout where sheet_id is not null"),
+      ([kiosk, recycler, sponsor], "select * from payout where sheet_id is null"),
     ],
   }
 }

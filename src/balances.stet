@@ -6,7 +6,7 @@ import server/db { Page, Tx }
 import server/http
 import server/row
 import server/verbs { Verbs }
-import ./access { Manager }
+import ./access { Caller, Kiosk, LedgerLine, Manager }
 import ./collectors
 import ./fields { Paging }
 
@@ -61,17 +61,28 @@ fn list_balances(manager: Manager, paging: Paging) -> Page<NamedBalance> {
 // A collector's due at one kiosk, and what they're owed and have held across the network.
 pub data Standing is Row { collector_id: Int, due_kobo: Int, owed_kobo: Int, held_kobo: Int }
 
-// Returns the standing of each collector who has something due at the kiosk. It adds up the ledger
-// in one pass, since a drawing has to take under two seconds for other writes to wait for it. A
-// subquery for each collector can take longer than that.
-pub fn standings_at(edit tx: Tx, manager: Manager, kiosk_id: Int) -> List<Standing> {
-  rows: sql.Rows<Standing> = """
+// This adds up the ledger in one pass, since a drawing has to take under two seconds for other
+// writes to wait for it. A subquery for each collector can take longer than that.
+fn standings(lines: sql.Rows<LedgerLine>, caller: Caller, kiosk_id: Int) -> sql.Rows<Standing> {
+  """
     select collector_id, {balance_columns},
-      coalesce(sum(earned) filter (where bale.kiosk_id = {kiosk_id}), 0)::bigint as due_kobo
-    from {access.ledger(manager)} ledger
-      left join {access.bales(manager.caller)} on bale.id = ledger.bale_id
+      coalesce(sum(earned - paid) filter (where {kiosk_id} in (bale.kiosk_id, sheet.kiosk_id)), 0)::bigint
+        as due_kobo
+    from {lines} ledger
+      left join {access.bales(caller)} on bale.id = ledger.bale_id
+      left join {access.sheets(caller)} on sheet.id = ledger.sheet_id
     group by collector_id
     """
+}
 
+// Returns the standing of each collector who has something due at the kiosk.
+pub fn standings_at(edit tx: Tx, manager: Manager, kiosk_id: Int) -> List<Standing> {
+  rows = standings(access.ledger(manager), manager.caller, kiosk_id)
   tx.all<Standing>("select * from {rows} standing where due_kobo > 0 order by collector_id")
+}
+
+// The collector has to be in the ledger, as one with a waiting entry is.
+pub fn standing_of(edit tx: Tx, kiosk: Kiosk, collector_id: Int) -> Standing {
+  rows = standings(access.ledger_for_paying(kiosk, collector_id), kiosk.caller, kiosk.caller.id)
+  row.required(tx.one<Standing>("select * from {rows} standing"))
 }

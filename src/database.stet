@@ -580,5 +580,29 @@ pub Migrations is db.Schema {
     ),
     db_rules.on_update("entry_is_never_edited", "sheet_entry", "false"),
     db_rules.on_delete("entry_is_never_deleted", "sheet_entry", "false"),
+
+    // An entry is paid if it has a payout. Otherwise it's waiting until its sheet is closed.
+    db.step(
+      "pay_from_sheets",
+      """
+        alter table payout
+          alter reference drop not null,
+          add sheet_id bigint,
+          add constraint payout_is_direct_or_from_a_sheet check ((reference is null) <> (sheet_id is null)),
+          add constraint payout_has_its_entry foreign key (sheet_id, collector_id) references sheet_entry;
+        create unique index entry_is_paid_once on payout (sheet_id, collector_id)
+          where sheet_id is not null
+        """,
+    ).block_rollback(),
+    db_rules.on_insert(
+      "payout_fits_a_waiting_entry",
+      "payout",
+      """
+        new.sheet_id is null
+        or exists (select 1 from sheet join sheet_entry on sheet_entry.sheet_id = sheet.id
+          where sheet.id = new.sheet_id and sheet.status = 'open'
+            and sheet_entry.collector_id = new.collector_id and new.kobo <= sheet_entry.kobo)
+        """,
+    ),
   ]
 }

@@ -467,6 +467,33 @@ test "the database refuses to change a sheet's entries, to reopen it, or to open
   })
 }
 
+fn pay_from(sheet_id: Int, kobo: Int, collector_id: Int = 1) -> List<Sql> {
+  ["insert into payout (sheet_id, collector_id, kobo) values ({sheet_id}, {collector_id}, {kobo})"]
+}
+
+test "the database refuses to pay an entry twice, above its amount, or once it's released" {
+  with_certificates(network => {
+    expect outcome(draw(1, network.kiosk.id, 500)) == "saved"
+    expect_refused("payout_fits_a_waiting_entry", pay_from(1, 501))
+    expect_refused("payout_has_its_entry", pay_from(1, 1, collector_id: 2))
+    expect_refused("entry_is_paid_once", pay_from(1, 1) + pay_from(1, 1))
+    for (sheet_id, reference) in [(some(1), some("A")), (none, none)] {
+      expect_refused("payout_is_direct_or_from_a_sheet", [
+        "insert into payout (sheet_id, reference, collector_id, kobo) values ({sheet_id}, {reference}, 1, 1)",
+      ])
+    }
+
+    expect scene.close(1).status() == 200
+    expect_refused("payout_fits_a_waiting_entry", pay_from(1, 1))
+    expect outcome(draw(2, network.kiosk.id, 500)) == "saved"
+    expect outcome(pay_from(2, 500)) == "saved"
+
+    expect scene.close(2).status() == 200 and outcome(draw(3, network.kiosk.id, 250)) == "saved"
+    expect scene.withdraw(1, retire: false).status() == 200
+    expect_refused("payout_is_owed", pay_from(3, 1))
+  })
+}
+
 // Returns whether the database lets the column change by itself, in the latest row that has a
 // value.
 fn can_edit(table_name: Str, column_name: Str, column_type: Str) -> Bool {
@@ -499,7 +526,7 @@ test "only names, tokens and a slip's status can be changed by themselves" {
     expect outcome(replace_receipt(2)) == "saved"
     expect outcome(["insert into payout (collector_id, reference, kobo) values (1, 'A', 2)"])
       == "saved"
-    expect outcome(draw(1, network.kiosk.id, 500)) == "saved"
+    expect outcome(draw(1, network.kiosk.id, 500) + pay_from(1, 2)) == "saved"
 
     // The tables that this leaves out are the library's.
     columns = test_db.rows("""

@@ -33,6 +33,11 @@ claim never uses issuing.issue_planned except [issuing.issue_certificates]
 claim never uses access.writable_bonuses except [bonuses.award]
 claim never uses bonuses.award except [issuing.issue]
 claim never uses access.writable_payouts except [payouts.add_payout]
+claim never uses access.writable_sheet_payouts except [sheets.save_payout]
+claim never uses sheets.save_payout except [sheets.pay_entry]
+
+// Nothing else that a kiosk calls can read a collector's dealings at other kiosks.
+claim never uses access.ledger_for_paying except [sheets.pay_entry]
 
 fn add_routes(edit router: http.Router<Text>) {
   areas.add_routes(edit router)

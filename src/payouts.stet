@@ -16,19 +16,22 @@ pub fn add_routes(edit router: http.Router<Text>) {
   router.change("POST /payouts", add_payout)
 }
 
+// A direct payout has a reference, and one that a kiosk made has its sheet.
 data Payout is Json, Row {
   id: Id<Payouts>,
   collector_id: Int,
-  reference: Text,
+  reference: Text?,
+  sheet_id: Int?,
   kobo: Int,
   paid_at: Moment,
 }
 
-data Filter is http.Query { collector_id: Int? = none }
+data Filter is http.Query { collector_id: Int? = none, sheet_id: Int? = none }
 
 fn list_payouts(manager: Manager, filter: Filter, paging: Paging) -> Page<Payout> {
   var rows = access.payouts(manager)
   if filter.collector_id is some(id) { rows = rows.where("collector_id = {id}") }
+  if filter.sheet_id is some(id) { rows = rows.where("sheet_id = {id}") }
   db.page<Payout>(rows, "id", paging.page())
 }
 

@@ -216,13 +216,21 @@ pub fn draw(kiosk: Party, min_kobo: Int? = none) -> Reply {
   manager().post("/sheets", body.finish())
 }
 
+pub fn Network.pay_entry(self, sheet_id: Int, collector_id: Int) -> Reply {
+  body = json.object().put("collector_id", collector_id)
+  @kiosk.client.post("/sheets/{sheet_id}/pay", body.finish())
+}
+
 pub fn close(sheet_id: Int) -> Reply { manager().post("/sheets/{sheet_id}/close", "") }
 
+// Describes each entry, as in "Ada 80000 waiting" or "Ada 80000 paid 20000".
 pub fn entries_of(sheet_id: Int) -> List<Text> {
   page = manager().get("/sheets/{sheet_id}/entries")
   List.filled_by(page.int_at("items.size"), i => {
     at = "items.{i}"
-    "{page.text_at("{at}.name")} {page.int_at("{at}.kobo")} {page.text_at("{at}.status")}"
+    (status, paid_kobo) = (page.text_at("{at}.status"), page.int_at("{at}.paid_kobo"))
+    "{page.text_at("{at}.name")} {page.int_at("{at}.kobo")} {status}"
+      + if paid_kobo == 0 { "" } else { " {paid_kobo}" }
   })
 }
 

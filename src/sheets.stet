@@ -6,7 +6,7 @@ import server/db { Page, Tx }
 import server/http { Created }
 import server/row_ids { Id }
 import server/verbs { Verbs }
-import ./access { Caller, Collectors, Manager, Sheets }
+import ./access { Caller, Collectors, Kiosk, Manager, Sheets }
 import ./accounts
 import ./balances { Standing }
 import ./fields { Paging }
@@ -16,6 +16,7 @@ pub fn add_routes(edit router: http.Router<Text>) {
   router.read("GET /sheets/:id", show_sheet)
   router.query("GET /sheets/:id/entries", list_entries)
   router.change("POST /sheets", draw_sheet)
+  router.change("POST /sheets/:id/pay", pay_entry)
   router.change("POST /sheets/:id/close", close_sheet)
 }
 
@@ -25,39 +26,66 @@ type Status = open | closed
 Status is Json
 Status is Row
 
-data Sheet is Json, Row { id: Id<Sheets>, kiosk_id: Int, status: Status, total_kobo: Int }
+data Sheet is Json, Row {
+  id: Id<Sheets>,
+  kiosk_id: Int,
+  status: Status,
+  total_kobo: Int,
+  paid_kobo: Int,
+}
+
+// What a sheet has paid isn't stored, so it can't disagree with its payouts.
+fn sheets(caller: Caller) -> sql.Rows<Sheet> {
+  """
+    select sheet.*,
+      (select coalesce(sum(payout.kobo), 0)::bigint from {access.sheet_payouts(caller)}
+        where payout.sheet_id = sheet.id) as paid_kobo
+    from {access.sheets(caller)}
+    """
+}
 
 data Filter is http.Query { status: Status? = none, kiosk_id: Int? = none }
 
 fn list_sheets(caller: Caller, filter: Filter, paging: Paging) -> Page<Sheet> {
-  var rows = access.sheets(caller)
+  var rows = sheets(caller)
   if filter.status is some(status) { rows = rows.where("status = {status}") }
   if filter.kiosk_id is some(id) { rows = rows.where("kiosk_id = {id}") }
   db.page<Sheet>(rows, "id", paging.page())
 }
 
-fn show_sheet(caller: Caller, id: Int) -> Sheet {
-  error.found(db.find<Sheet>(access.sheets(caller), id))
-}
+fn show_sheet(caller: Caller, id: Int) -> Sheet { error.found(db.find<Sheet>(sheets(caller), id)) }
 
 // Fails with 404 if the sheet is another kiosk's.
 fn find_sheet(edit tx: Tx, caller: Caller, id: Int) -> Sheet {
-  error.found(tx.find<Sheet>(access.sheets(caller), id))
+  error.found(tx.find<Sheet>(sheets(caller), id))
 }
 
-type EntryStatus = waiting | released
+type EntryStatus = waiting | paid | released
 EntryStatus is Json
 EntryStatus is Row
 
-data Entry is Json, Row { collector_id: Id<Collectors>, name: Text, kobo: Int, status: EntryStatus }
+data Entry is Json, Row {
+  collector_id: Id<Collectors>,
+  name: Text,
+  kobo: Int,
+  paid_kobo: Int,
+  status: EntryStatus,
+}
 
 fn entries(caller: Caller, sheet_id: Int) -> sql.Rows<Entry> {
   """
     select sheet_entry.collector_id, collector.name, sheet_entry.kobo,
-      case when sheet.status = 'open' then 'waiting' else 'released' end as status
+      coalesce(payout.kobo, 0) as paid_kobo,
+      case
+        when payout.id is not null then 'paid'
+        when sheet.status = 'open' then 'waiting'
+        else 'released'
+      end as status
     from {access.sheet_entries(caller)}
       join {access.sheets(caller)} on sheet.id = sheet_entry.sheet_id
       join {access.collectors(caller)} on collector.id = sheet_entry.collector_id
+      left join {access.sheet_payouts(caller)}
+        on payout.sheet_id = sheet_entry.sheet_id and payout.collector_id = sheet_entry.collector_id
     where sheet_entry.sheet_id = {sheet_id}
     """
 }
@@ -131,6 +159,46 @@ fn save_sheet(edit tx: Tx, manager: Manager, kiosk_id: Int, drawn: [NewEntry]) -
     """)
 
   id
+}
+
+// ## Paying
+
+fn find_entry(edit tx: Tx, kiosk: Kiosk, sheet_id: Int, collector_id: Int) -> Entry {
+  rows = entries(kiosk.caller, sheet_id).where("collector_id = {collector_id}")
+  error.found(tx.one<Entry>("select * from {rows} entry"))
+}
+
+data Payee is Json { collector_id: Int }
+
+// The kiosk calls this before it hands over any cash, since certificates may have been withdrawn.
+fn pay_entry(kiosk: Kiosk, edit tx: Tx, id: Int, payee: Payee) -> Entry {
+  entry = find_entry(edit tx, kiosk, id, payee.collector_id)
+  match entry.status {
+    :paid => fail already_paid()
+    :released => fail error.conflict("That sheet is closed.", code: "sheet_closed")
+    :waiting => {}
+  }
+
+  standing = balances.standing_of(edit tx, kiosk, payee.collector_id)
+  kobo = min(entry.kobo, min(standing.due_kobo, standing.owed_kobo))
+  if kobo < 1 {
+    fail error.conflict("Nothing can be paid on that entry now.", code: "not_owed")
+  }
+
+  save_payout(edit tx, kiosk, id, payee.collector_id, kobo)
+  Entry { ..entry, paid_kobo: kobo, status: :paid }
+}
+
+fn already_paid() -> error.Error {
+  error.conflict("That entry is already paid.", code: "already_paid")
+}
+
+fn save_payout(edit tx: Tx, kiosk: Kiosk, sheet_id: Int, collector_id: Int, kobo: Int) {
+  _ = tx.execute_one<Int>("""
+    insert into {access.writable_sheet_payouts(kiosk)} (sheet_id, collector_id, kobo)
+    values ({sheet_id}, {collector_id}, {kobo}) on conflict do nothing returning id
+    """)
+    else fail already_paid()
 }
 
 // ## Closing
