@@ -604,5 +604,45 @@ pub Migrations is db.Schema {
             and sheet_entry.collector_id = new.collector_id and new.kobo <= sheet_entry.kobo)
         """,
     ),
+
+    // After a new sheet or a direct payout, its collectors are still owed all that's held for them.
+    // As one of db_rules, this would slow a matching run by noting each share that it saves. So it
+    // takes no turns, and relies on writers that overlap being serializable. The setting has it
+    // planned afresh, to read one collector's rows for a payout and all of them for a sheet.
+    db.step(
+      "held_money_is_not_taken",
+      """
+        create function held_money_is_not_taken() returns trigger language plpgsql
+          set plan_cache_mode = force_custom_plan set jit = off as $$
+        declare
+          payee bigint;
+        begin
+          if tg_table_name = 'payout' then payee := new.collector_id; end if;
+          if exists (
+            select 1 from (
+              select collector_id, kobo, null::bigint as held_by
+              from bonus join certificate on number = certificate_number where status = 'in_force'
+              union all
+              select collector_id, -kobo, null from payout
+              union all
+              select collector_id, -kobo, sheet_id from sheet_entry join sheet on id = sheet_id
+              where status = 'open' and not exists (select 1 from payout
+                where sheet_id = sheet.id and collector_id = sheet_entry.collector_id)) money
+            where payee is null or collector_id = payee
+            group by collector_id
+            having sum(kobo) < 0
+              and bool_or(case when payee is null then held_by = new.id else held_by is not null end))
+          then
+            raise check_violation using constraint = 'held_money_is_not_taken';
+          end if;
+          return null;
+        end $$;
+        create constraint trigger held_money_is_not_taken after insert on sheet
+          deferrable initially deferred for each row execute function held_money_is_not_taken();
+        create constraint trigger held_money_is_not_taken after insert on payout
+          deferrable initially deferred for each row when (new.sheet_id is null)
+          execute function held_money_is_not_taken()
+        """,
+    ),
   ]
 }

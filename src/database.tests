@@ -494,6 +494,31 @@ test "the database refuses to pay an entry twice, above its amount, or once it's
   })
 }
 
+fn pay_directly(kobo: Int) -> List<Sql> {
+  ["insert into payout (collector_id, reference, kobo) values (1, {scene.new_reference()}, {kobo})"]
+}
+
+// Collector 1 is owed 750 kobo.
+test "the database refuses to put held money on another sheet, or to pay it directly" {
+  with_certificates(network => {
+    (ours, theirs) = (network.kiosk.id, scene.add_kiosk("Bola", network.area_id).id)
+    rule = "held_money_is_not_taken"
+    expect_refused(rule, draw(1, ours, 751))
+    expect outcome(draw(1, ours, 500)) == "saved"
+    expect_refused(rule, draw(2, theirs, 251))
+    expect_refused(rule, pay_directly(251))
+    expect outcome(pay_directly(50)) == "saved"
+    expect_refused(rule, draw(2, theirs, 201))
+    expect outcome(draw(2, theirs, 200)) == "saved"
+
+    // An entry holds nothing once it's paid, however short, or once it's released.
+    expect outcome(pay_from(1, 100)) == "saved"
+    expect_refused(rule, pay_directly(401))
+    expect outcome(pay_directly(400)) == "saved"
+    expect scene.close(2).status() == 200 and outcome(pay_directly(200)) == "saved"
+  })
+}
+
 // Returns whether the database lets the column change by itself, in the latest row that has a
 // value.
 fn can_edit(table_name: Str, column_name: Str, column_type: Str) -> Bool {

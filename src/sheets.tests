@@ -153,3 +153,14 @@ test "closing a sheet releases its money for a later one, and a repeat changes n
     expect close(99).status() == 404
   })
 }
+
+test "a collector who has more held than they're owed doesn't stop others being paid" {
+  with_bonuses((a, b) => {
+    _ = created(draw(b.kiosk))
+    expect pay("P-1", 80_000, ada).status() == 201
+    expect scene.withdraw(2, retire: false).status() == 200
+    expect balances()[0] == "Ada: earned 80000, paid 80000, owed 0, held 50000"
+    expect pay("P-2", 1000, chidi).status() == 201
+    expect entries_of(created(draw(a.kiosk))) == ["Bola 39000 waiting"]
+  })
+}
