@@ -73,13 +73,14 @@ def wait_until_ready(port):
 
 
 class Network:
-    def __init__(self):
+    def __init__(self, collectors=1000):
         self.area_id = call(MANAGER, "/areas", {"name": "Ikeja"})["id"]
-        _, self.kiosk = self.add_account(role="kiosk", area_id=self.area_id)
+        self.kiosk_id, self.kiosk = self.add_account(role="kiosk", area_id=self.area_id)
         self.recycler_id, self.recycler = self.add_account(role="recycler")
         self.sponsor_id, _ = self.add_account(role="sponsor")
         self.collector_ids = in_parallel(
-            lambda n: call(self.kiosk, "/collectors", {"name": f"Collector {n}"})["id"], range(1000)
+            lambda n: call(self.kiosk, "/collectors", {"name": f"Collector {n}"})["id"],
+            range(collectors),
         )
 
     def add_account(self, **fields):
@@ -110,12 +111,12 @@ class Network:
 
 
 @contextlib.contextmanager
-def kiosk_at_work(network):
-    """Meanwhile, small bales that nobody has ordered are delivered, a few in each second."""
+def kiosk_at_work(network, pause=0.2):
+    """Meanwhile, small bales that nobody has ordered are delivered, with a pause before each."""
     is_closed = threading.Event()
 
     def work():
-        while not is_closed.wait(0.2):
+        while not is_closed.wait(pause):
             network.deliver([network.buy(network.collector_ids[0], "ldpe", 500)], 400)
 
     with ThreadPoolExecutor(1) as pool:
@@ -192,7 +193,8 @@ def most_divided_bale(network):
     timed("entering an order again", lambda: network.order("pvc", [100] * 100, orders[0]["reference"]))
 
 
-def main():
+@contextlib.contextmanager
+def two_servers():
     servers = []
     try:
         for port in PORTS:
@@ -201,16 +203,20 @@ def main():
                 servers.append(subprocess.Popen([os.environ["PROGRAM"]], env=settings, stderr=log))
         for port in PORTS:
             wait_until_ready(port)
+        yield
+    finally:
+        for server in servers:
+            server.terminate()
+            server.wait()
 
+
+def main():
+    with two_servers():
         network = Network()
         with kiosk_at_work(network):
             largest_requests(network)
         busy_day(network)
         most_divided_bale(network)
-    finally:
-        for server in servers:
-            server.terminate()
-            server.wait()
 
 
 if __name__ == "__main__":
