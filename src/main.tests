@@ -50,7 +50,9 @@ data ModelCertificate {
   is_retired: Bool = false,
 }
 
-data ModelPayout { collector_id: Int, kobo: Int }
+data ModelPayout { collector_id: Int, kobo: Int, sheet: Int? = none }
+data ModelEntry { collector_id: Int, kobo: Int, paid_kobo: Int = 0, status: Text = "waiting" }
+data ModelSheet { area_id: Int, entries: List<ModelEntry>, is_closed: Bool = false }
 
 data Model {
   slips: List<ModelSlip> = [],
@@ -59,6 +61,7 @@ data Model {
   lines: List<ModelLine> = [],
   certificates: List<ModelCertificate> = [],
   payouts: List<ModelPayout> = [],
+  sheets: List<ModelSheet> = [],
 }
 
 // ## What the rules say
@@ -148,6 +151,22 @@ fn Model.owed(self, collector_id: Int) -> Int {
   shares = @certificates.filter(one => not one.is_withdrawn).flat_map(one => one.shares)
   shares.filter(share => share.collector_id == collector_id).sum(share => share.kobo)
     - @payouts.filter(payout => payout.collector_id == collector_id).sum(payout => payout.kobo)
+}
+
+fn Model.held(self, collector_id: Int) -> Int {
+  @sheets
+    .flat_map(sheet => sheet.entries)
+    .filter(entry => entry.collector_id == collector_id and entry.status == "waiting")
+    .sum(entry => entry.kobo)
+}
+
+fn Model.due(self, collector_id: Int, area_id: Int) -> Int {
+  shares = @certificates
+    .filter(one => not one.is_withdrawn and @slips_in(one.bale)[0].area_id == area_id)
+    .flat_map(one => one.shares)
+  entries = @sheets.filter(sheet => sheet.area_id == area_id).flat_map(sheet => sheet.entries)
+  shares.filter(share => share.collector_id == collector_id).sum(share => share.kobo)
+    - entries.filter(entry => entry.collector_id == collector_id).sum(entry => entry.paid_kobo)
 }
 
 // ## Steps, each taken on both the server and the model
@@ -293,19 +312,96 @@ fn Model.void_receipt(edit self, at: Int) {
   }
 }
 
-// Pays part of what's owed, all of it, or a kobo too much.
+// Pays part of what's owed, all of it or a kobo too much, or does the same with what isn't held.
 fn Model.pay(edit self, edit rng: random.Rng) {
   collector_id = 1 + rng.below(3)
   owed = @owed(collector_id)
-  kobo = max([owed / 2, owed, owed + 1][rng.below(3)], 1)
+  free = owed - @held(collector_id)
+  most = if free < owed and rng.below(2) == 0 { free } else { owed }
+  kobo = max([most / 2, most, most + 1][rng.below(3)], 1)
   reply = scene.pay(scene.new_reference(), kobo, collector_id)
   if kobo > owed {
     expect is_conflict(reply, "not_owed")
     return
   }
 
+  if kobo > free {
+    expect is_conflict(reply, "held")
+    return
+  }
+
   expect reply.status() == 201
   @payouts.push(ModelPayout { collector_id, kobo })
+}
+
+fn Model.draw(edit self, network: Network, min_kobo: Int) {
+  (reply, area_id) = (scene.draw(network.kiosk, min_kobo), network.area_id)
+  var entries = List<ModelEntry>()
+  for collector_id in collector_ids {
+    kobo = min(@due(collector_id, area_id), @owed(collector_id) - @held(collector_id))
+    if kobo >= min_kobo { entries.push(ModelEntry { collector_id, kobo }) }
+  }
+
+  if @sheets.any(sheet => sheet.area_id == area_id and not sheet.is_closed) {
+    expect is_conflict(reply, "sheet_open")
+  } else if entries.is_empty() {
+    expect is_conflict(reply, "nothing_owed")
+  } else {
+    expect created(reply) == @sheets.size + 1
+    @sheets.push(ModelSheet { area_id, entries })
+  }
+}
+
+fn Model.pay_entry(edit self, network: Network, at: Int, collector_id: Int) {
+  reply = network.pay_entry(at + 1, collector_id)
+  found = @sheets[at].entries.find_where(entry => entry.collector_id == collector_id)
+  if found is none or @sheets[at].area_id != network.area_id {
+    expect reply.status() == 404
+    return
+  }
+
+  most = min(@due(collector_id, network.area_id), @owed(collector_id))
+  is_closed = @sheets[at].is_closed
+  edit entry = @sheets[at].entries[found else panic("it was found")]
+  if entry.status == "paid" {
+    expect is_conflict(reply, "already_paid")
+  } else if is_closed {
+    expect is_conflict(reply, "sheet_closed")
+  } else if most < 1 {
+    expect is_conflict(reply, "not_owed")
+  } else {
+    kobo = min(entry.kobo, most)
+    expect reply.status() == 200 and reply.int_at("paid_kobo") == kobo
+    entry.paid_kobo = kobo
+    entry.status = "paid"
+    @payouts.push(ModelPayout { collector_id, kobo, sheet: at })
+  }
+}
+
+fn Model.close(edit self, at: Int) {
+  expect scene.close(at + 1).status() == 200
+  @sheets[at].is_closed = true
+  for edit entry in @sheets[at].entries {
+    if entry.status == "waiting" { entry.status = "released" }
+  }
+}
+
+// Draws, pays from or closes a sheet, which is usually the kiosk's latest.
+fn Model.use_a_sheet(edit self, network: Network, edit rng: random.Rng) {
+  latest = @sheets.find_last_where(sheet => sheet.area_id == network.area_id)
+  if latest is some(own) and rng.below(4) < (if @sheets[own].is_closed { 1 } else { 3 }) {
+    at = if rng.below(5) == 0 { rng.below(@sheets.size) } else { own }
+    match rng.below(6) {
+      0 => @close(at)
+      1 => {
+        @withdraw(rng.below(@certificates.size), edit rng)
+        @pay_entry(network, at, 1 + rng.below(3))
+      }
+      else => @pay_entry(network, at, 1 + rng.below(3))
+    }
+  } else {
+    @draw(network, [1, 1, 1 + rng.below(20)][rng.below(3)])
+  }
 }
 
 fn Model.take_a_step(edit self, network: Network, edit rng: random.Rng) {
@@ -352,6 +448,29 @@ fn listed_shares(number: Int) -> List<Share> {
   })
 }
 
+fn listed_entries(sheet_id: Int) -> List<ModelEntry> {
+  page = manager().get("/sheets/{sheet_id}/entries")
+  List.filled_by(page.int_at("items.size"), i => ModelEntry {
+    collector_id: page.int_at("items.{i}.collector_id"),
+    kobo: page.int_at("items.{i}.kobo"),
+    paid_kobo: page.int_at("items.{i}.paid_kobo"),
+    status: page.text_at("items.{i}.status"),
+  })
+}
+
+fn Model.compare_sheets(self) {
+  page = manager().get("/sheets")
+  expect page.int_at("items.size") == @sheets.size
+  for at, sheet in @sheets {
+    payouts = @payouts.filter(payout => payout.sheet == some(at)).map(payout => payout.kobo)
+    expect scene.listed_ids(manager(), "/payouts?sheet_id={at + 1}", "kobo") == payouts
+    expect page.int_at("items.{at}.paid_kobo") == payouts.sum()
+    expect page.int_at("items.{at}.total_kobo") == sheet.entries.sum(entry => entry.kobo)
+    expect (page.text_at("items.{at}.status") == "closed") == sheet.is_closed
+    expect listed_entries(at + 1) == sheet.entries
+  }
+}
+
 fn Model.compare(self) {
   page = manager().get("/certificates")
   expect page.int_at("items.size") == @certificates.size
@@ -388,18 +507,28 @@ fn Model.compare(self) {
 
   expect listed_positions("/orders?status=unfilled") == unfilled.map(at => @orders[at].id - 1)
   for id in collector_ids {
-    expect manager().get("/collectors/{id}/balance").int_at("owed_kobo") == @owed(id)
+    balance = manager().get("/collectors/{id}/balance")
+    expect (balance.int_at("owed_kobo"), balance.int_at("held_kobo")) == (@owed(id), @held(id))
   }
+
+  expect scene.listed_ids(manager(), "/balances", "collector_id")
+    == collector_ids.filter(id => @owed(id) != 0 or @held(id) != 0)
+  @compare_sheets()
+}
+
+fn with_two_areas(steps: fn(Network, Network)) {
+  scene.with_network(ikeja => {
+    _ = created(ikeja.kiosk.client.post("/collectors", scene.named("Efe")))
+    area_id = scene.add_area("Epe")
+    (kiosk, sponsor) = (scene.add_kiosk("Bola", area_id), scene.add_party("Fizz", "sponsor"))
+    steps(ikeja, Network { ..copy ikeja, area_id, kiosk, sponsor })
+  })
 }
 
 test "the server agrees with a model that certifies a gram at a time" {
   set_time_limit(120s)
   var rng = random.new(each(0..16))
-  scene.with_network(ikeja => {
-    _ = created(ikeja.kiosk.client.post("/collectors", scene.named("Efe")))
-    area_id = scene.add_area("Epe")
-    (kiosk, sponsor) = (scene.add_kiosk("Bola", area_id), scene.add_party("Fizz", "sponsor"))
-    epe = Network { ..copy ikeja, area_id, kiosk, sponsor }
+  with_two_areas((ikeja, epe) => {
     var model = Model {}
     for step in 1..=140 {
       model.take_a_step(if rng.below(4) == 0 { epe } else { ikeja }, edit rng)
@@ -407,5 +536,34 @@ test "the server agrees with a model that certifies a gram at a time" {
     }
 
     expect not model.certificates.is_empty()
+  })
+}
+
+test "the server agrees with the model while two kiosks pay the same collectors" {
+  set_time_limit(120s)
+  var rng = random.new(each(0..12))
+  with_two_areas((ikeja, epe) => {
+    var model = Model {}
+    for step in 0..200 {
+      network = if rng.below(2) == 0 { epe } else { ikeja }
+
+      // The first steps give both kiosks bonuses, and later ones keep them coming.
+      match if step < 12 { 0 } else { rng.below(16) } {
+        0..=1 => {
+          model.add_order(network, model.orders.size, edit rng)
+          model.add_bale(network, edit rng)
+          if not model.bales.is_empty() { model.receive(network, model.bales.size - 1, 15) }
+          _ = run_matching()
+          model.run_matching()
+        }
+        2 => model.pay(edit rng)
+        3..=4 => model.take_a_step(network, edit rng)
+        else => model.use_a_sheet(network, edit rng)
+      }
+
+      if step % 40 == 39 { model.compare() }
+    }
+
+    expect model.payouts.any(payout => payout.sheet is not none)
   })
 }
