@@ -141,6 +141,42 @@ test "nobody can tell what other parties' records say, or what became of them" {
   })
 }
 
+// Chidi sells at both kiosks. What he's paid for the other's bale never exceeds its bonus, so it
+// lowers nothing at ours. Both worlds have as many sheets, so ours has the same id in each.
+test "a kiosk that pays a collector can't tell what they earned or were paid elsewhere" {
+  set_time_limit(5m)
+  is_paid_directly = each(false, true)
+  two_worlds.run(with_server, worlds => {
+    (ours, theirs) = set_up()
+    _ = worlds.secretly_either(
+      theirs.kiosk.client,
+      ours.clients(),
+      () => {
+        _ = theirs.deal("X-1", "pp", 500)
+        scene.draw(theirs.kiosk)
+      },
+      () => {
+        _ = theirs.deal("Y-1", "hdpe", 700)
+        expect created(scene.draw(theirs.kiosk)) == 1
+        if not is_paid_directly { expect theirs.pay_entry(1, 1).status() == 200 }
+        closed = scene.close(1)
+        if is_paid_directly { _ = created(scene.pay("P-1", 1050)) }
+        closed
+      },
+    )
+
+    expect created(scene.draw(ours.kiosk)) == 2
+    for sheet_id in [1, 2, 2] { _ = ours.pay_entry(sheet_id, 1) }
+    worlds.also_get([
+      "/sheets/1",
+      "/sheets/1/entries",
+      "/sheets/2/entries?status=paid",
+      "/sheets?status=closed",
+      "/sheets?kiosk_id={theirs.kiosk.id}",
+    ])
+  })
+}
+
 test "one kiosk's idempotency key doesn't fetch another's reply" {
   with_server(() => {
     (ours, theirs) = set_up()
