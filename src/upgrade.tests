@@ -1,4 +1,4 @@
-// Starts the server on a database that a build from before retiring wrote.
+// Starts the server on databases that earlier builds wrote.
 import json
 import sql
 import server/scenarios
@@ -77,5 +77,49 @@ test "an order that was already entered again stays, and its reference is taken"
     expect manager().post("/orders/2/cancel", "").status() == 200
     expect scene.withdraw(2, retire: false).status() == 200
     expect is_conflict(manager().post("/orders", order), "has_certificates")
+  })
+}
+
+// The last of them is bale_slip_is_never_deleted.
+const steps_before_sheets = 59
+
+// Chidi has earned 1000 kobo from kiosk 2's bale, and been paid 300.
+const rows_before_sheets: Sql = """
+  do $$ begin
+    insert into area (name) values ('Ikeja');
+    insert into account (name, role, area_id)
+      values ('Ada', 'kiosk', 1), ('Mill', 'recycler', null), ('Cola', 'sponsor', null);
+    insert into collector (name) values ('Chidi');
+    insert into bale (kiosk_id, recycler_id, area_id, material, first_day, last_day,
+        purchased_grams, status, accepted_grams, certified_grams)
+      values (2, 3, 1, 'pet', '2027-02-15', '2027-02-15', 1000, 'received', 1000, 1000);
+    insert into slip (kiosk_id, reference, collector_id, material, grams, paid_kobo, purchased_on,
+        status, bale_id)
+      values (2, 'A-1', 1, 'pet', 1000, 0, '2027-02-15', 'baled', 1);
+    insert into bale_slip values (1, 1);
+    insert into receipt (bale_id, recycler_id, reference, accepted_grams) values (1, 3, 'W-1', 1000);
+    insert into sponsor_order (sponsor_id, reference) values (4, 'PO-1');
+    insert into order_line (order_id, material, area_id, first_day, last_day, grams, filled_grams,
+        bonus_kobo_per_kg)
+      values (1, 'pet', 1, '2027-02-01', '2027-02-28', 1000, 1000, 1000);
+    insert into certificate (number, grams, sponsor_id, order_id, line_id, bale_id, receipt_id,
+        material, area_id, first_day, last_day, purchased_grams, accepted_grams, bonus_kobo)
+      values (1, 1000, 4, 1, 1, 1, 1, 'pet', 1, '2027-02-15', '2027-02-15', 1000, 1000, 1000);
+    insert into bonus values (1, 1, 1000, 1000);
+    insert into payout (collector_id, reference, kobo) values (1, 'P-1', 300);
+  end $$
+  """
+
+test "an earlier bonus is due at its kiosk, and an earlier payout is a direct one" {
+  with_earlier_database(steps_before_sheets, rows_before_sheets, () => {
+    payouts = manager().get("/payouts")
+    expect payouts.text_at("items.0.reference") == "P-1" and not payouts.contains("sheet_id")
+    expect scene.balances() == ["Chidi: earned 1000, paid 300, owed 700, held 0"]
+
+    id = scene.created(manager().post("/sheets", `{"kiosk_id":2}`))
+    expect scene.entries_of(id) == ["Chidi 700 waiting"]
+    kiosk = scene.with_token("Ada", manager().post("/accounts/2/token", "").text_at("token"))
+    expect kiosk.post("/sheets/{id}/pay", `{"collector_id":1}`).int_at("paid_kobo") == 700
+    expect scene.balances().is_empty()
   })
 }
