@@ -35,6 +35,9 @@ claim never uses bonuses.award except [issuing.issue]
 claim never uses access.writable_payouts except [payouts.add_payout]
 claim never uses access.writable_sheet_payouts except [sheets.save_payout]
 claim never uses sheets.save_payout except [sheets.pay_entry]
+claim never uses access.writable_sheets except [sheets.save_sheet, sheets.close_sheet]
+claim never uses access.writable_sheet_entries except [sheets.save_sheet]
+claim never uses sheets.save_sheet except [sheets.draw_sheet]
 
 // Nothing else that a kiosk calls can read a collector's dealings at other kiosks.
 claim never uses access.ledger_for_paying except [sheets.pay_entry]

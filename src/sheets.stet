@@ -113,7 +113,34 @@ type MinKobo = Int where it >= 1
 data NewSheet is Json { kiosk_id: Int, min_kobo: MinKobo = 1 }
 data NewEntry { collector_id: Int, kobo: Int }
 
+spec fn most_for(one: Standing) -> Int {
+  if one.due_kobo + one.held_kobo <= one.owed_kobo {
+    one.due_kobo
+  } else {
+    one.owed_kobo - one.held_kobo
+  }
+}
+
 fn entries_for(standings: [Standing], min_kobo: MinKobo) -> List<NewEntry> {
+  // The entries are those of everyone who can have the minimum, each for all that they can have.
+  claim result.size == standings.count(one => most_for(one) >= min_kobo)
+  claim every one in standings {
+    if most_for(one) >= min_kobo {
+      any entry in result {
+        entry.collector_id == one.collector_id and entry.kobo == most_for(one)
+      }
+    }
+  }
+
+  // No entry is for nothing, for money that's due elsewhere, or for money that another sheet holds.
+  claim every entry in result {
+    any one in standings {
+      one.collector_id == entry.collector_id
+        and min_kobo <= entry.kobo <= one.due_kobo
+        and one.held_kobo + entry.kobo <= one.owed_kobo
+    }
+  }
+
   standings
     .map(one => NewEntry {
       collector_id: one.collector_id,
@@ -123,6 +150,15 @@ fn entries_for(standings: [Standing], min_kobo: MinKobo) -> List<NewEntry> {
 }
 
 fn draw_sheet(manager: Manager, edit tx: Tx, new: NewSheet) -> Created<Sheet> {
+  // It saves one sheet, with the entries for the standings that it has just read at that kiosk.
+  claim save_sheet.calls.size <= 1
+  claim if succeeds { save_sheet returned _ }
+  claim before save_sheet(_, _, kiosk_id, saved) {
+    kiosk_id == new.kiosk_id and any balances.standings_at(_, _, asked) returned found {
+      asked == kiosk_id and saved == entries_for(found, new.min_kobo)
+    }
+  }
+
   if not accounts.is_kiosk(edit tx, manager, new.kiosk_id) {
     fail fields.invalid("kiosk_id", "There's no such kiosk.")
   }
@@ -168,10 +204,35 @@ fn find_entry(edit tx: Tx, kiosk: Kiosk, sheet_id: Int, collector_id: Int) -> En
   error.found(tx.one<Entry>("select * from {rows} entry"))
 }
 
+// Whether this is the smallest of the entry's amount, the due and what's owed, and is worth paying.
+spec fn is_payment_for(entry_kobo: Int, now: Standing, kobo: Int) -> Bool {
+  1 <= kobo <= entry_kobo
+    and kobo <= now.due_kobo
+    and kobo <= now.owed_kobo
+    and (kobo == entry_kobo or kobo == now.due_kobo or kobo == now.owed_kobo)
+}
+
 data Payee is Json { collector_id: Int }
 
 // The kiosk calls this before it hands over any cash, since certificates may have been withdrawn.
 fn pay_entry(kiosk: Kiosk, edit tx: Tx, id: Int, payee: Payee) -> Entry {
+  // It pays once, on an entry that it found waiting, and tells the kiosk to hand over just that.
+  claim save_payout.calls.size <= 1
+  claim if succeeds {
+    any save_payout(_, _, _, _, saved) returned _ { saved == result.paid_kobo }
+  }
+
+  claim before save_payout(_, _, sheet_id, collector_id, saved) {
+    (sheet_id, collector_id) == (id, payee.collector_id)
+      and any find_entry(_, _, on_sheet, whose) returned found {
+        (on_sheet, whose) == (sheet_id, collector_id)
+          and found.status == :waiting
+          and any balances.standing_of(_, _, asked) returned now {
+            asked == collector_id and is_payment_for(found.kobo, now, saved)
+          }
+      }
+  }
+
   entry = find_entry(edit tx, kiosk, id, payee.collector_id)
   match entry.status {
     :paid => fail already_paid()
