@@ -2,7 +2,7 @@
 
 An HTTP service on Postgres for a buyback network. It fills sponsors' orders for recovered plastic only when kiosk purchase slips and a recycler's receipt support the same weight.
 
-Kiosks record **slips** and bundle them into **bales**. A bale's recycler gives it a **receipt**. The manager enters sponsors' **orders** and runs the **matching**, which issues numbered **certificates** and collectors' **bonuses**. NOTES.md has the finer rules and the limits.
+Kiosks record **slips** and bundle them into **bales**. A bale's recycler gives it a **receipt**. The manager enters sponsors' **orders** and runs the **matching**, which issues numbered **certificates** and collectors' **bonuses**. The manager pays those directly, or sends a kiosk cash with a **sheet** of whom to pay. NOTES.md has the finer rules and the limits.
 
 ## Running it
 It needs Postgres 14 or later, and makes its own tables. Any number of copies can share a database.
@@ -13,7 +13,7 @@ It needs Postgres 14 or later, and makes its own tables. Any number of copies ca
 
 That serves http://127.0.0.1:8080 on a development database. For a real one, set `DATABASE_URL` and run the program directly. `HOST` and `PORT` say where it listens, and `HOSTS` lists the names that it answers to. `ADMIN_TOKEN` is the first manager's token.
 
-To upgrade from a build that couldn't retire weight, stop its copies first. They can't bundle once the new build has changed the tables, and won't start again.
+To upgrade from a build that had no pay sheets, stop its copies first. They know nothing of held money, can't list a sheet's payouts, and won't start again. One that couldn't retire weight can't bundle either, once the new build has changed the tables.
 
 On an empty database, this takes one bale from purchase to certificate:
 
@@ -40,6 +40,13 @@ On an empty database, this takes one bale from purchase to certificate:
     call $SPONSOR /certificates/1                 # 80000 grams
     call $ADMIN_TOKEN '/orders?status=unfilled'   # 80000 of 500000 filled
     call $ADMIN_TOKEN /collectors/1/balance       # 120000 kobo owed
+
+And this has the kiosk pay that bonus:
+
+    call $ADMIN_TOKEN /sheets '{"kiosk_id": 2}'      # send the kiosk total_kobo in cash
+    call $KIOSK /sheets/1/entries
+    call $KIOSK /sheets/1/pay '{"collector_id": 1}'  # then hand over paid_kobo
+    call $ADMIN_TOKEN /sheets/1/close '{}'           # total_kobo less paid_kobo should come back
 
 ## Routes
 Weights are whole grams, and money is whole kobo. A material is `pet`, `hdpe`, `pvc`, `ldpe`, `pp` or `ps`. Kiosks, recyclers and sponsors reach only their own slips, bales, receipts, orders, certificates and sheets.
@@ -69,7 +76,7 @@ Weights are whole grams, and money is whole kobo. A material is `pet`, `hdpe`, `
 | `GET /certificates`, `/certificates/:number` | sponsor, manager | `status` (`in_force` or `withdrawn`), `order_id`, `bale_id` |
 | `POST /certificates/:number/withdraw` | manager | `reason`, which the sponsor sees, and `retire` (false by default). If that's true, the weight is never certified again, and shows as the certificate's `retired` and in its bale's `retired_grams` |
 | `GET /bonuses` | manager | `certificate_number`, `collector_id` |
-| `GET /collectors/:id/balance` | manager | |
+| `GET /collectors/:id/balance` | manager | Gives `earned_kobo`, `paid_kobo`, `owed_kobo`, and the `held_kobo` that's waiting on sheets |
 | `GET /balances` | manager | Everyone whose `owed_kobo` or `held_kobo` isn't 0 |
 | `POST /payouts` | manager | `collector_id`, `reference`, `kobo` |
 | `GET /payouts` | manager | `collector_id`, `sheet_id` |
@@ -77,8 +84,10 @@ Weights are whole grams, and money is whole kobo. A material is `pet`, `hdpe`, `
 | `GET /sheets`, `/sheets/:id` | kiosk, manager | `status` (`open` or `closed`), `kiosk_id` |
 | `GET /sheets/:id/entries` | kiosk, manager | `status` (`waiting`, `paid` or `released`), `collector_id` |
 | `POST /sheets/:id/pay` | that sheet's kiosk | `collector_id`. The reply's `paid_kobo` is the cash to hand over |
-| `POST /sheets/:id/close` | manager | |
+| `POST /sheets/:id/close` | manager | Releases the entries that are waiting |
 | `GET /healthz` | anyone | |
+
+A kiosk that loses the reply to a payment can read that entry's `paid_kobo`, or repeat the request under its `Idempotency-Key`.
 
 Earlier builds kept no record of an unbundled bale's slips, so a bale that one of them unbundled lists none.
 
@@ -97,10 +106,12 @@ A list has up to 100 `items`. If it has a `next`, pass that as `after` for the f
 **Proved,** of the routes, including any that are added later:
 - A run that succeeds has issued what was planned for the lines and bales that it found, and nothing else.
 - A run's limit is 100 certificates. If the most crowded of the bales that those would come from was counted as having over 50 collectors, it's 5,000 divided by that count, rounded down, and at least one. The counting is SQL, so it's only tested that each collector counts once for each bale.
-- A payout succeeds only if it's no more than the balance that it has just read for that collector.
-- Only a run and a withdrawal can write certificates, only a run bonuses, and only `POST /payouts` payouts. This trusts src/access.stet to offer no other way to write them.
+- A direct payout succeeds only if it's no more than what's owed, or than what's owed less what's held, in the balance that it has just read for that collector.
+- A drawing saves one sheet, from the figures that it has just read for that kiosk. Each collector among those has an entry for the smaller of their due and what they're owed less what's held, unless that's below `min_kobo`, and there are no other entries.
+- A kiosk's payment saves one payout, on an entry that it has just read as waiting. It's for at least a kobo, and is the smallest of the entry's amount, the due and what's owed, as just read. The reply's `paid_kobo` is that amount. That a payment is refused only when it should be is only tested.
+- Only a run and a withdrawal can write certificates, only a run bonuses, only `POST /payouts` and a kiosk's payment payouts, only a drawing entries, and only that and a closing sheets. A payment is the only request in which a kiosk can reach the figures behind a balance, other than its own sheets. This trusts src/access.stet to offer no other way to do those things.
 
-The proofs stop at the SQL. Finding the lines, bales, sellers and balances, handing them to those calculations in the right order, and saving the answers are only tested. No rule about the saved rows is proved. They're checked as the service runs.
+The proofs stop at the SQL. Finding the lines, bales, sellers, balances and dues, handing them to those calculations in the right order, and saving the answers are only tested. No rule about the saved rows is proved. They're checked as the service runs.
 
 **Checked by the database** at every commit, whichever route or program writes:
 - A bale's weight, material and days agree with its slips and its one receipt, which is from its own recycler. A slip is in at most one bale, and leaves it only if that's unbundled.
@@ -110,15 +121,19 @@ The proofs stop at the SQL. Finding the lines, bales, sellers and balances, hand
 - A new order doesn't have the sponsor and reference of a canceled one with a certificate in force.
 - Certificate numbers have no gaps, and a certificate is never deleted, renumbered or brought back.
 - A new certificate's bonus is at its line's rate, and it has a share for each collector who sold into its bale and for nobody else. The shares add up to the bonus, and each is less than a kobo from the exact one. No share can be added later. A new payout is no more than the collector is owed.
-- Slips, bales, receipts, order lines, shares and payouts are never deleted. What was entered on those, on an order or on a certificate is never edited, and nor is an account's role or area. Voiding, unbundling and canceling are final.
+- After a new sheet or a direct payout, each of its collectors is still owed all that's held for them. A kiosk has at most one open sheet, whose total is the sum of its entries, and no entry can be added later.
+- An entry has at most one payout, which is no more than its amount and is made while its sheet is open. A sheet's `paid_kobo` isn't stored, but added up from those payouts, so it can't change once the sheet is closed.
+- Slips, bales, receipts, order lines, shares, payouts, sheets and entries are never deleted. What was entered on those, on an order or on a certificate is never edited, and nor is an account's role or area. Voiding, unbundling, canceling and closing are final.
 
-The database doesn't stop another program from adding a line to an earlier order, though no route does that. Anyone who may alter the tables can turn the checks off.
+The database doesn't stop another program from adding a line to an earlier order, though no route does that. It doesn't compare an entry or its payout with the collector's due. Its check of held money can miss a race with another program, unless that writes in serializable transactions, as this one does. Anyone who may alter the tables can turn the checks off.
 
 **Only tested:**
 - Who may see and do what. Each route is tried by every role, and on another party's records.
-- That no reply or refusal to a kiosk, a recycler or a sponsor depends on dealings that they have no part in. Scenes are played with and without those, and the replies compared. Timing isn't compared, and a new record's id does show how many came before it (see NOTES.md).
-- That the oldest orders and bales come first, who gets a spare kobo, and the manager's lists. Random histories, with orders entered again and certificates retired, are compared with a plain model, down to each bale's slips and each collector's share and balance.
+- That no reply or refusal to a kiosk, a recycler or a sponsor depends on dealings that they have no part in, except that those may lower an entry or its payment, or leave it out. Scenes are played with and without those, and the replies compared. Timing isn't compared, and a new record's id does show how many came before it (see NOTES.md).
+- That the oldest orders and bales come first, who gets a spare kobo, and the manager's lists. Random histories, with orders entered again, certificates retired and sheets paid, are compared with a plain model, down to each bale's slips, each sheet's entries and each collector's share and balance.
 - That no two areas have names that read alike.
-- Races, crashes and retries. The largest requests are sent to two copies of the built server while a kiosk is at work.
+- Races, crashes and retries. The largest requests are sent to two copies of the built server while a kiosk is at work. So is a drawing of 5,000 entries from 200,000 shares.
+
+A drawing adds up all of the network's shares in force, which takes about a quarter of a second for 200,000. If it came to take over two seconds, it could keep losing to other kiosks' payments, and fail.
 
 Nothing here can tell whether a kiosk's or a recycler's scale told the truth.
