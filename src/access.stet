@@ -305,6 +305,8 @@ pub data LedgerLine is Row {
   held: Int,
 }
 
+// The last subquery looks in the index once for each entry. With `not exists`, Postgres may instead
+// compare each entry with every payout from a sheet, if it hasn't yet noticed that there are many.
 fn whole_ledger() -> sql.Rows<LedgerLine> {
   """
     select bonus.collector_id, certificate.bale_id, null::bigint as sheet_id,
@@ -316,8 +318,9 @@ fn whole_ledger() -> sql.Rows<LedgerLine> {
     union all
     select sheet_entry.collector_id, null::bigint, sheet.id, 0::bigint, 0::bigint, sheet_entry.kobo
     from {SheetEntries.rows()} join {Sheets.rows()} on sheet.id = sheet_entry.sheet_id
-    where sheet.status = 'open' and not exists (select 1 from {Payouts.rows()}
+    where sheet.status = 'open' and (select payout.id from {Payouts.rows()}
       where payout.sheet_id = sheet_entry.sheet_id and payout.collector_id = sheet_entry.collector_id)
+      is null
     """
 }
 

@@ -626,8 +626,8 @@ pub Migrations is db.Schema {
               select collector_id, -kobo, null from payout
               union all
               select collector_id, -kobo, sheet_id from sheet_entry join sheet on id = sheet_id
-              where status = 'open' and not exists (select 1 from payout
-                where sheet_id = sheet.id and collector_id = sheet_entry.collector_id)) money
+              where status = 'open' and (select payout.id from payout
+                where sheet_id = sheet.id and collector_id = sheet_entry.collector_id) is null) money
             where payee is null or collector_id = payee
             group by collector_id
             having sum(kobo) < 0
