@@ -9,8 +9,22 @@ import ./scene {
 
 with scenarios
 
+// Afterward no sheet is open and a bonus is free, so each way of paying can be tried again.
+fn pay_both_ways(name: Str, network: Network, collector_id: Int) {
+  sheet_id = created(scene.draw(network.kiosk))
+  expect network.pay_entry(sheet_id, collector_id).status() == 200
+  expect scene.close(sheet_id).status() == 200
+
+  _ = created(
+    network.receive(created(network.bundle([network.buy(1000, collector_id)])), 800, "{name}-later")
+  )
+  _ = created(network.order([Wanted { area_id: network.area_id, grams: 800 }], "{name}-later"))
+  expect run_matching().size == 1
+  _ = created(scene.pay("{name}-payout", 1, collector_id))
+}
+
 // A kiosk, a recycler and a sponsor who deal only with each other, and have one of every record.
-fn set_up_parties(name: Str, spare_slips: Int) -> Customer {
+fn set_up_parties(name: Str, spare_slips: Int, pays: Bool) -> Customer {
   area_id = add_area("{name}'s area")
   network = Network {
     area_id,
@@ -21,25 +35,17 @@ fn set_up_parties(name: Str, spare_slips: Int) -> Customer {
 
   collector_id = created(network.kiosk.client.post("/collectors", named("{name}'s collector")))
   for _ in 0..spare_slips { _ = network.buy(1000, collector_id) }
-  neighbor_id = created(network.kiosk.client.post("/collectors", named("{name}'s neighbor")))
-  sellers = [collector_id, neighbor_id, collector_id]
-  bale_ids = sellers.map(seller => created(network.bundle([network.buy(1000, seller)])))
+  bale_ids = List.filled_by(3, _ => created(network.bundle([network.buy(1000, collector_id)])))
   _ = network.buy(1000, collector_id)
   for i in 0..2 {
     _ = created(network.receive(bale_ids[i], 800, reference: "{name}-{i}"))
   }
 
-  // A run serves the whole network, so the orders are filled now, or the next set-up's would add to
-  // them.
-  _ = created(network.order([Wanted { area_id, grams: 1200 }], reference: "{name}-order"))
+  // A run serves the whole network, so the order is filled now, or the next set-up's would add to
+  // it.
+  _ = created(network.order([Wanted { area_id, grams: 1600 }], reference: "{name}-order"))
   expect run_matching().size == 2
-  expect scene.close(created(scene.draw(network.kiosk))).status() == 200
-  expect network.pay_entry(created(scene.draw(network.kiosk)), neighbor_id).status() == 200
-
-  // No sheet holds this order's bonus, so it can be paid directly.
-  _ = created(network.order([Wanted { area_id, grams: 400 }], reference: "{name}-later"))
-  expect run_matching().size == 1
-  _ = created(scene.pay("{name}-payout", 1, neighbor_id))
+  if pays { pay_both_ways(name, network, collector_id) }
 
   Customer {
     people: [copy network.kiosk.client, copy network.recycler.client, copy network.sponsor.client],
@@ -73,9 +79,9 @@ fn page_shared_lists(name: Str, kiosk: TestClient) {
 }
 
 // The access test makes its own bales from a kiosk's first slips, so those have to be loose. They
-// would make the request search take twice as long.
+// would make the request search take twice as long, and payments four times, so it finds its own.
 fn set_up_roles(name: Str) -> Customer {
-  parties = set_up_parties(name, spare_slips: 3)
+  parties = set_up_parties(name, spare_slips: 3, pays: true)
   (kiosk, recycler, sponsor) = (parties.people[0], parties.people[1], parties.people[2])
   page_shared_lists(name, kiosk)
   Customer {
@@ -124,5 +130,10 @@ test "no sequence of requests breaks one of the database's rules, or gets a 500"
   seed: request_search.Seed,
 ) {
   set_time_limit(5m)
-  request_search.run(with_server, seed, name => set_up_parties(name, spare_slips: 0), requests: 250)
+  request_search.run(
+    with_server,
+    seed,
+    name => set_up_parties(name, spare_slips: 0, pays: false),
+    requests: 250,
+  )
 }
