@@ -450,7 +450,8 @@ pub Migrations is db.Schema {
         """,
     ),
 
-    // A canceled order gets no more certificates, so checking each new order is enough.
+    // A canceled order gets no new certificates, so this checks each new order. A later rule checks
+    // each certificate that's restored.
     db.step(
       "index_canceled_order_by_reference",
       """
@@ -469,8 +470,8 @@ pub Migrations is db.Schema {
         """,
     ),
 
-    // A certificate is retired as it's withdrawn or never, since it can't be updated after that. An
-    // older build would take retired weight to be free, so it must not start.
+    // A certificate is retired only as it's withdrawn, and can't be updated after that. An older
+    // build would take retired weight to be free, so it must not start.
     db.step(
       "retire_certificates",
       """
@@ -644,5 +645,40 @@ pub Migrations is db.Schema {
           execute function held_money_is_not_taken()
         """,
     ),
+
+    // A certificate can be restored. The rules above that always hold already refuse one that its
+    // receipt, its bale or its line no longer allows. These two are added before the old one goes,
+    // so that there's no moment with neither.
+    db.step("restore_certificates", "alter table certificate add restored_at timestamptz"),
+    db_rules.on_update(
+      "certificate_is_withdrawn_or_restored",
+      "certificate",
+      """
+        (old.status = 'in_force' and new.status = 'withdrawn'
+            and new.restored_at is not distinct from old.restored_at
+          or old.status = 'withdrawn' and not old.retired and new.status = 'in_force'
+            and new.restored_at is not null
+            and new.withdrawn_at is null and new.withdrawal_reason is null)
+        and (new.number, new.grams, new.sponsor_id, new.order_id, new.line_id, new.bale_id,
+            new.receipt_id, new.material, new.area_id, new.first_day, new.last_day,
+            new.purchased_grams, new.accepted_grams, new.issued_at)
+          = (old.number, old.grams, old.sponsor_id, old.order_id, old.line_id, old.bale_id,
+            old.receipt_id, old.material, old.area_id, old.first_day, old.last_day,
+            old.purchased_grams, old.accepted_grams, old.issued_at)
+        """,
+    ),
+    db_rules.on_update(
+      "restoring_certifies_no_order_twice",
+      "certificate",
+      """
+        new.status = 'withdrawn' or not exists (select 1
+          from sponsor_order own join sponsor_order namesake
+            on namesake.sponsor_id = own.sponsor_id and upper(namesake.reference) = upper(own.reference)
+          where own.id = new.order_id and own.canceled_at is not null and namesake.id <> own.id
+            and (namesake.canceled_at is null or exists (select 1 from certificate
+              where certificate.order_id = namesake.id and certificate.status = 'in_force')))
+        """,
+    ),
+    db_rules.drop("certificate_is_only_withdrawn"),
   ]
 }

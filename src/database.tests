@@ -117,7 +117,7 @@ test "the database refuses a change to the evidence under a certificate" {
   })
 }
 
-test "the database refuses a gap in the numbers, and any change but a withdrawal" {
+test "the database refuses a gap in the numbers, and any change but a withdrawal or a restoring" {
   with_certificates(_ => {
     for number in [0, 4] {
       expect_refused("numbers_have_no_gaps", certify(number, 1, 3, 1))
@@ -128,15 +128,17 @@ test "the database refuses a gap in the numbers, and any change but a withdrawal
       "delete from certificate where number = 2",
     ])
 
-    only_withdrawn = "certificate_is_only_withdrawn"
-    expect_refused(only_withdrawn, [
+    // The shares have to move with their number. Their own rule is older, so it's checked first.
+    renumber: Sql = """
+      with moved as (update bonus set certificate_number = 9 where certificate_number = 2)
+      update certificate set number = 9 where number = 2
       """
-        with moved as (update bonus set certificate_number = 9 where certificate_number = 2)
-        update certificate set number = 9 where number = 2
-        """,
-    ])
-    expect_refused(only_withdrawn, ["update certificate set material = 'pp' where number = 1"])
-    expect_refused(only_withdrawn, [
+
+    expect_refused("share_is_never_edited", [renumber])
+    rule = "certificate_is_withdrawn_or_restored"
+    expect_refused(rule, ["alter table bonus disable trigger user", renumber])
+    expect_refused(rule, ["update certificate set material = 'pp' where number = 1"])
+    expect_refused(rule, [
       "update certificate set status = 'in_force', withdrawn_at = null where number = 2",
       "update bale set certified_grams = 600 where id = 1",
       "update order_line set filled_grams = 100 where id = 2",
@@ -161,7 +163,7 @@ test "the database refuses to retire a certificate except as it's withdrawn, and
     expect_refused("only_the_withdrawn_are_retired", [
       "update certificate set retired = true where number = 1",
     ])
-    expect_refused("certificate_is_only_withdrawn", [
+    expect_refused("certificate_is_withdrawn_or_restored", [
       "update certificate set retired = true where number = 2",
       "update bale set retired_grams = 100 where id = 1",
     ])
@@ -170,7 +172,7 @@ test "the database refuses to retire a certificate except as it's withdrawn, and
     expect_refused("bale_counts_its_retired_weight", retire_first() + [forget])
     expect outcome(retire_first()) == "saved"
     expect_refused("bale_counts_its_retired_weight", [forget])
-    expect_refused("certificate_is_only_withdrawn", [
+    expect_refused("certificate_is_withdrawn_or_restored", [
       "update certificate set retired = false where number = 1",
       forget,
     ])
@@ -188,6 +190,112 @@ test "the database refuses to certify retired weight, or to unbundle it" {
       "update bale set status = 'unbundled' where id = 1",
       "update slip set status = 'loose', bale_id = null where bale_id = 1",
     ])
+  })
+}
+
+// Returns the statements that restore a certificate and keep the totals in step with it.
+fn restore(number: Int) -> List<Sql> {
+  [
+    """
+      update certificate set status = 'in_force', restored_at = now(), withdrawn_at = null,
+        withdrawal_reason = null, retired = false where number = {number}
+      """,
+    """
+      update bale set certified_grams = certified_grams + grams,
+        retired_grams = (select coalesce(sum(grams), 0) from certificate where bale_id = id and retired)
+      from certificate where number = {number} and id = bale_id
+      """,
+    """
+      update order_line set filled_grams = filled_grams + certificate.grams
+      from certificate where number = {number} and id = line_id
+      """,
+  ]
+}
+
+test "the database restores a certificate only as it was issued, and keeps the time of that" {
+  with_certificates(_ => {
+    rule = "certificate_is_withdrawn_or_restored"
+    expect_refused(rule, [
+      """
+        update certificate set status = 'in_force', restored_at = now(), withdrawn_at = null,
+          withdrawal_reason = null, grams = 99 where number = 2
+        """,
+      "update bale set certified_grams = 599 where id = 1",
+      "update order_line set filled_grams = 99 where id = 2",
+    ])
+
+    // Each leaves out one part of a restoring.
+    for (is_stamped, keeps_time, keeps_reason) in [
+      (false, false, false),
+      (true, true, false),
+      (true, false, true),
+    ] {
+      expect_refused(rule, [
+        """
+          update certificate set status = 'in_force',
+            restored_at = case when {is_stamped} then now() end,
+            withdrawn_at = case when {keeps_time} then withdrawn_at end,
+            withdrawal_reason = case when {keeps_reason} then withdrawal_reason end
+          where number = 2
+          """,
+        "update bale set certified_grams = 600 where id = 1",
+        "update order_line set filled_grams = 100 where id = 2",
+      ])
+    }
+
+    expect_refused("bale_counts_its_certificates", [restore(2)[0], restore(2)[2]])
+    expect_refused("line_counts_its_certificates", restore(2)[..2])
+    expect outcome(restore(2)) == "saved"
+    expect_refused(rule, [
+      """
+        update certificate set status = 'withdrawn', withdrawn_at = now(), withdrawal_reason = 'x',
+          restored_at = null where number = 2
+        """,
+      "update bale set certified_grams = 500 where id = 1",
+      "update order_line set filled_grams = 0 where id = 2",
+    ])
+  })
+}
+
+test "the database refuses to restore a certificate that its bale or its line has no room for" {
+  with_certificates(_ => {
+    expect outcome(certify(3, 1, 3, 201)) == "saved"
+    expect_refused("bale_supports_what_is_certified", restore(2))
+
+    expect scene.withdraw(1, retire: false).status() == 200
+    expect outcome(certify(4, 2, 1, 1)) == "saved"
+    expect_refused("line_is_not_overfilled", restore(1))
+
+    expect scene.withdraw(4, retire: false).status() == 200 and outcome(restore(1)) == "saved"
+    expect scene.withdraw(3, retire: true).status() == 200
+    expect_refused("retired_weight_is_not_certified", restore(2))
+  })
+}
+
+test "the database refuses to restore a certificate that's retired, or whose receipt is voided" {
+  with_certificates(_ => {
+    expect outcome(retire_first()) == "saved"
+    expect_refused("certificate_is_withdrawn_or_restored", restore(1))
+    expect outcome(replace_receipt(1)) == "saved"
+    expect_refused("certificate_falls_with_its_receipt", restore(2))
+  })
+}
+
+test "the database refuses to restore a canceled order's certificate beside its namesake" {
+  with_certificates(network => {
+    reference = manager().get("/orders/2").text_at("reference").lower_ascii()
+    expect created(network.order([Wanted { grams: 100 }], reference)) == 4
+    rule = "restoring_certifies_no_order_twice"
+    expect_refused(rule, restore(2))
+
+    expect outcome(certify(3, 2, 8, 100)) == "saved"
+    expect manager().post("/orders/4/cancel", "").status() == 200
+    expect_refused(rule, restore(2))
+
+    expect scene.withdraw(3, retire: false).status() == 200
+    expect_refused(rule, restore(2) + restore(3))
+    expect outcome(restore(2)) == "saved"
+    expect_refused(rule, restore(3))
   })
 }
 
@@ -548,6 +656,7 @@ test "only names, tokens and a slip's status can be changed by themselves" {
   with_certificates(network => {
     // Every column needs a value, or nothing is there to refuse.
     _ = network.buy(100, collector_id: 2)
+    expect outcome(restore(2)) == "saved" and scene.withdraw(2, retire: false).status() == 200
     expect outcome(replace_receipt(2)) == "saved"
     expect outcome(["insert into payout (collector_id, reference, kobo) values (1, 'A', 2)"])
       == "saved"
