@@ -42,6 +42,7 @@ pub data Certificate is Json {
   issued_at: Moment,
   withdrawn_at: Moment?,
   withdrawal_reason: Text?,
+  restored_at: Moment?,
 }
 
 pub Certificate is Row { keyed_by = ["number"] }

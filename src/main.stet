@@ -22,12 +22,19 @@ import ./issuing
 import ./orders
 import ./payouts
 import ./receipts
+import ./restoring
 import ./sheets
 import ./slips
 
 // No route, even a later one, can go around the functions whose claims say what may be certified
 // and paid.
-claim never uses access.writable_certificates except [issuing.issue, certificates.withdraw]
+claim never uses access.writable_certificates except [
+  issuing.issue,
+  certificates.withdraw,
+  restoring.restore,
+]
+
+claim never uses restoring.restore except [restoring.restore_certificate]
 claim never uses issuing.issue except [issuing.issue_planned]
 claim never uses issuing.issue_planned except [issuing.issue_certificates]
 claim never uses access.writable_bonuses except [bonuses.award]
@@ -52,6 +59,7 @@ fn add_routes(edit router: http.Router<Text>) {
   orders.add_routes(edit router)
   issuing.add_routes(edit router)
   certificates.add_routes(edit router)
+  restoring.add_routes(edit router)
   bonuses.add_routes(edit router)
   balances.add_routes(edit router)
   payouts.add_routes(edit router)

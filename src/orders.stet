@@ -154,7 +154,24 @@ fn has_canceled_order_with_certificates(
   number is not none
 }
 
-// Nothing more is certified for a canceled order. The certificates that it has stay in force.
+// Whether the order is canceled, and another has taken its place under the same reference. The
+// other has to have a certificate in force, or be uncanceled, so that a run may give it one.
+pub fn is_superseded(edit tx: Tx, manager: Manager, id: Int) -> Bool {
+  orders = access.orders(manager.caller)
+  successor = tx.one<Int>("""
+    select id from {orders}
+    where id <> {id}
+      and (sponsor_id, upper(reference))
+        = (select sponsor_id, upper(reference) from {orders} where id = {id} and canceled_at is not null)
+      and (canceled_at is null or exists (select 1 from {access.certificates(manager.caller)}
+        where certificate.order_id = sponsor_order.id and certificate.status = 'in_force'))
+    limit 1
+    """)
+
+  successor is not none
+}
+
+// No run certifies anything more for a canceled order. The certificates that it has stay in force.
 fn cancel_order(manager: Manager, edit tx: Tx, id: Int) -> Order {
   tx.execute("""
     update {access.orders(manager.caller)} set canceled_at = now() where id = {id} and canceled_at is null

@@ -122,6 +122,8 @@ pub fn withdraw(number: Int, retire: Bool) -> Reply {
   manager().post("/certificates/{number}/withdraw", body.finish())
 }
 
+pub fn restore(number: Int) -> Reply { manager().post("/certificates/{number}/restore", "") }
+
 // An order line. By default, it takes what `Network.buy` does.
 pub data Wanted is Json {
   material: Text = "pet",

@@ -1,0 +1,275 @@
+import server/scenarios { Reply, wait }
+import server/test_db
+import ./scene {
+  Network, Wanted, ada, balances, because, bola, created, entries_of, is_conflict, listed_ids,
+  manager, run_matching, withdraw,
+}
+
+with scenarios
+
+fn Network.order_grams(self, grams: Int, reference: Str? = none) -> Int {
+  created(@order([Wanted { grams, bonus_kobo_per_kg: 1000 }], reference))
+}
+
+// Bale 1 has 60 kg from Ada and 40 kg from Bola, and bale 2 has 50 kg from Ada. Certificates 1 and
+// 2 are for all of those, and have filled order 1, which is PO-1.
+fn with_two_certificates(steps: fn(Network)) {
+  scene.with_server(() => {
+    area_id = scene.add_area("Ikeja")
+    network = Network {
+      area_id,
+      kiosk: scene.add_kiosk("Allen Avenue", area_id),
+      recycler: scene.add_party("Mill", "recycler"),
+      sponsor: scene.add_party("Cola", "sponsor"),
+    }
+
+    for name in ["Ada", "Bola"] {
+      _ = created(manager().post("/collectors", scene.named(name)))
+    }
+
+    slip_ids = [network.buy(60_000, ada), network.buy(40_000, bola)]
+    _ = created(network.receive(created(network.bundle(slip_ids)), 100_000))
+    _ = network.deliver(50_000, 50_000)
+    _ = network.order_grams(150_000, "PO-1")
+    expect run_matching() == [(1, 1, 100_000), (2, 2, 50_000)]
+    steps(network)
+  })
+}
+
+fn take_back(number: Int) { expect withdraw(number, retire: false).status() == 200 }
+
+fn put_back(number: Int) -> ignorable Reply {
+  reply = scene.restore(number)
+  expect reply.status() == 200 and reply.text_at("status") == "in_force"
+  reply
+}
+
+fn cancel(order_id: Int) {
+  expect manager().post("/orders/{order_id}/cancel", "").status() == 200
+}
+
+fn filled_grams() -> Int { manager().get("/orders/1").int_at("lines.0.filled_grams") }
+
+fn owed(id: Int) -> Int {
+  manager().get("/collectors/{id}/balance").int_at("owed_kobo")
+}
+
+// ## The ticket's cases
+
+test "a restored certificate is as it was issued, and its sponsor sees when it was restored" {
+  with_two_certificates(network => {
+    issued = manager().get("/certificates/1")
+    take_back(1)
+    wait(1h)
+    restored = put_back(1)
+    expect (restored.int_at("grams"), restored.int_at("bonus_kobo")) == (100_000, 100_000)
+    expect restored.body.replace(`,"restored_at":` + restored.json_at("restored_at"), "")
+      == issued.body
+    expect restored.text_at("restored_at").starts_with("2027-03-01T10:")
+    expect not restored.contains("withdraw")
+
+    sponsor = network.sponsor.client
+    expect sponsor.get("/certificates/1").body == restored.body
+    expect sponsor.get("/certificates?status=withdrawn").int_at("items.size") == 0
+    expect manager().get("/orders/1").text_at("status") == "filled"
+    expect manager().get("/bales/1").int_at("certified_grams") == 100_000
+  })
+}
+
+test "a restored certificate's bonus is back in force, with the same shares" {
+  with_two_certificates(_ => {
+    take_back(1)
+    expect (owed(ada), owed(bola)) == (50_000, 0)
+    put_back(1)
+    expect (owed(ada), owed(bola)) == (110_000, 40_000)
+
+    path = "/bonuses?certificate_number=1"
+    expect listed_ids(manager(), path, "kobo") == [60_000, 40_000]
+    for at in 0..2 {
+      expect manager().get(path).text_at("items.{at}.status") == "in_force"
+    }
+  })
+}
+
+test "restoring leaves a run nothing to issue, and uses up no number" {
+  with_two_certificates(network => {
+    take_back(1)
+    put_back(1)
+    expect run_matching().is_empty()
+    _ = [network.deliver(10_000, 10_000), network.order_grams(10_000)]
+    expect run_matching() == [(3, 3, 10_000)]
+  })
+}
+
+test "restoring again changes nothing, and a restored certificate can be withdrawn and restored" {
+  with_two_certificates(_ => {
+    expect not put_back(2).contains("restored_at")
+    take_back(1)
+    first = put_back(1)
+    wait(1h)
+    expect put_back(1).body == first.body
+
+    withdrawn = manager().post("/certificates/1/withdraw", because("Second look"))
+    expect withdrawn.text_at("withdrawal_reason") == "Second look"
+    expect withdrawn.text_at("restored_at") == first.text_at("restored_at")
+    expect filled_grams() == 50_000
+    expect put_back(1).text_at("restored_at") > first.text_at("restored_at")
+    expect filled_grams() == 150_000
+  })
+}
+
+test "restoring changes no entry, and lets a waiting one be paid" {
+  with_two_certificates(network => {
+    id = created(scene.draw(network.kiosk))
+    expect entries_of(id) == ["Ada 110000 waiting", "Bola 40000 waiting"]
+    take_back(1)
+    expect network.pay_entry(id, ada).int_at("paid_kobo") == 50_000
+    expect is_conflict(network.pay_entry(id, bola), "not_owed")
+
+    put_back(1)
+    expect entries_of(id) == ["Ada 110000 paid 50000", "Bola 40000 waiting"]
+    expect network.pay_entry(id, bola).int_at("paid_kobo") == 40_000
+    expect is_conflict(network.pay_entry(id, ada), "already_paid")
+    expect balances() == ["Ada: earned 110000, paid 50000, owed 60000, held 0"]
+  })
+}
+
+test "a canceled order's certificate can be restored, and the order stays canceled" {
+  with_two_certificates(_ => {
+    cancel(1)
+    take_back(1)
+    put_back(1)
+    expect manager().get("/orders/1").text_at("status") == "canceled" and filled_grams() == 150_000
+  })
+}
+
+test "only a manager restores, and only a certificate that there is" {
+  with_two_certificates(network => {
+    take_back(1)
+    for party in [network.kiosk, network.recycler, network.sponsor] {
+      expect party.client.post("/certificates/1/restore", "").status() == 403
+    }
+
+    expect manager().get("/certificates/1").text_at("status") == "withdrawn"
+    expect scene.restore(3).status() == 404
+  })
+}
+
+// ## Where restoring would break a rule that must always hold
+
+fn rows_that_restoring_writes() -> List<List<Text?>> {
+  test_db.rows("""
+    select certificate::text from certificate union all select bale::text from bale
+    union all select order_line::text from order_line order by 1
+    """)
+}
+
+fn expect_refused(number: Int, code: Str) {
+  before = (rows_that_restoring_writes(), balances())
+  expect is_conflict(scene.restore(number), code)
+  expect (rows_that_restoring_writes(), balances()) == before
+}
+
+test "a retired certificate isn't restored, and one that's restored can be retired" {
+  with_two_certificates(_ => {
+    take_back(1)
+    put_back(1)
+    expect withdraw(1, retire: true).status() == 200
+    expect_refused(1, "retired")
+    expect manager().post("/receipts/1/void", because("forged")).status() == 200
+    expect_refused(1, "retired")
+  })
+}
+
+test "a certificate isn't restored once its receipt is voided, whatever becomes of its bale" {
+  with_two_certificates(network => {
+    take_back(2)
+    for id in 1..=2 {
+      expect manager().post("/receipts/{id}/void", because("forged")).status() == 200
+      expect_refused(id, "receipt_voided")
+    }
+
+    _ = created(network.receive(1, 100_000))
+    expect manager().post("/bales/2/unbundle", "").status() == 200
+    for number in 1..=2 { expect_refused(number, "receipt_voided") }
+  })
+}
+
+test "a certificate that a run has replaced is restored once its replacement is withdrawn" {
+  with_two_certificates(_ => {
+    take_back(1)
+    expect run_matching() == [(3, 1, 100_000)]
+    expect_refused(1, "bale_has_no_room")
+    take_back(3)
+    put_back(1)
+    expect_refused(3, "bale_has_no_room")
+    expect (owed(ada), owed(bola)) == (110_000, 40_000)
+  })
+}
+
+test "a certificate isn't restored if a gram of its weight has been certified or retired since" {
+  (purchased_grams, accepted_grams) = each((1001, 2000), (2000, 1001))
+  scene.with_network(network => {
+    _ = [network.deliver(purchased_grams, accepted_grams), network.order_grams(1000)]
+    expect run_matching() == [(1, 1, 1000)]
+    cancel(1)
+    take_back(1)
+    for _ in 0..2 { _ = network.order_grams(1) }
+    expect run_matching() == [(2, 1, 1), (3, 1, 1)]
+    expect_refused(1, "bale_has_no_room")
+    expect withdraw(2, retire: true).status() == 200
+    expect_refused(1, "bale_has_no_room")
+    take_back(3)
+    put_back(1)
+  })
+}
+
+test "a certificate isn't restored if it would give its line a gram too much" {
+  scene.with_network(network => {
+    _ = [network.deliver(1, 1), network.order_grams(1000)]
+    expect run_matching() == [(1, 1, 1)]
+    take_back(1)
+    _ = created(
+      network.receive(
+        created(network.bundle([network.buy(1000, purchased_on: "2027-02-01")])),
+        1000,
+      )
+    )
+
+    expect run_matching() == [(2, 2, 1000)]
+    expect_refused(1, "line_has_no_room")
+    take_back(2)
+    put_back(1)
+    expect_refused(2, "line_has_no_room")
+  })
+}
+
+test "of an order and the one that was entered again in its place, only one is ever certified" {
+  with_two_certificates(network => {
+    cancel(1)
+    for number in 1..=2 { take_back(number) }
+    expect network.order_grams(10_000, "po-1") == 2
+    expect_refused(2, "order_entered_again")
+
+    expect run_matching() == [(3, 1, 10_000)]
+    take_back(3)
+    put_back(3)
+    cancel(2)
+    expect_refused(2, "order_entered_again")
+
+    take_back(3)
+    put_back(2)
+    expect_refused(3, "order_entered_again")
+    expect is_conflict(network.order([Wanted { grams: 1 }], "PO-1"), "has_certificates")
+  })
+}
+
+test "another sponsor's order under the reference, or one under another, stops no restoring" {
+  with_two_certificates(network => {
+    cancel(1)
+    take_back(1)
+    rival = Network { ..copy network, sponsor: scene.add_party("Fizz", "sponsor") }
+    _ = [rival.order_grams(1000, "PO-1"), network.order_grams(1000, "PO-2")]
+    put_back(1)
+  })
+}
