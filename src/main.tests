@@ -44,10 +44,12 @@ data Share { collector_id: Int, sold_grams: Int, kobo: Int }
 data ModelCertificate {
   bale: Int,
   line: Int,
+  receipt_id: Int?,
   grams: Int = 0,
   shares: List<Share> = [],
   is_withdrawn: Bool = false,
   is_retired: Bool = false,
+  was_restored: Bool = false,
 }
 
 data ModelPayout { collector_id: Int, kobo: Int, sheet: Int? = none }
@@ -111,6 +113,38 @@ fn Model.can_certify_a_gram(self, bale_at: Int, line_at: Int) -> Bool {
     and slips.all(slip => line.from <= slip.day <= line.to)
 }
 
+// Whether two orders under one reference are both certified, or a run may yet make them so.
+fn Model.has_an_order_twice(self) -> Bool {
+  var seen = Set<(Int, Int)>()
+  for at, order in @orders {
+    if order.is_canceled and @in_force(one => @lines[one.line].order == at) == 0 { continue }
+    if seen.has((order.sponsor_id, order.po_number)) { return true }
+    seen.add((order.sponsor_id, order.po_number))
+  }
+
+  false
+}
+
+// Looks over the whole network, and returns the code for the first rule that it finds broken.
+fn Model.broken_rule(self) -> Text? {
+  standing = @certificates.filter(one => not one.is_withdrawn)
+  if standing.any(one => one.is_retired) { return "retired" }
+  if standing.any(one => one.receipt_id != @bales[one.bale].receipt_id) { return "receipt_voided" }
+  if @has_an_order_twice() { return "order_entered_again" }
+  for at in standing.map(one => one.bale) {
+    used = @in_force(one => one.bale == at) + @retired_from(at)
+    if used > @bales[at].accepted or used > @slips_in(at).sum(slip => slip.grams) {
+      return "bale_has_no_room"
+    }
+  }
+
+  for at, line in @lines {
+    if @in_force(one => one.line == at) > line.grams { return "line_has_no_room" }
+  }
+
+  none
+}
+
 // Everyone gets their share rounded down. Then each spare kobo goes to whoever is furthest short.
 fn share_out(kobo: Int, slips: [ModelSlip]) -> List<Share> {
   whole = slips.sum(slip => slip.grams)
@@ -139,7 +173,7 @@ fn Model.run_matching(edit self) {
       if not @can_certify_a_gram(bale, line) { continue }
 
       at = @certificates.size
-      @certificates.push(ModelCertificate { bale, line })
+      @certificates.push(ModelCertificate { bale, line, receipt_id: @bales[bale].receipt_id })
       while @can_certify_a_gram(bale, line) { @certificates[at].grams += 1 }
       kobo = @certificates[at].grams * @lines[line].rate / 1000
       @certificates[at].shares = share_out(kobo, @slips_in(bale))
@@ -282,6 +316,23 @@ fn Model.withdraw(edit self, at: Int, edit rng: random.Rng) {
   if retire { certificate.is_retired = true }
 }
 
+// The model puts the certificate back, and takes it out again if a rule is then broken. Returns
+// what came of it.
+fn Model.restore(edit self, at: Int) -> ignorable Text {
+  (reply, was_withdrawn) = (scene.restore(at + 1), @certificates[at].is_withdrawn)
+  @certificates[at].is_withdrawn = false
+  if @broken_rule() is some(code) {
+    expect was_withdrawn and is_conflict(reply, code)
+    @certificates[at].is_withdrawn = true
+    return code
+  }
+
+  expect reply.status() == 200
+  if not was_withdrawn { return "unchanged" }
+  @certificates[at].was_restored = true
+  "restored"
+}
+
 // Enters an order again, perhaps for another sponsor. It's usually canceled first, and any of its
 // certificates may be withdrawn.
 fn Model.correct_order(edit self, network: Network, at: Int, edit rng: random.Rng) {
@@ -404,8 +455,16 @@ fn Model.use_a_sheet(edit self, network: Network, edit rng: random.Rng) {
   }
 }
 
+fn Model.deliver_and_match(edit self, network: Network, edit rng: random.Rng) {
+  @add_order(network, @orders.size, edit rng)
+  @add_bale(network, edit rng)
+  if not @bales.is_empty() { @receive(network, @bales.size - 1, 15) }
+  _ = run_matching()
+  @run_matching()
+}
+
 fn Model.take_a_step(edit self, network: Network, edit rng: random.Rng) {
-  match rng.below(29) {
+  match rng.below(31) {
     0..=5 => @add_bale(network, edit rng)
     6..=8 => @add_order(network, @orders.size, edit rng)
     9..=14 if not @bales.is_empty() => @receive(network, rng.below(@bales.size), rng.below(16))
@@ -424,6 +483,9 @@ fn Model.take_a_step(edit self, network: Network, edit rng: random.Rng) {
       @void_receipt(certificate.bale)
       if rng.below(2) == 0 { @unbundle(certificate.bale) }
       @receive(network, certificate.bale, rng.below(16))
+    }
+    26..=27 if rng.choice(positions(@certificates, one => one.is_withdrawn)) is some(at) => {
+      @restore(at)
     }
     else => {
       _ = run_matching()
@@ -472,6 +534,7 @@ fn Model.compare_sheets(self) {
 }
 
 fn Model.compare(self) {
+  expect @broken_rule() is none
   page = manager().get("/certificates")
   expect page.int_at("items.size") == @certificates.size
   for at, certificate in @certificates {
@@ -481,10 +544,12 @@ fn Model.compare(self) {
     expect certificate == ModelCertificate {
       bale: page.int_at("items.{at}.bale_id") - 1,
       line: page.int_at("items.{at}.line_id") - 1,
+      receipt_id: page.int_at("items.{at}.receipt_id"),
       grams: page.int_at("items.{at}.grams"),
       shares: listed_shares(at + 1),
       is_withdrawn: page.text_at("items.{at}.status") == "withdrawn",
       is_retired: page.json_at("items.{at}.retired") == "true",
+      was_restored: page.json_at("items.{at}").contains("restored_at"),
     }
   }
 
@@ -549,13 +614,7 @@ test "the server agrees with the model while two kiosks pay the same collectors"
 
       // The first steps give both kiosks bonuses, and later ones keep them coming.
       match if step < 12 { 0 } else { rng.below(16) } {
-        0..=1 => {
-          model.add_order(network, model.orders.size, edit rng)
-          model.add_bale(network, edit rng)
-          if not model.bales.is_empty() { model.receive(network, model.bales.size - 1, 15) }
-          _ = run_matching()
-          model.run_matching()
-        }
+        0..=1 => model.deliver_and_match(network, edit rng)
         2 => model.pay(edit rng)
         3..=4 => model.take_a_step(network, edit rng)
         else => model.use_a_sheet(network, edit rng)
@@ -566,4 +625,45 @@ test "the server agrees with the model while two kiosks pay the same collectors"
 
     expect model.payouts.any(payout => payout.sheet is not none)
   })
+}
+
+test "the server agrees with the model on which certificates can be restored" {
+  set_time_limit(120s)
+  var outcomes = Set<Text>()
+  for seed in 0..7 {
+    var rng = random.new(seed)
+    with_two_areas((network, _) => {
+      var model = Model {}
+
+      // A much longer history would have more certificates than the one page that's compared.
+      for step in 0..80 {
+        // The first steps issue certificates, and later ones keep them coming.
+        match if model.certificates.size < 4 { 0 } else { rng.below(16) } {
+          0 => model.deliver_and_match(network, edit rng)
+          1..=3 => model.withdraw(rng.below(model.certificates.size), edit rng)
+          4..=5 => model.correct_order(network, rng.below(model.orders.size), edit rng)
+          6 => model.take_a_step(network, edit rng)
+          7 if rng.choice(model.certificates) is some(certificate) => {
+            model.void_receipt(certificate.bale)
+            model.receive(network, certificate.bale, rng.below(16))
+          }
+
+          // The run may fill the line again from the new bale, if that's the older one.
+          8..=11
+              if rng.choice(positions(model.certificates, one => not one.is_withdrawn))
+                is some(at) => {
+            model.withdraw(at, edit rng)
+            model.deliver_and_match(network, edit rng)
+            outcomes.add(model.restore(at))
+          }
+          else => outcomes.add(model.restore(rng.below(model.certificates.size)))
+        }
+
+        if step % 40 == 39 { model.compare() }
+      }
+    })
+  }
+
+  expect outcomes.keys().sorted().join(" ")
+    == "bale_has_no_room line_has_no_room order_entered_again receipt_voided restored retired unchanged"
 }
