@@ -1,4 +1,5 @@
-import server/scenarios { Reply, wait }
+import tasks
+import server/scenarios { Reply, becomes_true, wait }
 import server/test_db
 import ./scene {
   Network, Wanted, ada, balances, because, bola, created, entries_of, is_conflict, listed_ids,
@@ -271,5 +272,99 @@ test "another sponsor's order under the reference, or one under another, stops n
     rival = Network { ..copy network, sponsor: scene.add_party("Fizz", "sponsor") }
     _ = [rival.order_grams(1000, "PO-1"), network.order_grams(1000, "PO-2")]
     put_back(1)
+  })
+}
+
+// ## Races and retries
+
+// Withdraws certificate 1, and restores it while another caller acts. Returns whether it was
+// restored, and what the other got. If it wasn't, it has to have been refused with this code.
+fn restore_during<T: Owned>(code: Str, other: fn() -> T) -> (Bool, T) {
+  take_back(1)
+  (restoring, answer) = simulate(only: [], () => tasks.all(() => scene.restore(1), other))
+  expect restoring.status() == 200 or is_conflict(restoring, code)
+  (restoring.status() == 200, answer)
+}
+
+fn numbers_in_force() -> List<Int> {
+  listed_ids(manager(), "/certificates?status=in_force", "number")
+}
+
+test "when restoring races with a run, only one of them gets the weight" {
+  set_time_limit(120s)
+  with_two_certificates(_ => {
+    (was_restored, issued) = restore_during("bale_has_no_room", () => run_matching())
+    expect issued == if was_restored { [] } else { [(3, 1, 100_000)] }
+    expect numbers_in_force() == if was_restored { [1, 2] } else { [2, 3] }
+    expect filled_grams() == 150_000 and owed(bola) == 40_000
+  })
+}
+
+test "when restoring races with a voiding, nothing is left in force on that receipt" {
+  set_time_limit(120s)
+  with_two_certificates(_ => {
+    (_, voiding) =
+      restore_during("receipt_voided", () => manager().post("/receipts/1/void", because("forged")))
+    expect voiding.status() == 200 and numbers_in_force() == [2]
+    expect filled_grams() == 50_000 and owed(bola) == 0
+  })
+}
+
+test "when restoring races with entering its order again, only one of them succeeds" {
+  set_time_limit(120s)
+  with_two_certificates(network => {
+    cancel(1)
+    take_back(2)
+    (was_restored, again) =
+      restore_during("order_entered_again", () => network.order([Wanted { grams: 1 }], "po-1"))
+    expect if was_restored { is_conflict(again, "has_certificates") } else { again.status() == 201 }
+    expect numbers_in_force() == if was_restored { [1] } else { [] }
+  })
+}
+
+test "of two namesakes' certificates that are restored at once, only one comes back" {
+  set_time_limit(120s)
+  with_two_certificates(network => {
+    cancel(1)
+    for number in 1..=2 { take_back(number) }
+
+    // The two share no bale and no line, so only their reference keeps them apart.
+    _ = [network.order_grams(100_000, "PO-2"), network.order_grams(50_000, "po-1")]
+    expect run_matching() == [(3, 1, 100_000), (4, 2, 50_000)]
+    cancel(3)
+    for number in 3..=4 { take_back(number) }
+
+    (was_restored, other) = restore_during("order_entered_again", () => scene.restore(4))
+    expect if was_restored {
+      is_conflict(other, "order_entered_again")
+    } else {
+      other.status() == 200
+    }
+
+    expect numbers_in_force() == if was_restored { [1] } else { [4] }
+  })
+}
+
+test "a restoring that's cut off and tried again counts once" {
+  set_time_limit(120s)
+  with_two_certificates(_ => {
+    take_back(1)
+    _ = simulate(() => scene.restore(1))
+    expect becomes_true(1m, () => scene.restore(1).end is :status(200))
+    expect filled_grams() == 150_000 and owed(bola) == 40_000
+  })
+}
+
+test "a withdrawal or a restoring that's repeated under its key doesn't undo a later one" {
+  with_two_certificates(_ => {
+    keyed = ["out", "in"].map(key => manager().with_header("idempotency-key", key))
+    expect keyed[0].post("/certificates/1/withdraw", because("doubt")).status() == 200
+    expect keyed[1].post("/certificates/1/restore", "").status() == 200
+    expect keyed[0].post("/certificates/1/withdraw", because("doubt")).status() == 200
+    expect numbers_in_force() == [1, 2]
+
+    take_back(1)
+    expect keyed[1].post("/certificates/1/restore", "").status() == 200
+    expect numbers_in_force() == [2]
   })
 }
