@@ -15,12 +15,12 @@ pub fn with_server(scene: fn()) {
 }
 
 // The database has had only its first steps when it gets these rows. The server runs the rest.
-pub fn with_earlier_database(steps: Size, rows: Sql, scene: fn()) {
+pub fn with_earlier_database(steps: Size, rows: [Sql], scene: fn()) {
   test_db.run(
     main.main,
     database.Migrations.steps[..steps],
     settings: ["ADMIN_TOKEN={admin_token}"],
-    inserts: [rows],
+    inserts: rows,
     scene,
   )
 }

@@ -44,7 +44,7 @@ const earlier_rows: Sql = """
   """
 
 test "earlier certificates and bales have nothing retired, and can be retired now" {
-  with_earlier_database(earlier_steps, earlier_rows, () => {
+  with_earlier_database(earlier_steps, [earlier_rows], () => {
     expect manager().get("/certificates/1").json_at("retired") == "false"
     for id in 1..=2 {
       expect manager().get("/bales/{id}").int_at("retired_grams") == 0
@@ -56,7 +56,7 @@ test "earlier certificates and bales have nothing retired, and can be retired no
 }
 
 test "an earlier bale keeps its slips on record, unless it was already unbundled" {
-  with_earlier_database(earlier_steps, earlier_rows, () => {
+  with_earlier_database(earlier_steps, [earlier_rows], () => {
     expect manager().post("/receipts/1/void", scene.because("forged")).status() == 200
     expect manager().post("/bales/2/unbundle", "").status() == 200
     held = manager().get("/slips?bale_id=2")
@@ -66,7 +66,7 @@ test "an earlier bale keeps its slips on record, unless it was already unbundled
 }
 
 test "an order that was already entered again stays, and its reference is taken" {
-  with_earlier_database(earlier_steps, earlier_rows, () => {
+  with_earlier_database(earlier_steps, [earlier_rows], () => {
     order = json.object()
       .put("sponsor_id", 4)
       .put("reference", "PO-1")
@@ -77,6 +77,15 @@ test "an order that was already entered again stays, and its reference is taken"
     expect manager().post("/orders/2/cancel", "").status() == 200
     expect scene.withdraw(2, retire: false).status() == 200
     expect is_conflict(manager().post("/orders", order), "has_certificates")
+  })
+}
+
+test "an order that was already entered again has its certificates restored, but not its namesake" {
+  with_earlier_database(earlier_steps, [earlier_rows], () => {
+    expect run_matching() == [(2, 2, 100)]
+    expect scene.withdraw(2, retire: false).status() == 200 and scene.restore(2).status() == 200
+    expect scene.withdraw(1, retire: false).status() == 200
+    expect is_conflict(scene.restore(1), "order_entered_again")
   })
 }
 
@@ -111,7 +120,7 @@ const rows_before_sheets: Sql = """
   """
 
 test "an earlier bonus is due at its kiosk, and an earlier payout is a direct one" {
-  with_earlier_database(steps_before_sheets, rows_before_sheets, () => {
+  with_earlier_database(steps_before_sheets, [rows_before_sheets], () => {
     payouts = manager().get("/payouts")
     expect payouts.text_at("items.0.reference") == "P-1" and not payouts.contains("sheet_id")
     expect scene.balances() == ["Chidi: earned 1000, paid 300, owed 700, held 0"]
@@ -121,5 +130,30 @@ test "an earlier bonus is due at its kiosk, and an earlier payout is a direct on
     kiosk = scene.with_token("Ada", manager().post("/accounts/2/token", "").text_at("token"))
     expect kiosk.post("/sheets/{id}/pay", `{"collector_id":1}`).int_at("paid_kobo") == 700
     expect scene.balances().is_empty()
+  })
+}
+
+// The last of them is held_money_is_not_taken.
+const steps_before_restoring = 67
+
+const withdrawal: Sql = """
+  do $$ begin
+    update certificate set status = 'withdrawn', withdrawn_at = now(), withdrawal_reason = 'doubt';
+    update bale set certified_grams = 0;
+    update order_line set filled_grams = 0;
+  end $$
+  """
+
+test "a certificate that an earlier build withdrew can be restored" {
+  with_earlier_database(steps_before_restoring, [rows_before_sheets, withdrawal], () => {
+    withdrawn = manager().get("/certificates/1")
+    expect withdrawn.text_at("status") == "withdrawn" and not withdrawn.contains("restored_at")
+    expect scene.balances() == ["Chidi: earned 0, paid 300, owed -300, held 0"]
+
+    restored = scene.restore(1)
+    expect restored.text_at("status") == "in_force" and restored.contains("restored_at")
+    expect restored.text_at("issued_at") == withdrawn.text_at("issued_at")
+    expect manager().get("/orders/1").text_at("status") == "filled"
+    expect scene.balances() == ["Chidi: earned 1000, paid 300, owed 700, held 0"]
   })
 }
