@@ -128,6 +128,13 @@ def kiosk_at_work(network, pause=0.2):
         working.result()
 
 
+def withdraw_and_restore(certificate, what):
+    path = f"/certificates/{certificate['number']}"
+    call(MANAGER, f"{path}/withdraw", {"reason": "a slip of the finger"})
+    restored = timed(what, lambda: call(MANAGER, f"{path}/restore", {}))
+    assert restored.pop("restored_at") and restored == certificate
+
+
 def largest_requests(network):
     """One bale of 1000 collectors' heaviest slips fills 100 lines, with 100,000 bonuses."""
     slip_ids = in_parallel(lambda who: network.buy(who, "pet", 10**7), network.collector_ids)
@@ -137,6 +144,8 @@ def largest_requests(network):
     assert [one["grams"] for one in certificates] == [10**8] * 100
 
     balance = f"/collectors/{network.collector_ids[0]}/balance"
+    assert call(MANAGER, balance)["owed_kobo"] == 10**10
+    withdraw_and_restore(certificates[0], "restoring one with 1,000 shares")
     assert call(MANAGER, balance)["owed_kobo"] == 10**10
     void = f"/receipts/{receipt['id']}/void"
     timed("voiding its receipt", lambda: call(MANAGER, void, {"reason": "é" * 1000}))
@@ -172,11 +181,16 @@ def busy_day(network):
 
 
 def most_divided_bale(network):
-    """One bale fills 12,000 small lines, one of which is retired, and then its receipt is voided."""
+    """One bale fills 12,000 small lines. One of those certificates is restored and one retired, and
+    then the receipt is voided."""
     receipt = network.deliver([network.buy(network.collector_ids[0], "pvc", 10**7)], 10**7)
     orders = [network.order("pvc", [100] * 100) for _ in range(120)]
     certificates = timed("matching 12,000 lines", match_all)
     assert len(certificates) == 12_000
+
+    call(MANAGER, f"/orders/{orders[-1]['id']}/cancel", {})
+    with kiosk_at_work(network, pause=0.01):
+        withdraw_and_restore(certificates[-1], "restoring one, of a canceled order")
 
     withdraw = f"/certificates/{certificates[0]['number']}/withdraw"
     timed("retiring one", lambda: call(MANAGER, withdraw, {"reason": "sold", "retire": True}))
