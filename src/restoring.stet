@@ -39,8 +39,39 @@ fn circumstances_of(edit tx: Tx, manager: Manager, number: Int) -> Circumstances
     """))
 }
 
+// Whether the rules that must always hold still would, with the certificate in force again.
+spec fn is_restorable(certificate: Certificate, now: Circumstances, is_superseded: Bool) -> Bool {
+  not certificate.retired
+    and not now.is_receipt_voided
+    and not is_superseded
+    and now.certified_grams + now.retired_grams + certificate.grams <= now.purchased_grams
+    and now.certified_grams + now.retired_grams + certificate.grams <= now.accepted_grams
+    and now.filled_grams + certificate.grams <= now.ordered_grams
+}
+
+// Restoring is no way around a run: it never takes more than a run could give that line from that
+// bale today.
+pub proof fn restoring_takes_no_more_than_a_run(
+  certificate: Certificate,
+  now: Circumstances,
+  bale: matching.Bale,
+  line: matching.Line,
+) {
+  require (bale.material, bale.area_id) == (line.material, line.area_id)
+  require line.first_day <= bale.first_day, bale.last_day <= line.last_day
+  require bale.purchased_grams == now.purchased_grams
+  require bale.accepted_grams == some(now.accepted_grams)
+  require (bale.certified_grams, bale.retired_grams) == (now.certified_grams, now.retired_grams)
+  require (line.grams, line.filled_grams) == (now.ordered_grams, now.filled_grams)
+  claim if is_restorable(certificate, now, false) {
+    certificate.grams <= matching.fill(line, [bale])[0]
+  }
+}
+
 // The refusals that are for good come first, so that the manager withdraws nothing in vain.
 fn check_restorable(certificate: Certificate, now: Circumstances, is_superseded: Bool) {
+  claim succeeds == is_restorable(certificate, now, is_superseded)
+
   if certificate.retired {
     fail error.conflict("A retired certificate can't be restored.", code: "retired")
   }
@@ -72,8 +103,32 @@ fn check_restorable(certificate: Certificate, now: Circumstances, is_superseded:
   }
 }
 
+fn find_certificate(edit tx: Tx, manager: Manager, number: Int) -> Certificate {
+  error.found(tx.find<Certificate>(access.certificates(manager.caller), number))
+}
+
 fn restore_certificate(manager: Manager, edit tx: Tx, number: Int) -> Certificate {
-  certificate = error.found(tx.find<Certificate>(access.certificates(manager.caller), number))
+  // It restores that certificate alone, and only if what it has just read allows that.
+  claim restore.calls.size <= 1
+  claim before restore(_, _, restored) {
+    restored == number and any find_certificate(_, _, asked) returned found {
+      asked == number
+        and found.status == :withdrawn
+        and any circumstances_of(_, _, whose) returned standing {
+          whose == number and any orders.is_superseded(_, _, order_id) returned answer {
+            order_id == found.order_id and is_restorable(found, standing, answer)
+          }
+        }
+    }
+  }
+
+  // It doesn't succeed without restoring, unless the certificate was in force.
+  claim if succeeds {
+    (any restore returned restored { restored == result })
+      or any find_certificate returned found { found.status == :in_force and found == result }
+  }
+
+  certificate = find_certificate(edit tx, manager, number)
   if certificate.status == :in_force { return certificate }
 
   now = circumstances_of(edit tx, manager, number)
