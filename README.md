@@ -75,6 +75,7 @@ Weights are whole grams, and money is whole kobo. A material is `pet`, `hdpe`, `
 | `POST /matching` | manager | Issues up to 100 certificates, or fewer if their bales have over 50 collectors. Call it again while `has_more` is true |
 | `GET /certificates`, `/certificates/:number` | sponsor, manager | `status` (`in_force` or `withdrawn`), `order_id`, `bale_id` |
 | `POST /certificates/:number/withdraw` | manager | `reason`, which the sponsor sees, and `retire` (false by default). If that's true, the weight is never certified again, and shows as the certificate's `retired` and in its bale's `retired_grams` |
+| `POST /certificates/:number/restore` | manager | Puts a withdrawn certificate and its bonus back in force, with a `restored_at` that the sponsor sees. See below for when that's refused |
 | `GET /bonuses` | manager | `certificate_number`, `collector_id` |
 | `GET /collectors/:id/balance` | manager | Gives `earned_kobo`, `paid_kobo`, `owed_kobo`, and the `held_kobo` that's waiting on sheets |
 | `GET /balances` | manager | Everyone whose `owed_kobo` or `held_kobo` isn't 0 |
@@ -86,6 +87,8 @@ Weights are whole grams, and money is whole kobo. A material is `pet`, `hdpe`, `
 | `POST /sheets/:id/pay` | that sheet's kiosk | `collector_id`. The reply's `paid_kobo` is the cash to hand over |
 | `POST /sheets/:id/close` | manager | Releases the entries that are waiting |
 | `GET /healthz` | anyone | |
+
+A certificate can't be restored once it's `retired` or its receipt is voided (`receipt_voided`). Nor can it while its canceled order has been entered again (`order_entered_again`), or while its weight or its place on the line is taken (`bale_has_no_room` or `line_has_no_room`). So if a run has already issued another in its place, withdraw that one without retiring it, and restore the first before the next run. `GET /certificates` finds it by `bale_id` or `order_id`.
 
 A kiosk that loses the reply to a payment can read that entry's `paid_kobo`, or repeat the request under its `Idempotency-Key`.
 
@@ -109,7 +112,8 @@ A list has up to 100 `items`. If it has a `next`, pass that as `after` for the f
 - A direct payout succeeds only if it's no more than what's owed, or than what's owed less what's held, in the balance that it has just read for that collector.
 - A drawing saves one sheet, from the figures that it has just read for that kiosk. Each collector among those has an entry for the smaller of their due and what they're owed less what's held, unless that's below `min_kobo`, and there are no other entries.
 - A kiosk's payment saves one payout, on an entry that it has just read as waiting. It's for at least a kobo, and is the smallest of the entry's amount, the due and what's owed, as just read. The reply's `paid_kobo` is that amount. That a payment is refused only when it should be is only tested.
-- Only a run and a withdrawal can write certificates, only a run bonuses, only `POST /payouts` and a kiosk's payment payouts, only a drawing entries, and only that and a closing sheets. A payment is the only request in which a kiosk can reach the figures behind a balance, other than its own sheets. This trusts src/access.stet to offer no other way to do those things.
+- A restoring puts back only the certificate that was asked for, and only if, as just read, it's withdrawn and not retired, its receipt stands, no order has taken its order's place, and its bale and its line have room for all of its weight. That's never more than a run could give that line from that bale. The check of those facts refuses nothing else. Finding them is only tested.
+- Only a run, a withdrawal and a restoring can write certificates, only a run bonuses, only `POST /payouts` and a kiosk's payment payouts, only a drawing entries, and only that and a closing sheets. A payment is the only request in which a kiosk can reach the figures behind a balance, other than its own sheets. This trusts src/access.stet to offer no other way to do those things.
 
 The proofs stop at the SQL. Finding the lines, bales, sellers, balances and dues, handing them to those calculations in the right order, and saving the answers are only tested. No rule about the saved rows is proved. They're checked as the service runs.
 
@@ -117,9 +121,9 @@ The proofs stop at the SQL. Finding the lines, bales, sellers, balances and dues
 - A bale's weight, material and days agree with its slips and its one receipt, which is from its own recycler. A slip is in at most one bale, and leaves it only if that's unbundled.
 - The record of a bale's slips has every slip that it held and no other, and is never edited or deleted.
 - The certificates in force add up to no more than their bale supports, or than their line ordered. Each meets its line's conditions, and none is in force on a voided receipt.
-- Retired weight counts against what its bale supports, under any later receipt too, and that bale can't be unbundled. A certificate is retired only as it's withdrawn, and stays retired.
-- A new order doesn't have the sponsor and reference of a canceled one with a certificate in force.
-- Certificate numbers have no gaps, and a certificate is never deleted, renumbered or brought back.
+- Retired weight counts against what its bale supports, under any later receipt too, and that bale can't be unbundled. A certificate is retired only as it's withdrawn, and stays retired and withdrawn.
+- A new order doesn't have the sponsor and reference of a canceled one with a certificate in force. A canceled order's certificate isn't restored while another order with its sponsor and reference is uncanceled, or has one in force.
+- Certificate numbers have no gaps, and a certificate is never deleted or renumbered. A restored one has all that it was issued with, including its shares. It has a `restored_at`, which a later withdrawal keeps.
 - A new certificate's bonus is at its line's rate, and it has a share for each collector who sold into its bale and for nobody else. The shares add up to the bonus, and each is less than a kobo from the exact one. No share can be added later. A new payout is no more than the collector is owed.
 - After a new sheet or a direct payout, each of its collectors is still owed all that's held for them. A kiosk has at most one open sheet, whose total is the sum of its entries, and no entry can be added later.
 - An entry has at most one payout, which is no more than its amount and is made while its sheet is open. A sheet's `paid_kobo` isn't stored, but added up from those payouts, so it can't change once the sheet is closed.
@@ -130,7 +134,8 @@ The database doesn't stop another program from adding a line to an earlier order
 **Only tested:**
 - Who may see and do what. Each route is tried by every role, and on another party's records.
 - That no reply or refusal to a kiosk, a recycler or a sponsor depends on dealings that they have no part in, except that those may lower an entry or its payment, or leave it out. Scenes are played with and without those, and the replies compared. Timing isn't compared, and a new record's id does show how many came before it (see NOTES.md).
-- That the oldest orders and bales come first, who gets a spare kobo, and the manager's lists. Random histories, with orders entered again, certificates retired and sheets paid, are compared with a plain model, down to each bale's slips, each sheet's entries and each collector's share and balance.
+- That the oldest orders and bales come first, who gets a spare kobo, and the manager's lists. Random histories, with orders entered again, certificates retired or restored, and sheets paid, are compared with a plain model, down to each bale's slips, each sheet's entries and each collector's share and balance.
+- That a refused restoring changes nothing. Each request is one transaction, which a refusal rolls back.
 - That no two areas have names that read alike.
 - Races, crashes and retries. The largest requests are sent to two copies of the built server while a kiosk is at work. So is a drawing of 5,000 entries from 200,000 shares.
 
