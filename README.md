@@ -97,25 +97,32 @@ Earlier builds kept no record of an unbundled bale's slips, so a bale that one o
 A list has up to 100 `items`. If it has a `next`, pass that as `after` for the following page. A refusal has an `error`, and may have a `code` or the `field` at fault. A write that's repeated within a day under the same `Idempotency-Key` header is done once, except that a token is always replaced.
 
 ## What's proved, and what isn't
-**Proved,** of a matching run's plan (src/matching.stet), for any order lines and bales:
-- It takes nothing from a bale with no receipt, and all of its certificates together never take a bale's certified and retired weight past what was purchased or what was accepted. A bale gives a line no more once weight is retired than while that weight was certified.
+The proofs cover what the service decides from the figures that it has read. They stop at the SQL. So it's only tested that it finds the right lines, bales, collectors, balances and dues, hands them on correctly and oldest first, and saves the answers. No rule about the saved rows is proved, but the database checks many (see below).
+
+**Proved,** of a matching run (src/matching.stet and src/issuing.stet):
+- It takes nothing from a bale with no receipt. It never takes a bale's certified and retired weight, together, past what was purchased or what was accepted. So retiring a certificate frees none of its weight.
 - A line gets only bales of its material and area whose first and last days are in its period, and no more weight than it still needs.
 - Nobody jumps the queue. A bale goes to a line only if each earlier line that it fits is full, and each earlier bale that fits the line is used up.
 - What one bale gives one line in a run is a single certificate, so its bonus is rounded down only once.
-- Unless the run reaches its limit, no line is left short while one of those bales could give it a gram.
+- Its limit is 100 certificates. If the most crowded of the bales that those would come from has over 50 collectors, the limit is 5,000 divided by that number, rounded down.
+- Unless it reaches that limit, none of the lines that it looks at is left short while a bale that it found could give it a gram. It looks only at the first 100 lines that can be filled, so a small run may still leave work. That `has_more` then says so is only tested.
+- A run that succeeds has issued what was planned by these rules, and nothing else.
 
-**Proved,** of a bonus's calculation (src/bonus.stet): it's the weight times the rate, rounded down to a kobo. Its shares add up to it exactly, none is negative, and each is less than a kobo from that collector's exact share by weight.
+**Proved,** of a bonus (src/bonus.stet):
+- It's the weight times the rate, rounded down to a kobo.
+- Its shares add up to it exactly. None is negative, and each is less than a kobo from that collector's exact share by weight.
 
-**Proved,** of the routes, including any that are added later:
-- A run that succeeds has issued what was planned for the lines and bales that it found, and nothing else.
-- A run's limit is 100 certificates. If the most crowded of the bales that those would come from was counted as having over 50 collectors, it's 5,000 divided by that count, rounded down, and at least one. The counting is SQL, so it's only tested that each collector counts once for each bale.
-- A direct payout succeeds only if it's no more than what's owed, or than what's owed less what's held, in the balance that it has just read for that collector.
-- A drawing saves one sheet, from the figures that it has just read for that kiosk. Each collector among those has an entry for the smaller of their due and what they're owed less what's held, unless that's below `min_kobo`, and there are no other entries.
-- A kiosk's payment saves one payout, on an entry that it has just read as waiting. It's for at least a kobo, and is the smallest of the entry's amount, the due and what's owed, as just read. The reply's `paid_kobo` is that amount. That a payment is refused only when it should be is only tested.
-- A restoring puts back only the certificate that was asked for, and only if, as just read, it's withdrawn and not retired, its receipt stands, no order has taken its order's place, and its bale and its line have room for all of its weight. That's never more than a run could give that line from that bale. The check of those facts refuses nothing else. Finding them is only tested.
-- Only a run, a withdrawal and a restoring can write certificates, only a run bonuses, only `POST /payouts` and a kiosk's payment payouts, only a drawing entries, and only that and a closing sheets. A payment is the only request in which a kiosk can reach the figures behind a balance, other than its own sheets. This trusts src/access.stet to offer no other way to do those things.
+**Proved,** of paying and restoring, when they succeed. That they're refused only when they should be is only tested.
+- A direct payout is no more than its collector is owed, and takes none of what's held for them.
+- Drawing a sheet saves just one. Each collector's entry is for the smaller of their due at that kiosk and what they're owed less what's held. It's left out if that's below `min_kobo`, and there are no other entries.
+- A kiosk's payment saves one payout, on an entry that's waiting. It's the smallest of the entry's amount, the due and what's owed, and is at least a kobo. The reply's `paid_kobo` is that amount.
+- Restoring puts back only the certificate that was asked for. That must be withdrawn and not retired, its receipt must stand, its order mustn't have been entered again under its reference, and its bale and its line must have room for all of its weight. Unlike a run, restoring may serve a canceled order, or go ahead of an older one.
 
-The proofs stop at the SQL. Finding the lines, bales, sellers, balances and dues, handing them to those calculations in the right order, and saving the answers are only tested. No rule about the saved rows is proved. They're checked as the service runs.
+**Proved,** of every route, including any that's added later. This trusts src/access.stet to offer no other way to the tables.
+- Only a run, a withdrawal and a restoring can write certificates, and only a run can write bonuses. Voiding a receipt does so by a withdrawal.
+- Only a direct payout and a kiosk's payment can write payouts.
+- Only drawing a sheet can write entries, and only drawing or closing one can write sheets.
+- Paying is a kiosk's only request that can read a collector's dealings at other kiosks. That it gives away no more than the amount to pay is only tested.
 
 **Checked by the database** at every commit, whichever route or program writes:
 - A bale's weight, material and days agree with its slips and its one receipt, which is from its own recycler. A slip is in at most one bale, and leaves it only if that's unbundled.
