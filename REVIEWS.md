@@ -38,3 +38,41 @@ README.md or NOTES.md names each of these, and I saw each happen.
 These still hold too, and an earlier ticket chose to keep them: PO-1 and PO1 are both filled, a slip can be entered years late, two collectors can have one name, a manager can act as any kiosk, and a bale from 31 December and 1 January fills neither month.
 
 One thing that no page names: `GET /healthz` gives 200 while the database is down and requests get 503.
+
+## 2027-01-09, at 4737288
+The code is the same as above, so I looked where that review didn't. One new bug, and its two are still there. I saw no lost data, and no wrong weight, number or money.
+
+### What I tried
+I used the built program and Postgres 15, with four cores.
+- Upgrading from four earlier builds (83e350d, 831f96b, ccfa666 and ed7f960), each of which wrote its own data. The records and idempotency keys carried over. So did 1.46 million slips, with the upgrade killed partway and then finished by two copies at once.
+- A backup by `pg_dump`, restored and then used. Edits, deletes and `truncate` by another program, which the database refused.
+- A minute of runs and payments on two copies, while I cut their database connections and froze one copy for 5 s at a time. What the callers were told was just what was saved.
+- A network of 40 kiosks with a year of weekly sheets (1.46 million shares and a million payouts, loaded by SQL). On it I timed the lists, drew ten sheets at once, and had every kiosk pay and buy during runs, withdrawals and restorings.
+- Runs with 50,000 bales for one line, with 10,000 lines that nothing fits, and with bales of 1,000 slips from 50 collectors. None took two seconds.
+- A database that's a few milliseconds away, by a proxy on this machine that delays each packet.
+- Misspelled, repeated and null fields, odd text and dates, and README.md's example as it's written.
+
+### Bugs, worst first
+**1. If the database is a few milliseconds away, matching fails while a kiosk is paying.**
+- Input: the round trip to Postgres takes 8 ms. Over 1,000 received bales of 20 collectors each are waiting for one open line. A kiosk pays one collector a second from its sheet, and the manager calls `POST /matching`.
+- Right answer: 200, with certificates, in seconds. With nobody paying, that run takes about 3 s. README.md allows any Postgres, and warns only that a drawing may lose to payments. The manager can't ask for a smaller run.
+- Five tries of five gave **503, each after 30 s**, and issued nothing. At 4 ms, two of five gave 503 after 20 s, and the others took 7 to 10 s. With no delay, all five took under a second.
+- At 8 ms, delivering one bale a second in place of the payments gave 503 three times of three. Entering slips alone did no harm.
+
+**More input for the earlier bugs:**
+- Bug 1: with 1.46 million shares and a million payouts, listing the balances took 119 s.
+- Bug 2: `Agbado O'ke` and `Agbado O’ke` become two areas. So do `Ọ̀yọ́` typed with dots below and with Yoruba's short lines below (U+0329), though NOTES.md says that the way accents were typed doesn't count.
+
+### Known gaps that could hurt, for the owner to decide
+README.md or NOTES.md names each of these, and I saw each happen. They're besides the eight above.
+1. **An order that was entered again before rule 7 is still certified twice.** On 831f96b, fill PO-1 for 50 kg, cancel it and enter it again. After upgrading, the next run gives the sponsor 50 kg more, with no warning.
+2. **A mistaken payment is for good.** If a kiosk pays the wrong entry, that collector is owed 0 without having had any cash. Closing the sheet doesn't bring it back, and nor can a payout be negative.
+3. **Upgrading without stopping the old copies can leave no build able to start.** With 1.46 million slips and 83e350d still serving, the new build gave up partway, and slips waited up to 5 s. The old build then wouldn't start again. Once it was stopped, as README.md says, the new one finished in 18 s.
+4. **A kiosk can work out a sponsor's bonus rate.** An entry of 17,500 kobo, for a collector whose only bale has 10,000 g certified, gives 1,750 a kilogram.
+5. **A forged bale that an early build unbundled has no trail.** Its withdrawn certificate stays, and `GET /slips?bale_id=` lists nothing.
+6. **Another program can add a line to a sponsor's order,** and the next run fills it.
+
+No page names these, and an owner may not mind them:
+- A filter that a list doesn't have is ignored. `GET /certificates?sponsor_id=99` gives the manager every sponsor's, and `GET /bonuses?status=in_force` includes withdrawn shares.
+- A route that takes no fields ignores any that it's sent, so `POST /matching` with `{"dry_run": true}` issues real certificates. Routes that take fields refuse unknown ones.
+- A name or a withdrawal's reason can be a lone zero-width space, which shows as blank.
