@@ -99,10 +99,10 @@ class Network:
             "bale_id": bale["id"], "reference": f"W-{next(serials)}", "accepted_grams": accepted_grams,
         })
 
-    def order(self, material, line_grams, reference=None):
+    def order(self, material, line_grams, reference=None, **terms):
         lines = [{
             "material": material, "area_id": self.area_id, "first_day": "2020-02-01",
-            "last_day": "2020-02-29", "grams": grams, "bonus_kobo_per_kg": 10**6,
+            "last_day": "2020-02-29", "grams": grams, "bonus_kobo_per_kg": 10**6, **terms,
         } for grams in line_grams]
         return call(MANAGER, "/orders", {
             "sponsor_id": self.sponsor_id, "reference": reference or f"O-{next(serials)}",
@@ -111,13 +111,14 @@ class Network:
 
 
 @contextlib.contextmanager
-def kiosk_at_work(network, pause=0.2):
-    """Meanwhile, small bales that nobody has ordered are delivered, with a pause before each."""
+def meanwhile(step, pause):
+    """Takes a step at once, and again after each pause. It fails if any of them does."""
     is_closed = threading.Event()
 
     def work():
+        step()
         while not is_closed.wait(pause):
-            network.deliver([network.buy(network.collector_ids[0], "ldpe", 500)], 400)
+            step()
 
     with ThreadPoolExecutor(1) as pool:
         working = pool.submit(work)
@@ -126,6 +127,19 @@ def kiosk_at_work(network, pause=0.2):
         finally:
             is_closed.set()
         working.result()
+
+
+def kiosk_at_work(network, pause=0.2, material="ldpe"):
+    """Meanwhile, small bales that nobody has ordered are delivered."""
+    return meanwhile(
+        lambda: network.deliver([network.buy(network.collector_ids[0], material, 500)], 400), pause
+    )
+
+
+def kiosk_paying(token, sheet, collector_ids, pause):
+    """Meanwhile, a sheet's entries are paid. Each of `collector_ids` is taken as it's paid."""
+    path = f"/sheets/{sheet['id']}/pay"
+    return meanwhile(lambda: call(token, path, {"collector_id": collector_ids.pop(0)}), pause)
 
 
 def withdraw_and_restore(certificate, what):
@@ -208,11 +222,11 @@ def most_divided_bale(network):
 
 
 @contextlib.contextmanager
-def two_servers():
+def two_servers(**overrides):
     servers = []
     try:
         for port in PORTS:
-            settings = {**os.environ, "PORT": str(port), "ADMIN_TOKEN": MANAGER}
+            settings = {**os.environ, "PORT": str(port), "ADMIN_TOKEN": MANAGER, **overrides}
             with open(f"server-{port}.log", "w") as log:
                 servers.append(subprocess.Popen([os.environ["PROGRAM"]], env=settings, stderr=log))
         for port in PORTS:
