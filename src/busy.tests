@@ -1,0 +1,52 @@
+// The manager works while kiosks do. The database is so far away that any request takes seconds, as
+// a large one does on a near database.
+import tasks
+import server/scenarios { set_peer, wait }
+import ./scene { Network, Wanted, because, created, draw, manager, with_bonuses }
+
+with scenarios
+
+const payees = 12
+
+// Gives the kiosk a sheet with an entry for each of some new collectors. Returns the sheet's id and
+// theirs.
+fn Network.start_pay_day(self) -> (Int, List<Int>) {
+  ids = List.filled_by(payees, n => created(manager().post("/collectors", scene.named("No. {n}"))))
+  _ = created(@receive(created(@bundle(ids.map(id => @buy(1000, id)))), 1000 * payees))
+  _ = created(@order([Wanted { grams: 1000 * payees }]))
+  expect scene.run_matching().size == 1
+  (created(draw(@kiosk)), ids)
+}
+
+type Job = run | void | draw | withdraw | pay | order
+
+fn Job.status(self, kiosk: Network) -> Int {
+  reply = match self {
+    :run => manager().post("/matching", "")
+    :void => manager().post("/receipts/1/void", because("forged"))
+    :draw => draw(kiosk.kiosk)
+    :withdraw => scene.withdraw(3, retire: true)
+    :pay => scene.pay("P-1", 1, scene.bola)
+    :order => kiosk.order(List.filled(3, Wanted { grams: 1 }))
+  }
+
+  reply.status()
+}
+
+test "however long the manager's work takes, kiosks don't make it fail, and nor does theirs" {
+  set_time_limit(120s)
+  job = each(Job.all)
+  with_bonuses((a, b) => {
+    (sheet_id, payee_ids) = b.start_pay_day()
+    _ = [a.deliver(1000, 1000), created(a.order([Wanted { grams: 1000 }]))]
+
+    set_peer("sql", :slow(400ms))
+    (status, _, _) = tasks.all(
+      () => job.status(a),
+      () => for id in payee_ids { expect b.pay_entry(sheet_id, id).status() == 200 },
+      () => for _ in 0..5 { _ = b.deliver(1000, 1000) },
+    )
+
+    expect status == 200 or status == 201
+  })
+}
