@@ -8,7 +8,7 @@ import subprocess
 import threading
 import urllib.parse
 
-from real_size import two_servers
+from real_size import MANAGER, call, two_servers
 
 DATABASE = urllib.parse.urlsplit(os.environ["DATABASE_URL"])
 schemas = itertools.count()
@@ -110,6 +110,22 @@ class History:
               select number, collector_id, slip.grams, slip.grams / {lines_per_bale}
               from part join slip on slip.bale_id = part.id order by number, collector_id;
             update bale set certified_grams = purchased_grams""")
+
+    def grow_network(self, days):
+        """Adds 40 kiosks with 500 collectors each, and returns their ids. Each kiosk has had a bale
+        certified every day, with 1,000 g from each of 100 collectors, who take turns."""
+        self.sql("insert into collector (name) select 'No. ' || n from generate_series(1, 20000) n")
+        body = {"name": "A kiosk", "role": "kiosk", "area_id": 1}
+        kiosk_ids = [call(MANAGER, "/accounts", body)["id"] for _ in range(40)]
+        self.deliver(f"""
+            select day * 40 + kiosk + 1 as lot, {kiosk_ids[0]} + kiosk as kiosk_id,
+              kiosk * 500 + day % 5 * 100 + n as collector_id, 1000 as grams,
+              date '2020-01-01' + day as day
+            from generate_series(0, {days - 1}) day, generate_series(0, 39) kiosk,
+              generate_series(1, 100) n
+            order by 1, 3""")
+        self.certify_all()
+        return kiosk_ids
 
 
 @contextlib.contextmanager
