@@ -20,8 +20,10 @@
 12. A sheet's `paid_kobo` is exactly the sum of its payouts, and never changes once it's closed.
 13. A restored certificate has exactly the number, weight and bonus shares that it was issued with.
 14. A request that's refused changes nothing.
+15. Kiosks' ordinary work never makes a run, a voiding or a drawing fail.
 
 ## Other rules
+- The manager's changes to areas, orders, receipts, certificates, sheets and payouts are made one at a time. Kiosks' payments and recyclers' receipts wait for them, and slips and bales needn't.
 - An area's name is used once, whatever its case, its spacing, its invisible characters or the way its accents were typed. Accents themselves count, so Epe and Ẹ̀pẹ́ can be two areas.
 - A bale holds one material from one kiosk, and its area is the kiosk's. A kiosk that moves needs a new account.
 - A slip can't be dated after today in Lagos, and no date is before 2000. A period includes its first and its last day.

@@ -13,7 +13,7 @@ It needs Postgres 14 or later, and makes its own tables. Any number of copies ca
 
 That serves http://127.0.0.1:8080 on a development database. For a real one, set `DATABASE_URL` and run the program directly. `HOST` and `PORT` say where it listens, and `HOSTS` lists the names that it answers to. `ADMIN_TOKEN` is the first manager's token.
 
-To upgrade from a build that had no pay sheets, stop its copies first. They know nothing of held money, can't list a sheet's payouts, and won't start again. One that couldn't retire weight can't bundle either, once the new build has changed the tables.
+To upgrade, stop the earlier build's copies first. They don't take turns with this one's, and won't start again. One that had no pay sheets knows nothing of held money, and one that couldn't retire weight can't bundle once the new build has changed the tables.
 
 On an empty database, this takes one bale from purchase to certificate:
 
@@ -122,6 +122,7 @@ The proofs cover what the service decides from the figures that it has read. The
 - Only a run, a withdrawal and a restoring can write certificates, and only a run can write bonuses. Voiding a receipt does so by a withdrawal.
 - Only a direct payout and a kiosk's payment can write payouts.
 - Only drawing a sheet can write entries, and only drawing or closing one can write sheets.
+- Before a request writes certificates, sheets or payouts, it has asked for its turn in that transaction (src/turns.stet), and a kiosk's payment has asked to lock its collector. That it asks before it reads, and that this keeps others out, is only tested.
 - Paying is a kiosk's only request that can read a collector's dealings at other kiosks. That it gives away no more than the amount to pay is only tested.
 
 **Checked by the database** at every commit, whichever route or program writes:
@@ -136,7 +137,7 @@ The proofs cover what the service decides from the figures that it has read. The
 - An entry has at most one payout, which is no more than its amount and is made while its sheet is open. A sheet's `paid_kobo` isn't stored, but added up from those payouts, so it can't change once the sheet is closed.
 - Slips, bales, receipts, order lines, shares, payouts, sheets and entries are never deleted. What was entered on those, on an order or on a certificate is never edited, and nor is an account's role or area. Voiding, unbundling, canceling and closing are final.
 
-The database doesn't stop another program from adding a line to an earlier order, though no route does that. It doesn't compare an entry or its payout with the collector's due. Its check of held money can miss a race with another program, unless that writes in serializable transactions, as this one does. Anyone who may alter the tables can turn the checks off.
+The database doesn't stop another program from adding a line to an earlier order, though no route does that. It doesn't compare an entry or its payout with the collector's due. Anyone who may alter the tables can turn the checks off.
 
 **Only tested:**
 - Who may see and do what. Each route is tried by every role, and on another party's records.
@@ -144,8 +145,9 @@ The database doesn't stop another program from adding a line to an earlier order
 - That the oldest orders and bales come first, who gets a spare kobo, and the manager's lists. Random histories, with orders entered again, certificates retired or restored, and sheets paid, are compared with a plain model, down to each bale's slips, each sheet's entries and each collector's share and balance.
 - That a refused restoring changes nothing. Each request is one transaction, which a refusal rolls back.
 - That no two areas have names that read alike.
+- That kiosks' work doesn't make the manager's fail, even if that takes many seconds, and that two requests which overlap end as if one had come first.
 - Races, crashes and retries. The largest requests are sent to two copies of the built server while a kiosk is at work. So is a drawing of 5,000 entries from 200,000 shares.
 
-A drawing adds up all of the network's shares in force, which takes about a quarter of a second for 200,000. If it came to take over two seconds, it could keep losing to other kiosks' payments, and fail.
+Payments and receipts wait while the manager's run, voiding or drawing is under way. The longest is voiding a receipt, which takes about five seconds for 20,000 certificates. Any request is given up after 30 s.
 
 Nothing here can tell whether a kiosk's or a recycler's scale told the truth.

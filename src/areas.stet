@@ -9,6 +9,7 @@ import server/row_ids { Id }
 import server/verbs { Verbs }
 import ./access { Areas, Manager }
 import ./fields { Name, Paging }
+import ./turns
 
 pub fn add_routes(edit router: http.Router<Text>) {
   router.read("GET /areas", list_areas)
@@ -27,6 +28,7 @@ data NewArea is Json { name: Name }
 
 // An order is only filled from its own area, so two areas mustn't have names that read alike.
 fn add_area(manager: Manager, edit tx: Tx, new: NewArea) -> Created<Area> {
+  turns.take_alone(edit tx, manager)
   (areas, key) = (access.managed_areas(manager), name_key(new.name))
   if tx.all<Text>("select name from {areas}").any(name => name_key(name) == key) {
     fail name_taken()

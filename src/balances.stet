@@ -61,8 +61,6 @@ fn list_balances(manager: Manager, paging: Paging) -> Page<NamedBalance> {
 // A collector's due at one kiosk, and what they're owed and have held across the network.
 pub data Standing is Row { collector_id: Int, due_kobo: Int, owed_kobo: Int, held_kobo: Int }
 
-// This adds up the ledger in one pass, since a drawing has to take under two seconds for other
-// writes to wait for it. A subquery for each collector can take longer than that.
 fn standings(lines: sql.Rows<LedgerLine>, caller: Caller, kiosk_id: Int) -> sql.Rows<Standing> {
   """
     select collector_id, {balance_columns},

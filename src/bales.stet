@@ -90,7 +90,7 @@ fn bundle(kiosk: Kiosk, edit tx: Tx, new: NewBale) -> Created<Bale> {
 // record of which they were stays.
 fn unbundle(caller: Caller, edit tx: Tx, id: Int) -> Bale {
   (own_slips, bales) = (access.slips(caller), access.bales(caller))
-  bale = error.found(tx.find<Bale>(bales, id))
+  bale = error.found(tx.find_for_update<Bale>(bales, id))
   if bale.retired_grams > 0 {
     fail error.conflict(
       "A bale with retired weight can't be unbundled.",
@@ -111,8 +111,8 @@ fn unbundle(caller: Caller, edit tx: Tx, id: Int) -> Bale {
 // Notes the weight on a receipt that the same transaction adds.
 pub fn receive(edit tx: Tx, recycler: Recycler, id: Int, accepted_grams: Int) {
   bales = access.bales(recycler.caller)
-  bale =
-    tx.find<Bale>(bales, id) else fail fields.invalid("bale_id", "No such bale was sent to you.")
+  bale = tx.find_for_update<Bale>(bales, id)
+    else fail fields.invalid("bale_id", "No such bale was sent to you.")
   if bale.status != :waiting {
     fail error.conflict("That bale has a receipt, or was unbundled.", code: "not_waiting")
   }

@@ -11,6 +11,7 @@ import server/verbs { Verbs }
 import ./access { Caller, Certificates, Manager }
 import ./fields { Paging, Reason }
 import ./matching { Material }
+import ./turns
 
 pub fn add_routes(edit router: http.Router<Text>) {
   router.read("GET /certificates", list_certificates)
@@ -69,6 +70,7 @@ fn withdraw_certificate(
   number: Int,
   asked: Withdrawal,
 ) -> Certificate {
+  turns.take_alone(edit tx, manager)
   withdraw(edit tx, manager, "number = {number}", asked.reason, asked.retire)
   certificate = error.found(tx.find<Certificate>(access.certificates(manager.caller), number))
 

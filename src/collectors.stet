@@ -24,6 +24,11 @@ pub fn exists(edit tx: Tx, caller: Caller, id: Int) -> Bool {
   tx.find<Collector>(access.collectors(caller), id) is not none
 }
 
+// Waits for anyone else who is paying this collector, and keeps the next waiting until the commit.
+pub fn lock(edit tx: Tx, caller: Caller, id: Int) {
+  tx.execute("select id from {access.collectors(caller)} where id = {id} for no key update")
+}
+
 data NewCollector is Json { name: Name }
 
 fn add_collector(caller: Caller, edit tx: Tx, new: NewCollector) -> Created<Collector> {

@@ -607,9 +607,8 @@ pub Migrations is db.Schema {
     ),
 
     // After a new sheet or a direct payout, its collectors are still owed all that's held for them.
-    // As one of db_rules, this would slow a matching run by noting each share that it saves. So it
-    // takes no turns, and relies on writers that overlap being serializable. The setting has it
-    // planned afresh, to read one collector's rows for a payout and all of them for a sheet.
+    // As one of db_rules, this would slow a matching run by noting each share that it saves. A
+    // later step replaces its function.
     db.step(
       "held_money_is_not_taken",
       """
@@ -680,5 +679,46 @@ pub Migrations is db.Schema {
         """,
     ),
     db_rules.drop("certificate_is_only_withdrawn"),
+
+    // Writers that overlap take turns at each collector, or one of them starts again, whatever
+    // their isolation levels. That takes an update, and not just a lock. The setting has the check
+    // planned afresh, for however many collectors there are. An older build takes no turns (see
+    // turns.stet), so it must not start.
+    db.step(
+      "held_money_is_checked_in_turn",
+      """
+        create or replace function held_money_is_not_taken() returns trigger language plpgsql
+          set plan_cache_mode = force_custom_plan set jit = off as $$
+        declare
+          new_sheet bigint;
+          payees bigint[];
+        begin
+          if tg_table_name = 'payout' then
+            payees := array[new.collector_id];
+          else
+            new_sheet := new.id;
+            payees := array(select collector_id from sheet_entry where sheet_id = new_sheet);
+          end if;
+          update collector set name = name where id = any(payees);
+          if exists (
+            select 1 from (
+              select collector_id, kobo, null::bigint as held_by
+              from bonus join certificate on number = certificate_number where status = 'in_force'
+              union all
+              select collector_id, -kobo, null from payout
+              union all
+              select collector_id, -kobo, sheet_id from sheet_entry join sheet on id = sheet_id
+              where status = 'open' and (select payout.id from payout
+                where sheet_id = sheet.id and collector_id = sheet_entry.collector_id) is null) money
+            where collector_id = any(payees)
+            group by collector_id
+            having sum(kobo) < 0 and bool_or(held_by = coalesce(new_sheet, held_by)))
+          then
+            raise check_violation using constraint = 'held_money_is_not_taken';
+          end if;
+          return null;
+        end $$
+        """,
+    ).block_rollback(),
   ]
 }

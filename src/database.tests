@@ -1,7 +1,8 @@
 // No route should send these statements. They show that the database would refuse one that did.
 import sql
+import tasks
 import server/db { Db }
-import server/scenarios
+import server/scenarios { set_peer }
 import server/test_db
 import ./scene { Network, Wanted, because, created, manager, run_matching, with_network }
 
@@ -624,6 +625,40 @@ test "the database refuses to put held money on another sheet, or to pay it dire
     expect_refused(rule, pay_directly(401))
     expect outcome(pay_directly(400)) == "saved"
     expect scene.close(2).status() == 200 and outcome(pay_directly(200)) == "saved"
+  })
+}
+
+// Like `outcome`, but the rules are checked a round trip before the commit, so that two can
+// overlap.
+fn slow_outcome(statements: [Sql], is_serializable: Bool) -> Text {
+  with db.Pool = db.new_pool(), Db = test_db.of_scene() {
+    {
+      if is_serializable {
+        db.serializable(tx => write_and_check(edit tx, statements))
+      } else {
+        db.read_committed(tx => write_and_check(edit tx, statements))
+      }
+    } catch e {
+      return e.operator_message()
+    }
+  }
+
+  "saved"
+}
+
+fn write_and_check(edit tx: db.Tx, statements: [Sql]) {
+  for statement in statements { tx.execute(db.unchecked(statement)) }
+  _ = tx.execute_and_count(db.unchecked("set constraints all immediate"))
+}
+
+test "the database refuses to take the same money for a sheet and a payout that race" {
+  is_serializable = [each(false, true), each(false, true)]
+  with_certificates(network => {
+    writes = [draw(1, network.kiosk.id, 750), pay_directly(750)]
+    set_peer("sql", :slow(100ms))
+    outcomes = tasks.map_index(2, i => slow_outcome(writes[i], is_serializable[i]))
+    expect outcomes.count(one => one == "saved") == 1
+    expect outcomes.any(one => one.contains("held_money_is_not_taken"))
   })
 }
 

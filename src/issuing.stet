@@ -12,14 +12,13 @@ import ./bonus
 import ./bonuses
 import ./certificates { Certificate }
 import ./matching { Grams }
+import ./turns
 
 pub fn add_routes(edit router: http.Router<Text>) {
   router.change("POST /matching", issue_certificates)
 }
 
-// These keep a run's transaction short, however much is waiting. A run conflicts with any kiosk
-// that bundles meanwhile, and other writes only wait for it if it takes under two seconds. A longer
-// one would lose every time.
+// These keep a run short, however much is waiting, since payments and receipts wait for it.
 const certificates_per_run = 100
 const shares_per_run = 5000
 
@@ -71,6 +70,7 @@ fn issue_certificates(manager: Manager, edit tx: Tx) -> Run {
     }
   }
 
+  turns.take_alone(edit tx, manager)
   lines = fillable_lines(edit tx, manager, certificates_per_run)
   bales = bales_for(edit tx, manager, lines)
   next_bale_ids = plan_for(lines, bales, certificates_per_run).map(one => bales[one.bale].id)
@@ -166,7 +166,6 @@ fn bales_for(edit tx: Tx, manager: Manager, lines: [OpenLine]) -> List<FreeBale>
 }
 
 // The number comes from the table and not from a sequence, which would skip one at each rollback.
-// If two runs take the same number, one of them is rolled back and runs again.
 fn issue(
   edit tx: Tx,
   manager: Manager,

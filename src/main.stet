@@ -25,6 +25,7 @@ import ./receipts
 import ./restoring
 import ./sheets
 import ./slips
+import ./turns
 
 // No route, even a later one, can go around the functions whose claims say what may be certified
 // and paid.
@@ -48,6 +49,15 @@ claim never uses sheets.save_sheet except [sheets.draw_sheet]
 
 // Nothing else that a kiosk calls can read a collector's dealings at other kiosks.
 claim never uses access.ledger_for_paying except [sheets.pay_entry]
+
+// Whichever route writes certificates, sheets or payouts has taken its turn in that transaction.
+claim before access.writable_certificates(_) inside db.change { turns.take_alone called }
+claim before access.writable_sheets(_) inside db.change { turns.take_alone called }
+claim before access.writable_payouts(_) inside db.change { turns.take_alone called }
+
+claim before sheets.save_payout(_, _, _, payee, _) inside db.change {
+  turns.take_shared called and collectors.lock(id: payee) called
+}
 
 fn add_routes(edit router: http.Router<Text>) {
   areas.add_routes(edit router)
@@ -82,9 +92,9 @@ fn main() {
   // Check the settings first, since a migration can't be undone.
   http_config.validate(host)
 
-  // Transactions behave as if they ran one at a time, across all copies of the server. So what a
-  // handler has checked is still true when it commits.
-  var opened = db.open_from_settings(db.all_serializable())
+  // Only locks keep what a handler has checked true until it commits (see turns.stet). At the
+  // serializable level, a long run or voiding would lose to kiosks' short writes every time.
+  var opened = db.open_from_settings(db.all_read_committed())
   opened.migrate<database.Migrations>()
 
   // Up to four cores serve requests. They share what's created above, and the database's

@@ -13,6 +13,7 @@ import ./areas
 import ./bonus
 import ./fields { Day, Paging, Reference }
 import ./matching { Grams, Material }
+import ./turns
 
 pub fn add_routes(edit router: http.Router<Text>) {
   router.query("GET /orders", list_orders)
@@ -103,6 +104,7 @@ type NewLines = List<NewLine> where 1 <= it.size <= 100
 data NewOrder is Json { sponsor_id: Int, reference: Reference, lines: NewLines }
 
 fn add_order(manager: Manager, edit tx: Tx, new: NewOrder) -> Created<Order> {
+  turns.take_alone(edit tx, manager)
   if not accounts.is_sponsor(edit tx, manager, new.sponsor_id) {
     fail fields.invalid("sponsor_id", "There's no such sponsor.")
   }
@@ -173,6 +175,7 @@ pub fn is_superseded(edit tx: Tx, manager: Manager, id: Int) -> Bool {
 
 // No run certifies anything more for a canceled order. The certificates that it has stay in force.
 fn cancel_order(manager: Manager, edit tx: Tx, id: Int) -> Order {
+  turns.take_alone(edit tx, manager)
   tx.execute("""
     update {access.orders(manager.caller)} set canceled_at = now() where id = {id} and canceled_at is null
     """)

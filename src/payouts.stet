@@ -10,6 +10,7 @@ import ./access { Manager, Payouts }
 import ./balances { balance_of }
 import ./collectors
 import ./fields { Paging, Reference }
+import ./turns
 
 pub fn add_routes(edit router: http.Router<Text>) {
   router.read("GET /payouts", list_payouts)
@@ -47,6 +48,7 @@ fn add_payout(manager: Manager, edit tx: Tx, new: NewPayout) -> Created<Payout> 
     }
   }
 
+  turns.take_alone(edit tx, manager)
   if not collectors.exists(edit tx, manager.caller, new.collector_id) {
     fail fields.invalid("collector_id", "There's no such collector.")
   }

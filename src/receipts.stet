@@ -12,6 +12,7 @@ import ./bales
 import ./certificates
 import ./fields { Paging, Reason, Reference }
 import ./matching { Grams }
+import ./turns
 
 pub fn add_routes(edit router: http.Router<Text>) {
   router.read("GET /receipts", list_receipts)
@@ -41,6 +42,7 @@ fn list_receipts(caller: Caller, filter: Filter, paging: Paging) -> Page<Receipt
 data NewReceipt is Json { bale_id: Int, reference: Reference, accepted_grams: Grams }
 
 fn add_receipt(recycler: Recycler, edit tx: Tx, new: NewReceipt) -> Created<Receipt> {
+  turns.take_shared(edit tx)
   bales.receive(edit tx, recycler, new.bale_id, new.accepted_grams)
   added = tx.execute_one<Receipt>("""
     insert into {access.receipts(recycler.caller)} (bale_id, recycler_id, reference, accepted_grams)
@@ -57,6 +59,7 @@ data Because is Json { reason: Reason }
 
 // The receipt stays on record. Its certificates are withdrawn, and its bale waits for another.
 fn void_receipt(manager: Manager, edit tx: Tx, id: Int, because: Because) -> Receipt {
+  turns.take_alone(edit tx, manager)
   receipts = access.receipts(manager.caller)
   receipt = error.found(tx.find<Receipt>(receipts, id))
   if receipt.voided_at is not none { return receipt }

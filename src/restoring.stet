@@ -10,6 +10,7 @@ import ./access { Manager }
 import ./certificates { Certificate }
 import ./matching { Grams }
 import ./orders
+import ./turns
 
 pub fn add_routes(edit router: http.Router<Text>) {
   router.change("POST /certificates/:number/restore", restore_certificate)
@@ -128,6 +129,7 @@ fn restore_certificate(manager: Manager, edit tx: Tx, number: Int) -> Certificat
       or any find_certificate returned found { found.status == :in_force and found == result }
   }
 
+  turns.take_alone(edit tx, manager)
   certificate = find_certificate(edit tx, manager, number)
   if certificate.status == :in_force { return certificate }
 

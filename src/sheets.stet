@@ -9,7 +9,9 @@ import server/verbs { Verbs }
 import ./access { Caller, Collectors, Kiosk, Manager, Sheets }
 import ./accounts
 import ./balances { Standing }
+import ./collectors
 import ./fields { Paging }
+import ./turns
 
 pub fn add_routes(edit router: http.Router<Text>) {
   router.read("GET /sheets", list_sheets)
@@ -159,6 +161,7 @@ fn draw_sheet(manager: Manager, edit tx: Tx, new: NewSheet) -> Created<Sheet> {
     }
   }
 
+  turns.take_alone(edit tx, manager)
   if not accounts.is_kiosk(edit tx, manager, new.kiosk_id) {
     fail fields.invalid("kiosk_id", "There's no such kiosk.")
   }
@@ -233,6 +236,8 @@ fn pay_entry(kiosk: Kiosk, edit tx: Tx, id: Int, payee: Payee) -> Entry {
       }
   }
 
+  turns.take_shared(edit tx)
+  collectors.lock(edit tx, kiosk.caller, payee.collector_id)
   entry = find_entry(edit tx, kiosk, id, payee.collector_id)
   match entry.status {
     :paid => fail already_paid()
@@ -266,6 +271,7 @@ fn save_payout(edit tx: Tx, kiosk: Kiosk, sheet_id: Int, collector_id: Int, kobo
 
 // Only an open sheet's entries hold money, so this releases those that are waiting.
 fn close_sheet(manager: Manager, edit tx: Tx, id: Int) -> Sheet {
+  turns.take_alone(edit tx, manager)
   tx.execute("""
     update {access.writable_sheets(manager)} set status = 'closed' where id = {id} and status = 'open'
     """)

@@ -89,7 +89,7 @@ fn add_slip(kiosk: Kiosk, edit tx: Tx, new: NewSlip) -> Created<Slip> {
 // A slip is never edited. A wrong one is voided, which frees its reference for the right one.
 fn void_slip(caller: Caller, edit tx: Tx, id: Int) -> Slip {
   slips = access.slips(caller)
-  slip = error.found(tx.find<Slip>(slips, id))
+  slip = error.found(tx.find_for_update<Slip>(slips, id))
   if slip.status == :baled {
     fail error.conflict("Unbundle the slip's bale first.", code: "slip_is_baled")
   }
@@ -101,12 +101,14 @@ fn void_slip(caller: Caller, edit tx: Tx, id: Int) -> Slip {
 
 pub data Contents { material: Material, grams: Int, first_day: Date, last_day: Date }
 
-// Returns what a bale of these slips would hold, or fails if they can't make one.
+// Returns what a bale of these slips would hold, or fails if they can't make one. They stay locked
+// until the commit.
 pub fn loose_contents(edit tx: Tx, kiosk: Kiosk, ids: [Int]) -> Contents {
   require not ids.is_empty()
 
   slips = tx.all<Slip>("""
-    select * from {access.slips(kiosk.caller)} where id = any({ids}) order by purchased_on
+    select * from {access.slips(kiosk.caller)} where id = any({ids})
+    order by purchased_on, id for no key update
     """)
 
   if slips.size != ids.size {

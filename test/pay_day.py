@@ -57,7 +57,6 @@ def largest_sheet(network):
 
 
 def drawing_while_another_pays(network, other):
-    """A drawing reads every payout, so it conflicts with each one that's made meanwhile."""
     sellers = sorted(network.collector_ids)[:200]
     other.deliver(in_parallel(lambda who: other.buy(who, "pp", 1000), sellers), 200_000)
     other.order("pp", [200_000])
