@@ -55,7 +55,7 @@ fn add_account(manager: Manager, edit tx: Tx, new: NewAccount) -> Created<Accoun
     fail fields.invalid("area_id", "A kiosk has an area, and no other account does.")
   }
 
-  if new.area_id is some(id) and not areas.exists(edit tx, id) {
+  if new.area_id is some(id) and areas.existing(edit tx, [id]).is_empty() {
     fail fields.invalid("area_id", "There's no such area.")
   }
 

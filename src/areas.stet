@@ -22,7 +22,10 @@ fn list_areas(_: SignedIn<Text>, paging: Paging) -> Page<Area> {
   db.page<Area>(access.areas(), "id", paging.page())
 }
 
-pub fn exists(edit tx: Tx, id: Int) -> Bool { tx.find<Area>(access.areas(), id) is not none }
+// Returns those of the ids that an area has.
+pub fn existing(edit tx: Tx, ids: [Int]) -> List<Int> {
+  tx.all<Int>("select id from {access.areas()} where id = any({ids})")
+}
 
 data NewArea is Json { name: Name }
 

@@ -6,7 +6,7 @@ import server/http
 import server/verbs { Verbs }
 import ./access { Caller, Manager }
 import ./bonus
-import ./certificates { Certificate }
+import ./certificates
 import ./fields { Paging }
 
 pub fn add_routes(edit router: http.Router<Text>) { router.read("GET /bonuses", list_bonuses) }
@@ -37,24 +37,22 @@ fn list_bonuses(manager: Manager, filter: Filter, paging: Paging) -> Page<Bonus>
   db.page<Bonus>(rows, "certificate_number, collector_id", paging.page())
 }
 
-data Seller is Row { collector_id: Int, sold_grams: Int }
-data NewBonus is Row { certificate_number: Int, collector_id: Int, sold_grams: Int, kobo: Int }
+pub data Seller is Row { bale_id: Int, collector_id: Int, sold_grams: Int }
+
+// Returns what each collector sold into each of these bales, in the order that they registered.
+pub fn sellers_into(edit tx: Tx, manager: Manager, bale_ids: [Int]) -> List<Seller> {
+  tx.all<Seller>("""
+    select bale_id, collector_id, sum(grams)::bigint as sold_grams from {access.slips(manager.caller)}
+    where bale_id = any({bale_ids}) group by bale_id, collector_id order by collector_id
+    """)
+}
 
 // Shares a new certificate's bonus among the collectors whose slips are in its bale.
-pub fn award(edit tx: Tx, manager: Manager, certificate: Certificate) {
-  sellers = tx.all<Seller>("""
-    select collector_id, sum(grams)::bigint as sold_grams from {access.slips(manager.caller)}
-    where bale_id = {certificate.bale_id} group by collector_id order by collector_id
+pub fn award(edit tx: Tx, manager: Manager, number: Int, kobo: Int, sellers: [Seller]) {
+  sold_grams = sellers.map(seller => seller.sold_grams)
+  tx.execute("""
+    insert into {access.writable_bonuses(manager)} (certificate_number, collector_id, sold_grams, kobo)
+    select {number}, unnest({sellers.map(seller => seller.collector_id)}::bigint[]),
+      unnest({sold_grams}::bigint[]), unnest({bonus.shares(kobo, sold_grams)}::bigint[])
     """)
-
-  shares = bonus.shares(certificate.bonus_kobo, sellers.map(seller => seller.sold_grams))
-  _ = tx.insert_all(
-    access.writable_bonuses(manager),
-    List.filled_by(sellers.size, i => NewBonus {
-      certificate_number: certificate.number.value,
-      collector_id: sellers[i].collector_id,
-      sold_grams: sellers[i].sold_grams,
-      kobo: shares[i],
-    }),
-  )
 }

@@ -1,7 +1,7 @@
 // The manager works while kiosks do. The database is so far away that any request takes seconds, as
 // a large one does on a near database.
 import tasks
-import server/scenarios { set_peer, wait }
+import server/scenarios { Reply, set_peer }
 import ./scene { Network, Wanted, because, created, draw, manager, with_bonuses }
 
 with scenarios
@@ -48,5 +48,31 @@ test "however long the manager's work takes, kiosks don't make it fail, and nor 
     )
 
     expect status == 200 or status == 201
+  })
+}
+
+// Returns how many round trips to the database a request waits for.
+fn round_trips(request: fn() -> Reply) -> Int {
+  set_peer("sql", :slow(10ms))
+  start = Clock.monotonic()
+  expect request().status() < 300
+  taken = Clock.monotonic() - start
+  set_peer("sql", :ok)
+  taken.ms() / 10
+}
+
+test "the manager's largest requests keep kiosks waiting for only a few round trips" {
+  scene.with_network(network => {
+    _ = network.deliver(1000, 1000)
+    lines = List.filled(100, Wanted { grams: 1 })
+    trips = [
+      round_trips(() => network.order(lines)),
+      round_trips(() => manager().post("/matching", "")),
+      round_trips(() => draw(network.kiosk)),
+      round_trips(() => manager().post("/receipts/1/void", because("forged"))),
+    ]
+
+    // A statement takes two the first time that it's sent.
+    expect trips.filter(count => count > 30) == []
   })
 }

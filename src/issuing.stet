@@ -9,7 +9,7 @@ import server/row
 import server/verbs { Verbs }
 import ./access { Manager }
 import ./bonus
-import ./bonuses
+import ./bonuses { Seller }
 import ./certificates { Certificate }
 import ./matching { Grams }
 import ./turns
@@ -88,16 +88,22 @@ fn issue_planned(
 ) -> List<Certificate> {
   // It issues all that's planned, and nothing else.
   claim if succeeds { issue.calls.size == plan_for(lines, bales, limit).size }
-  claim before issue(_, _, line, bale, grams) {
+  claim before issue(_, _, _, line, bale, grams, _) {
     plan_for(lines, bales, limit).get(issue.calls.size) is some(one)
       and (line, bale, grams) == (lines[one.line], bales[one.bale], one.grams)
   }
 
-  var issued = List<Certificate>()
-  for one in plan_for(lines, bales, limit) {
-    issued.push(issue(edit tx, manager, lines[one.line], bales[one.bale], one.grams))
+  planned = plan_for(lines, bales, limit)
+  sellers = bonuses.sellers_into(edit tx, manager, planned.map(one => bales[one.bale].id))
+
+  // Numbers come from the table and not from a sequence, which would skip one at each rollback.
+  rows = access.certificates(manager.caller)
+  first = row.required(tx.one<Int>("select coalesce(max(number), 0) + 1 from {rows}"))
+  for i, one in planned {
+    issue(edit tx, manager, first + i, lines[one.line], bales[one.bale], one.grams, sellers)
   }
 
+  issued = tx.all<Certificate>("select * from {rows} where number >= {first} order by number")
   certificates.update_totals(edit tx, manager, issued)
   issued
 }
@@ -165,25 +171,25 @@ fn bales_for(edit tx: Tx, manager: Manager, lines: [OpenLine]) -> List<FreeBale>
     """)
 }
 
-// The number comes from the table and not from a sequence, which would skip one at each rollback.
+// This reads nothing, so a run's certificates are all sent to the database in one round trip.
 fn issue(
   edit tx: Tx,
   manager: Manager,
+  number: Int,
   line: OpenLine,
   bale: FreeBale,
   grams: Grams,
-) -> Certificate {
-  (rows, evidence) = (access.writable_certificates(manager), bale.evidence)
-  certificate = row.required(tx.execute_one<Certificate>("""
-    insert into {rows} (number, grams, sponsor_id, order_id, line_id, bale_id, receipt_id,
-      material, area_id, first_day, last_day, purchased_grams, accepted_grams, bonus_kobo)
-    values ((select coalesce(max(number), 0) + 1 from {rows}), {grams}, {line.sponsor_id},
-      {line.order_id}, {line.id}, {bale.id}, {bale.receipt_id}, {evidence.material},
-      {evidence.area_id}, {evidence.first_day}, {evidence.last_day}, {evidence.purchased_grams},
-      {evidence.accepted_grams}, {bonus.total(grams, line.bonus_kobo_per_kg)})
-    returning *
-    """))
+  sellers: [Seller],
+) {
+  (evidence, kobo) = (bale.evidence, bonus.total(grams, line.bonus_kobo_per_kg))
+  tx.execute("""
+    insert into {access.writable_certificates(manager)} (number, grams, sponsor_id, order_id,
+      line_id, bale_id, receipt_id, material, area_id, first_day, last_day, purchased_grams,
+      accepted_grams, bonus_kobo)
+    values ({number}, {grams}, {line.sponsor_id}, {line.order_id}, {line.id}, {bale.id},
+      {bale.receipt_id}, {evidence.material}, {evidence.area_id}, {evidence.first_day},
+      {evidence.last_day}, {evidence.purchased_grams}, {evidence.accepted_grams}, {kobo})
+    """)
 
-  bonuses.award(edit tx, manager, certificate)
-  certificate
+  bonuses.award(edit tx, manager, number, kobo, sellers.filter(seller => seller.bale_id == bale.id))
 }

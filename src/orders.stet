@@ -122,8 +122,9 @@ fn add_order(manager: Manager, edit tx: Tx, new: NewOrder) -> Created<Order> {
     )
   }
 
+  area_ids = areas.existing(edit tx, new.lines.map(line => line.area_id))
   for index, line in new.lines {
-    if not areas.exists(edit tx, line.area_id) {
+    if not area_ids.has(line.area_id) {
       fail fields.invalid("lines[{index}].area_id", "There's no such area.")
     }
 
