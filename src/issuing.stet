@@ -7,7 +7,7 @@ import server/db { Tx }
 import server/http
 import server/row
 import server/verbs { Verbs }
-import ./access { Manager }
+import ./access { Bales, Manager }
 import ./bonus
 import ./bonuses { Seller }
 import ./certificates { Certificate }
@@ -133,25 +133,37 @@ fn limit_for(sellers: [SellerCount]) -> Size {
   (shares_per_run / (sellers.max() else 1)).clamp(1, certificates_per_run)
 }
 
-const bale_can_fill_line: Sql = """
-  bale.certified_grams + bale.retired_grams < bale.purchased_grams
-  and bale.certified_grams + bale.retired_grams < bale.accepted_grams
-  and bale.material = order_line.material and bale.area_id = order_line.area_id
-  and bale.first_day between order_line.first_day and order_line.last_day
-  and bale.last_day <= order_line.last_day
-  """
+fn free_bales(manager: Manager) -> sql.Rows<Bales> {
+  access.bales(manager.caller)
+    .where("""
+      certified_grams + retired_grams < purchased_grams
+      and certified_grams + retired_grams < accepted_grams
+      """)
+    .read_only()
+}
 
-// The subquery looks in the index once for each line. With `exists`, Postgres may instead compare
-// each line with every free bale of its material and area.
+// A line can be filled if, of the free bales that begin on its first day or later, the one that
+// ends soonest does so by its last day. One pass back through the days finds that for every line,
+// so no line is compared with each bale.
 fn fillable_lines(edit tx: Tx, manager: Manager, limit: Int) -> List<OpenLine> {
+  (lines, orders) = (access.order_lines(manager.caller), access.orders(manager.caller))
   tx.all<OpenLine>("""
     select order_line.*, sponsor_order.sponsor_id
-    from {access.order_lines(manager.caller)}
-      join {access.orders(manager.caller)} on sponsor_order.id = order_line.order_id
-    where order_line.filled_grams < order_line.grams and sponsor_order.canceled_at is null
-      and (select bale.id from {access.bales(manager.caller)} where {bale_can_fill_line}
-        order by bale.first_day, bale.id limit 1) is not null
-    order by order_line.order_id, order_line.id limit {limit}
+    from {lines} join {orders} on sponsor_order.id = order_line.order_id
+    where order_line.id = any(array(
+      select line_id from (
+        select order_id, line_id, line_end,
+          min(bale_end) over (partition by material, area_id order by first_day desc) as soonest_end
+        from (
+          select material, area_id, first_day, null::date as bale_end,
+            last_day as line_end, order_id, order_line.id as line_id
+          from {lines} join {orders} on sponsor_order.id = order_line.order_id
+          where filled_grams < grams and canceled_at is null
+          union all
+          select material, area_id, first_day, min(last_day), null, null, null
+          from {free_bales(manager)} group by material, area_id, first_day) days) passed
+      where soonest_end <= line_end order by order_id, line_id limit {limit}))
+    order by order_line.order_id, order_line.id
     """)
 }
 
@@ -164,7 +176,10 @@ fn bales_for(edit tx: Tx, manager: Manager, lines: [OpenLine]) -> List<FreeBale>
       join {access.receipts(manager.caller)} on receipt.bale_id = bale.id
     where receipt.voided_at is null and bale.id = any(array(
       select oldest.id from {access.order_lines(manager.caller)} cross join lateral (
-        select bale.id from {access.bales(manager.caller)} where {bale_can_fill_line}
+        select bale.id from {free_bales(manager)}
+        where bale.material = order_line.material and bale.area_id = order_line.area_id
+          and bale.first_day between order_line.first_day and order_line.last_day
+          and bale.last_day <= order_line.last_day
         order by bale.first_day, bale.id limit {certificates_per_run}) oldest
       where order_line.id = any({lines.map(line => line.id)})))
     order by bale.first_day, bale.id

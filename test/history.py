@@ -39,8 +39,16 @@ class Link:
 
 
 class History:
-    def __init__(self, schema, link):
-        self.schema, self.link = schema, link
+    def __init__(self):
+        self.schema, self.link = f"scene_{os.getpid()}_{next(schemas)}", Link()
+        self.sql(f"create schema {self.schema}")
+
+    def servers(self):
+        login = DATABASE.netloc.rpartition("@")[0]
+        url = DATABASE._replace(
+            netloc=f"{login}@127.0.0.1:{self.link.port}", query=f"sslmode=disable&schema={self.schema}"
+        )
+        return two_servers(DATABASE_URL=url.geturl())
 
     def sql(self, statements):
         return subprocess.run(
@@ -131,12 +139,6 @@ class History:
 @contextlib.contextmanager
 def afresh():
     """Runs two copies of the server on empty tables."""
-    history = History(f"scene_{os.getpid()}_{next(schemas)}", Link())
-    history.sql(f"create schema {history.schema}")
-    login = DATABASE.netloc.rpartition("@")[0]
-    url = DATABASE._replace(
-        netloc=f"{login}@127.0.0.1:{history.link.port}",
-        query=f"sslmode=disable&schema={history.schema}",
-    )
-    with two_servers(DATABASE_URL=url.geturl()):
+    history = History()
+    with history.servers():
         yield history
