@@ -42,5 +42,27 @@ def lines_and_bales(history):
     reads_at_most(history, 10 * 1000, "bale", "a run", lambda: call(MANAGER, "/matching", {}))
 
 
+def money(history, analyzed):
+    """A request reads the shares of the collectors that it's about, a few times at most. Each of the
+    20,000 collectors has 10. Postgres has statistics for only the `analyzed` tables."""
+    with history.servers():
+        history.sql("alter table certificate set (autovacuum_enabled = false)")
+        Network(collectors=0)
+        kiosk_id = history.grow_network(days=50)[0]
+        kiosk = call(MANAGER, f"/accounts/{kiosk_id}/token", {})["token"]
+
+    history.sql(f"analyze {analyzed}")
+    payout = {"collector_id": 501, "reference": "P-1", "kobo": 1}
+    for what, collectors, work in [
+        ("a drawing", 500, lambda: call(MANAGER, "/sheets", {"kiosk_id": kiosk_id})),
+        ("a payment", 1, lambda: call(kiosk, "/sheets/1/pay", {"collector_id": 1})),
+        ("a direct payout", 1, lambda: call(MANAGER, "/payouts", payout)),
+        ("a balance", 1, lambda: call(MANAGER, "/collectors/1/balance")),
+    ]:
+        reads_at_most(history, 5 * 10 * collectors, "bonus", what, work)
+
+
 if __name__ == "__main__":
     lines_and_bales(History())
+    for analyzed in ["bonus", "bonus, certificate, bale, collector"]:
+        money(History(), analyzed)
