@@ -305,14 +305,16 @@ pub data LedgerLine is Row {
   held: Int,
 }
 
-// The last subquery looks in the index once for each entry. With `not exists`, Postgres may instead
-// compare each entry with every payout from a sheet, if it hasn't yet noticed that there are many.
+// Each share is looked for among the few withdrawn certificates, and each entry's payout in an
+// index. With an inner join or `not exists`, Postgres may instead try each collector with every
+// certificate, or each entry with every payout, if it hasn't yet noticed that there are many.
 fn whole_ledger() -> sql.Rows<LedgerLine> {
   """
     select bonus.collector_id, certificate.bale_id, null::bigint as sheet_id,
       bonus.kobo as earned, 0::bigint as paid, 0::bigint as held
-    from {Bonuses.rows()} join {Certificates.rows()} on certificate.number = bonus.certificate_number
-    where certificate.status = 'in_force'
+    from {Bonuses.rows()} left join {Certificates.rows()} on certificate.number = bonus.certificate_number
+    where exists (select 1 from {Certificates.rows()}
+      where number = bonus.certificate_number and status <> 'in_force') is false
     union all
     select collector_id, null::bigint, sheet_id, 0::bigint, kobo, 0::bigint from {Payouts.rows()}
     union all

@@ -75,7 +75,17 @@ fn standings(lines: sql.Rows<LedgerLine>, caller: Caller, kiosk_id: Int) -> sql.
 
 // Returns the standing of each collector who has something due at the kiosk.
 pub fn standings_at(edit tx: Tx, manager: Manager, kiosk_id: Int) -> List<Standing> {
-  rows = standings(access.ledger(manager), manager.caller, kiosk_id)
+  // Only those with a bonus from there can have, so the rest of the network's ledger isn't read.
+  lines = access.ledger(manager).where("""
+    collector_id = any(array(
+      select distinct bonus.collector_id
+      from {access.bales(manager.caller)}
+        join {access.certificates(manager.caller)} on certificate.bale_id = bale.id
+        join {access.bonuses(manager)} on bonus.certificate_number = certificate.number
+      where bale.kiosk_id = {kiosk_id}))
+    """)
+
+  rows = standings(lines, manager.caller, kiosk_id)
   tx.all<Standing>("select * from {rows} standing where due_kobo > 0 order by collector_id")
 }
 

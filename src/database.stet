@@ -702,8 +702,8 @@ pub Migrations is db.Schema {
           update collector set name = name where id = any(payees);
           if exists (
             select 1 from (
-              select collector_id, kobo, null::bigint as held_by
-              from bonus join certificate on number = certificate_number where status = 'in_force'
+              select collector_id, kobo, null::bigint as held_by from bonus
+              where (select status from certificate where number = certificate_number) = 'in_force'
               union all
               select collector_id, -kobo, null from payout
               union all
@@ -720,5 +720,12 @@ pub Migrations is db.Schema {
         end $$
         """,
     ).block_rollback(),
+    db.step(
+      "index_withdrawn_certificate",
+      """
+        create index concurrently if not exists withdrawn_certificate on certificate (number)
+          where status <> 'in_force'
+        """,
+    ),
   ]
 }
