@@ -35,8 +35,22 @@ def drawing_while_another_pays(history):
     ]
 
 
+def listing_the_balances(history):
+    history.grow_network(days=600)
+    balances = in_seconds("listing the balances", lambda: all_pages("/balances?limit=100"))
+    assert [(one["collector_id"], one["owed_kobo"]) for one in balances] == [
+        (who, 120_000) for who in range(1, 20_001)
+    ]
+
+    for who in range(1, 151):
+        call(MANAGER, "/payouts", {"collector_id": who, "reference": f"P-{who}", "kobo": 120_000})
+    page = call(MANAGER, "/balances")
+    assert [one["collector_id"] for one in page["items"]] == list(range(151, 251))
+    assert in_seconds("listing the rest", lambda: all_pages("/balances?limit=100")) == balances[150:]
+
+
 if __name__ == "__main__":
-    for scene in [drawing_while_another_pays]:
+    for scene in [drawing_while_another_pays, listing_the_balances]:
         with afresh() as history:
             Network(collectors=0)
             scene(history)
