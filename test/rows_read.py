@@ -4,7 +4,7 @@ gets slower as the network grows, and a count shows that at a size where a clock
 import time
 
 from history import History
-from real_size import MANAGER, Network, call
+from real_size import MANAGER, Network, all_pages, call
 
 
 def total_read(history, table):
@@ -58,6 +58,8 @@ def money(history, analyzed):
         ("a payment", 1, lambda: call(kiosk, "/sheets/1/pay", {"collector_id": 1})),
         ("a direct payout", 1, lambda: call(MANAGER, "/payouts", payout)),
         ("a balance", 1, lambda: call(MANAGER, "/collectors/1/balance")),
+        ("a page of balances", 100, lambda: call(MANAGER, "/balances")),
+        ("all the balances", 20_000, lambda: all_pages("/balances?limit=100")),
     ]:
         reads_at_most(history, 5 * 10 * collectors, "bonus", what, work)
 
