@@ -11,7 +11,7 @@ import ./collectors
 import ./fields { Paging }
 
 pub fn add_routes(edit router: http.Router<Text>) {
-  router.read("GET /balances", list_balances)
+  router.query("GET /balances", list_balances)
   router.query("GET /collectors/:id/balance", show_balance)
 }
 
@@ -44,14 +44,19 @@ fn show_balance(manager: Manager, edit tx: Tx, id: Int) -> Balance {
   balance_of(edit tx, manager, id)
 }
 
-fn list_balances(manager: Manager, paging: Paging) -> Page<NamedBalance> {
+// Collectors are added up one at a time, so that Postgres can stop once the page is full.
+fn list_balances(manager: Manager, edit tx: Tx, paging: Paging) -> Page<NamedBalance> {
+  // It would otherwise compile the statement for each page, which takes longer than running it.
+  _ = tx.one<Text>("select set_config('jit', 'off', true)")
+
   rows: sql.Rows<NamedBalance> = """
-    select collector_id, {balance_columns},
-      (select name from {access.collectors(manager.caller)} where id = ledger.collector_id) as name
-    from {access.ledger(manager)} ledger group by collector_id
+    select collector.id as collector_id, collector.name, balance.*
+    from {access.collectors(manager.caller)} cross join lateral (
+      select {balance_columns} from {access.ledger(manager)} ledger
+      where ledger.collector_id = collector.id) balance
     """
 
-  db.page<NamedBalance>(
+  tx.page<NamedBalance>(
     rows.where("owed_kobo <> 0 or held_kobo <> 0"),
     "collector_id",
     paging.page(),
