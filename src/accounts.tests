@@ -1,5 +1,5 @@
 import server/scenarios { anonymous }
-import ./scene { add_area, add_kiosk, add_party, manager, with_server, with_token }
+import ./scene { add_area, add_kiosk, add_party, is_conflict, manager, with_server, with_token }
 
 with scenarios
 
@@ -45,5 +45,19 @@ test "a kiosk, and only a kiosk, stands in a known area" {
       refusal = manager().post("/accounts", body)
       expect refusal.status() == 400 and refusal.text_at("field") == "area_id"
     }
+  })
+}
+
+test "the first manager's token is a setting, which no route replaces or revokes" {
+  with_server(() => {
+    deputy = add_party("Deputy", "manager")
+    for client in [deputy.client, manager()] {
+      for refusal in [client.delete("/accounts/1/token"), client.post("/accounts/1/token", "")] {
+        expect is_conflict(refusal, "token_is_a_setting") and refusal.contains("ADMIN_TOKEN")
+      }
+    }
+
+    expect manager().delete("/accounts/{deputy.id}/token").status() == 204
+    expect deputy.client.get("/areas").status() == 401
   })
 }

@@ -157,3 +157,22 @@ test "a certificate that an earlier build withdrew can be restored" {
     expect scene.balances() == ["Chidi: earned 1000, paid 300, owed 700, held 0"]
   })
 }
+
+// The last of them drops certificate_is_only_withdrawn.
+const steps_before_turns = 71
+
+const issued_tokens: Sql = """
+  do $$ begin
+    update account set token_hash = sha256('issued-to-account-1');
+    insert into account (name, role, token_hash)
+      values ('Deputy', 'manager', sha256('issued-to-account-2'));
+  end $$
+  """
+
+test "a token that an earlier build issued to the first manager no longer signs in" {
+  with_earlier_database(steps_before_turns, [issued_tokens], () => {
+    expect scene.with_token("first", "issued-to-account-1").get("/areas").status() == 401
+    expect scene.with_token("Deputy", "issued-to-account-2").get("/accounts").status() == 200
+    expect manager().get("/accounts").status() == 200
+  })
+}
