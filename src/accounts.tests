@@ -1,4 +1,4 @@
-import server/scenarios { anonymous }
+import server/scenarios { TestClient, anonymous }
 import ./scene { add_area, add_kiosk, add_party, is_conflict, manager, with_server, with_token }
 
 with scenarios
@@ -59,5 +59,26 @@ test "the first manager's token is a setting, which no route replaces or revokes
 
     expect manager().delete("/accounts/{deputy.id}/token").status() == 204
     expect deputy.client.get("/areas").status() == 401
+  })
+}
+
+test "a token never signs in again once a manager is told that it's revoked or replaced" {
+  (id, key) = (each(1..=3), each("", "one-key"))
+  with_server(() => {
+    (deputy, cola) = (add_party("Deputy", "manager"), add_party("Cola", "sponsor"))
+    first_holders = [manager(), deputy.client, cola.client]
+    var holders: List<TestClient> = [first_holders[id - 1]]
+    caller = if key == "" { manager() } else { manager().with_header("idempotency-key", key) }
+    for revokes in [true, false, false, true, true] {
+      path = "/accounts/{id}/token"
+      reply = if revokes { caller.delete(path) } else { caller.post(path, "") }
+      if reply.status() >= 300 {
+        expect id == 1
+        continue
+      }
+
+      for holder in holders { expect holder.get("/areas").status() == 401 }
+      if not revokes { holders.push(with_token("holder", reply.text_at("token"))) }
+    }
   })
 }
