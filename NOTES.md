@@ -21,6 +21,7 @@
 13. A restored certificate has exactly the number, weight and bonus shares that it was issued with.
 14. A request that's refused changes nothing.
 15. Kiosks' ordinary work never makes a run, a voiding or a drawing fail.
+16. A token that a manager is told is revoked or replaced never signs in again.
 
 ## Other rules
 - The manager's changes to areas, orders, receipts, certificates, sheets and payouts are made one at a time. Kiosks' payments and recyclers' receipts wait for them, and slips and bales needn't.
@@ -66,5 +67,4 @@
 - A collector has only an id and a name, which needn't be unique and can't be corrected. A kiosk that picks the wrong Chidi gives the bonus to the wrong person.
 - Ids are counted across the whole network. From the gaps in their own, a kiosk, a recycler or a sponsor can tell how many slips, bales, receipts, orders or sheets others have had, though not whose or what they say.
 - A manager issues every token, and so can use one to act as a kiosk or a recycler. The party would only notice that their own token had stopped working.
-- `ADMIN_TOKEN` can't be revoked by a route. Change the setting.
 - The most that's accepted: 10 tonnes and ₦100 million on a slip, 1,000 slips in a bale, 100 lines in an order, a million tonnes on a line or a receipt, and a bonus of ₦10,000 a kilogram.

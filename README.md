@@ -11,7 +11,9 @@ It needs Postgres 14 or later, and makes its own tables. Any number of copies ca
     export ADMIN_TOKEN=$(openssl rand -hex 16)
     kit/bin/with-database tmp/main &
 
-That serves http://127.0.0.1:8080 on a development database. For a real one, set `DATABASE_URL` and run the program directly. `HOST` and `PORT` say where it listens, and `HOSTS` lists the names that it answers to. `ADMIN_TOKEN` is the first manager's token.
+That serves http://127.0.0.1:8080 on a development database. For a real one, set `DATABASE_URL` and run the program directly. `HOST` and `PORT` say where it listens, and `HOSTS` lists the names that it answers to.
+
+`ADMIN_TOKEN` is the first manager's token, and account 1 signs in only by that. A token that an earlier build issued to it no longer works. To lock that manager out, change `ADMIN_TOKEN` and restart every copy.
 
 To upgrade, stop the earlier build's copies first. They don't take turns with this one's, and won't start again. One that had no pay sheets knows nothing of held money, and one that couldn't retire weight can't bundle once the new build has changed the tables.
 
@@ -57,7 +59,7 @@ Weights are whole grams, and money is whole kobo. A material is `pet`, `hdpe`, `
 | `GET /areas` | anyone signed in | |
 | `POST /accounts` | manager | `name`, `role` (`manager`, `kiosk`, `recycler` or `sponsor`), and a kiosk's `area_id` |
 | `GET /accounts` | manager | |
-| `POST`, `DELETE /accounts/:id/token` | manager | Replaces or revokes the account's token |
+| `POST`, `DELETE /accounts/:id/token` | manager | Replaces or revokes the account's token. For account 1, both give 409 `token_is_a_setting` |
 | `GET /recyclers` | kiosk | |
 | `POST`, `GET /collectors` | kiosk, manager | `name` |
 | `POST /slips` | kiosk | `reference`, `collector_id`, `material`, `grams`, `paid_kobo`, `purchased_on` |
@@ -94,7 +96,7 @@ A kiosk that loses the reply to a payment can read that entry's `paid_kobo`, or 
 
 Earlier builds kept no record of an unbundled bale's slips, so a bale that one of them unbundled lists none.
 
-A list has up to 100 `items`. If it has a `next`, pass that as `after` for the following page. A refusal has an `error`, and may have a `code` or the `field` at fault. A write that's repeated within a day under the same `Idempotency-Key` header is done once, except that a token is always replaced.
+A list has up to 100 `items`. If it has a `next`, pass that as `after` for the following page. A refusal has an `error`, and may have a `code` or the `field` at fault. A write that's repeated within a day under the same `Idempotency-Key` header is done once, except that a token is always replaced or revoked.
 
 ## What's proved, and what isn't
 The proofs cover what the service decides from the figures that it has read. They stop at the SQL. So it's only tested that it finds the right lines, bales, collectors, balances and dues, hands them on correctly and oldest first, and saves the answers. No rule about the saved rows is proved, but the database checks many (see below).
@@ -143,6 +145,7 @@ The database doesn't stop another program from adding a line to an earlier order
 - Who may see and do what. Each route is tried by every role, and on another party's records.
 - That no reply or refusal to a kiosk, a recycler or a sponsor depends on dealings that they have no part in, except that those may lower an entry or its payment, or leave it out. Scenes are played with and without those, and the replies compared. Timing isn't compared, and a new record's id does show how many came before it (see NOTES.md).
 - That the oldest orders and bales come first, who gets a spare kobo, and the manager's lists. Random histories, with orders entered again, certificates retired or restored, and sheets paid, are compared with a plain model, down to each bale's slips, each sheet's entries and each collector's share and balance.
+- That a token which is said to be revoked or replaced never signs in again.
 - That a refused restoring changes nothing. Each request is one transaction, which a refusal rolls back.
 - That no two areas have names that read alike.
 - That kiosks' work doesn't make the manager's fail, even if that takes many seconds, and that two requests which overlap end as if one had come first.

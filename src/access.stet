@@ -67,23 +67,25 @@ fn caller_in_role(by: SignedIn<Text>, role: Role) -> Caller {
   caller
 }
 
-// A migration adds this account, which is a manager's.
-const admin_id: Str = "1"
+// A migration adds this account, which is the first manager's.
+pub const admin_id = 1
 
 data TokenOwner is Row { id: Int, role: Role }
 
-// The first manager's token is a setting. Every other is stored, as its hash.
+// The first manager's token is a setting. Every other is stored, as its hash. An earlier build may
+// have stored one for the first manager too.
 pub fn sign_in(request: http.SignInRequest, admin_token: keys.Key) -> auth.SignIn<Text> {
   proof = auth.verify_key("ADMIN_TOKEN", request.bearer(), admin_token) catch e {
     return auth.key_unavailable(e)
   }
 
   if proof is not none {
-    return auth.by_proof_lookup(proof, _ => :found(copy admin_id, Int(Role.manager)))
+    return auth.by_proof_lookup(proof, _ => :found("{admin_id}", Int(Role.manager)))
   }
 
   auth.by_hash(request.bearer(), hash => {
     owner = Accounts.whole().find_by_token<TokenOwner>("token_hash", hash) else return :unknown
+    if owner.id == admin_id { return :unknown }
     :found("{owner.id}", Int(owner.role))
   })
 }

@@ -1,4 +1,5 @@
 // A manager adds an account for each kiosk, recycler and sponsor, and hands out its token.
+import error
 import json { Json }
 import sql { Row }
 import server/auth
@@ -15,7 +16,9 @@ pub fn add_routes(edit router: http.Router<Text>) {
   router.read("GET /accounts", list_accounts)
   router.read("GET /recyclers", list_recyclers)
   router.change("POST /accounts", add_account)
-  router.change("DELETE /accounts/:id/token", revoke_token)
+
+  // The account may have had a new token since the first try, so a retry revokes that too.
+  router.change("DELETE /accounts/:id/token", revoke_token, key: :ignored)
 
   // A token is never stored, so a retry can't be sent the same one. It gets a new one.
   router.change("POST /accounts/:id/token", replace_token, key: :ignored)
@@ -65,8 +68,18 @@ fn add_account(manager: Manager, edit tx: Tx, new: NewAccount) -> Created<Accoun
     """)))
 }
 
+fn check_token_is_stored(id: Int) {
+  if id == access.admin_id {
+    fail error.conflict(
+      "The first manager's token is a setting. Change ADMIN_TOKEN instead.",
+      code: "token_is_a_setting",
+    )
+  }
+}
+
 // The account's last token stops working.
 fn replace_token(manager: Manager, edit tx: Tx, id: Int) -> http.Response {
+  check_token_is_stored(id)
   token = auth.new_token()
   accounts = access.managed_accounts(manager)
   tx.must_change("update {accounts} set token_hash = {token.hash} where id = {id}")
@@ -74,5 +87,6 @@ fn replace_token(manager: Manager, edit tx: Tx, id: Int) -> http.Response {
 }
 
 fn revoke_token(manager: Manager, edit tx: Tx, id: Int) {
+  check_token_is_stored(id)
   tx.must_change("update {access.managed_accounts(manager)} set token_hash = null where id = {id}")
 }
