@@ -53,3 +53,31 @@ test "when two spellings are added at once, only one is kept" {
     expect statuses.sorted() == [201, 409]
   })
 }
+
+test "an area isn't added again with other punctuation, or with lines below for its dots" {
+  with_server(() => {
+    oyo = "\u{1ecc}\u{300}y\u{1ecd}\u{301}"
+    for name in ["Ibeju-Lekki", "Ajeromi/Ifelodun", "Ebute Metta", "Agbado O'ke", oyo] {
+      expect manager().post("/areas", named(name)).text_at("name") == name
+    }
+
+    for twin in [
+      "Ibeju - Lekki",
+      "ibeju lekki",
+      "Ibeju\u{2011}Lekki",
+      "Ajeromi / Ifelodun",
+      "EbuteMetta",
+      "Agbado O\u{2019}ke",
+      "O\u{329}\u{300}yo\u{329}\u{301}",
+      "\u{d2}\u{329}y\u{f3}\u{329}",
+    ] {
+      expect is_conflict(manager().post("/areas", named(twin)), "name_taken")
+    }
+
+    for name in ["Oyo", "Ward 1", "Ward 2", "Ward 1-2"] {
+      expect manager().post("/areas", named(name)).status() == 201
+    }
+
+    expect is_conflict(manager().post("/areas", named("Ward 12")), "name_taken")
+  })
+}

@@ -176,3 +176,22 @@ test "a token that an earlier build issued to the first manager no longer signs 
     expect manager().get("/accounts").status() == 200
   })
 }
+
+const twin_areas: Sql = "insert into area (name) values ('Ibeju-Lekki'), ('Ibeju - Lekki')"
+
+test "twin areas that an earlier build added stay apart, and there can't be a third" {
+  with_earlier_database(steps_before_turns, [twin_areas], () => {
+    listed = manager().get("/areas")
+    expect [0, 1].map(i => listed.text_at("items.{i}.name")) == ["Ibeju-Lekki", "Ibeju - Lekki"]
+
+    _ = scene.created(manager().post("/collectors", scene.named("Chidi")))
+    (recycler, sponsor) = (scene.add_party("Mill", "recycler"), scene.add_party("Cola", "sponsor"))
+    first = scene.Network { area_id: 1, kiosk: scene.add_kiosk("A", 1), recycler, sponsor }
+    second = scene.Network { ..copy first, area_id: 2, kiosk: scene.add_kiosk("B", 2) }
+    expect [first.deliver(100, 100), second.deliver(100, 100)] == [1, 2]
+    _ = scene.created(second.order([scene.Wanted { area_id: 2, grams: 200 }]))
+    expect run_matching() == [(1, 2, 100)]
+
+    expect is_conflict(manager().post("/areas", scene.named("Ibeju Lekki")), "name_taken")
+  })
+}
