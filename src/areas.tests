@@ -1,3 +1,4 @@
+import random
 import tasks
 import unicode
 import server/scenarios { anonymous }
@@ -80,4 +81,49 @@ test "an area isn't added again with other punctuation, or with lines below for 
 
     expect is_conflict(manager().post("/areas", named("Ward 12")), "name_taken")
   })
+}
+
+// A name is made of these. The spellings in one row are the same letter or digit, and no two rows
+// are.
+const spellings: List<List<Text>> = [
+  ["o", "O"],
+  ["\u{f2}", "\u{d2}", "o\u{300}"],
+  ["\u{f3}", "O\u{301}"],
+  ["\u{1ecd}", "O\u{323}", "o\u{329}"],
+  ["\u{1ecd}\u{300}", "\u{f2}\u{323}", "\u{d2}\u{329}", "o\u{329}\u{200b}\u{300}"],
+  ["\u{199}", "\u{198}"],  // Hausa's ƙ
+  ["\u{43e}", "\u{41e}"],  // Cyrillic о
+  ["\u{915}"],
+  ["\u{915}\u{93e}"],
+  ["1"],
+  ["2"],
+  ["\u{2163}", "\u{2173}"],  // Ⅳ
+]
+
+// None of these counts. Unicode calls the apostrophes ʼ and ʻ letters, and some invisible
+// characters letters or accents.
+const fillers: Str = " \t\u{a0}-\u{2011}\u{2013}\u{2212}/'`\u{2019}\u{b4}\u{2bc}\u{2bb}.,()_&+\u{200b}\u{ad}\u{34f}\u{fe0f}\u{3164}"
+
+fn spell(rows: [Int], edit rng: random.Rng) -> Text {
+  var name: Text = ""
+  for row in rows {
+    name.add(rng.choice(spellings[row]) else panic("no row is empty"))
+    for _ in 0..rng.below(3) {
+      name.push_char(rng.choice(fillers.char_list()) else panic("there are some"))
+    }
+  }
+
+  name
+}
+
+test "two names are one area exactly if they have the same letters, digits and accents" (
+  seed: Int,
+) {
+  var rng = random.new(seed)
+  for _ in 0..50 {
+    one = List.filled_by(1 + rng.below(3), _ => rng.below(spellings.size))
+    other = one.map(row => if rng.below(4) == 0 { rng.below(spellings.size) } else { row })
+    (first, second) = (spell(one, edit rng), spell(other, edit rng))
+    expect (name_key(first) == name_key(second)) == (one == other)
+  }
 }
