@@ -25,7 +25,7 @@
 
 ## Other rules
 - The manager's changes to areas, orders, receipts, certificates, sheets and payouts are made one at a time. Kiosks' payments and recyclers' receipts wait for them, and slips and bales needn't.
-- An area's name is used once, whatever its case, its spacing, its invisible characters or the way its accents were typed. Accents themselves count, so Epe and Ẹ̀pẹ́ can be two areas.
+- Accents count in an area's name, so Epe and Ẹ̀pẹ́ can be two areas. Symbols such as & don't, and nor do the apostrophes that Unicode calls letters, such as ʼ. So all names with no letter, digit or accent are one name.
 - A bale holds one material from one kiosk, and its area is the kiosk's. A kiosk that moves needs a new account.
 - A slip can't be dated after today in Lagos, and no date is before 2000. A period includes its first and its last day.
 - A slip may be entered however late, so a kiosk can choose which order's period it falls in. Only `recorded_at` shows that.

@@ -90,6 +90,8 @@ Weights are whole grams, and money is whole kobo. A material is `pet`, `hdpe`, `
 | `POST /sheets/:id/close` | manager | Releases the entries that are waiting |
 | `GET /healthz` | anyone | |
 
+An area's name is kept as it's typed, and gives `name_taken` if another has the same letters, digits and accents. Case, spaces, punctuation and invisible characters don't count, so `Ward 1-2` clashes with `Ward 12`. Nor does the way that an accent was typed, and Yoruba's short line below a letter counts as its dot below. The rule goes no further: a look-alike letter from another alphabet, such as a Cyrillic `о`, makes another area, and so does a missing accent or another spelling. Twins that an earlier build added stay two areas.
+
 A certificate can't be restored once it's `retired` or its receipt is voided (`receipt_voided`). Nor can it while its canceled order has been entered again (`order_entered_again`), or while its weight or its place on the line is taken (`bale_has_no_room` or `line_has_no_room`). So if a run has already issued another in its place, withdraw that one without retiring it, and restore the first before the next run. `GET /certificates` finds it by `bale_id` or `order_id`.
 
 A kiosk that loses the reply to a payment can read that entry's `paid_kobo`, or repeat the request under its `Idempotency-Key`.
@@ -147,7 +149,7 @@ The database doesn't stop another program from adding a line to an earlier order
 - That the oldest orders and bales come first, who gets a spare kobo, and the manager's lists. Random histories, with orders entered again, certificates retired or restored, and sheets paid, are compared with a plain model, down to each bale's slips, each sheet's entries and each collector's share and balance.
 - That a token which is said to be revoked or replaced never signs in again.
 - That a refused restoring changes nothing. Each request is one transaction, which a refusal rolls back.
-- That no two areas have names that read alike.
+- That a new area's name differs from every other in its letters, digits or accents.
 - That kiosks' work doesn't make the manager's fail, even if that takes many seconds, and that two requests which overlap end as if one had come first.
 - Races, crashes and retries. The largest requests are sent to two copies of the built server while a kiosk is at work. So is a drawing of 5,000 entries from 200,000 shares.
 

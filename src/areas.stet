@@ -29,7 +29,7 @@ pub fn existing(edit tx: Tx, ids: [Int]) -> List<Int> {
 
 data NewArea is Json { name: Name }
 
-// An order is only filled from its own area, so two areas mustn't have names that read alike.
+// An order is only filled from its own area, so a name mustn't be added again in another spelling.
 fn add_area(manager: Manager, edit tx: Tx, new: NewArea) -> Created<Area> {
   turns.take_alone(edit tx, manager)
   (areas, key) = (access.managed_areas(manager), name_key(new.name))
@@ -48,9 +48,19 @@ fn name_taken() -> error.Error {
   error.conflict("There's an area of that name.", code: "name_taken")
 }
 
-// Names have the same key if they differ only in case, in how their accents were typed, in the
-// spaces between their words, or by characters that can't be seen.
+// Names have the same key if they have the same letters, digits and accents, whatever their case
+// and however the accents were typed. Yoruba's short line below a letter is its dot below.
 fn name_key(name: Str) -> Text {
-  visible = unicode.split_where(name, c => unicode.is_default_ignorable(c)).join("")
-  unicode.name_key(unicode.words(visible).join(" "))
+  folded = unicode.nfc(unicode.name_key(name)).replace("\u{329}", "\u{323}")
+  unicode.name_key(unicode.split_where(folded, c => not counts_in_a_name(c)).join(""))
+}
+
+fn counts_in_a_name(c: Char) -> Bool {
+  // Unicode calls some invisible characters letters or accents, and some apostrophes letters.
+  if unicode.is_default_ignorable(c) or c is '\u{2b9}'..='\u{2bf}' { return false }
+
+  match unicode.category(c) {
+    :decimal_number | :letter_number | :other_number | :nonspacing_mark | :spacing_mark => true
+    else => unicode.is_letter(c)
+  }
 }
