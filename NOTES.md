@@ -1,9 +1,7 @@
 # Notes
 
 ## Open questions
-- Restoring is refused where it would break rule 1, 2, 3, 7 or 8, though its ticket names no refusals. Most often a run will have certified the weight again, and that certificate has to be withdrawn first. Should restoring do that by itself? It doesn't, since the sponsor may have printed the new number too.
-- Should a certificate be restorable once its receipt is voided, if a later receipt supports its weight? It isn't, since it would name a receipt and an accepted weight that no longer stand.
-- Should an order that was entered again before rule 7 let its canceled namesake's certificates be restored? It doesn't, since that could certify the sponsor twice anew. Its own can be restored while it isn't canceled.
+None.
 
 ## Rules that must always hold
 1. A bale never backs more weight than the kiosk bought or the recycler accepted, and backs nothing until it has a receipt.
@@ -48,8 +46,8 @@
 - Voiding, unbundling, canceling or withdrawing a second time succeeds and changes nothing. But asking to retire a certificate that's withdrawn and not retired gives `already_withdrawn`, so a certificate has to be retired before its receipt is voided.
 - Restoring a certificate puts all of it back in force, or none. It counts again for its line and its bale, and its shares in balances and dues. It uses no number, changes no sheet's entries, and leaves a canceled order canceled. Restoring one that's in force succeeds and changes nothing.
 - Restoring erases the time and the reason of the withdrawal. `restored_at` is the time of the latest restoring, and stays if the certificate is withdrawn again.
-- Restoring is refused with 409, in this order, if the certificate is `retired`, for `receipt_voided` (even if the bale has another receipt), for `order_entered_again`, if its bale can't give all of its weight (`bale_has_no_room`), or if its line needs less than that (`line_has_no_room`). The first two are for good.
-- `order_entered_again` is for a canceled order's certificate, while another of that sponsor's orders under the same reference is uncanceled or has a certificate in force. An uncanceled one counts even if it has no certificate yet, since a run would fill it.
+- Restoring is refused with 409, in this order, if the certificate is `retired`, for `receipt_voided` (even if the bale has another receipt), for `order_entered_again`, if its bale can't give all of its weight (`bale_has_no_room`), or if its line needs less than that (`line_has_no_room`). The first two are for good. It never withdraws another certificate to make room.
+- `order_entered_again` is for a canceled order's certificate, while another of that sponsor's orders under the same reference is uncanceled or has a certificate in force. An uncanceled one counts even if it has no certificate yet, since a run would fill it, and so does one that was entered before rule 7.
 - Each order line has a bonus rate per kilogram. A certificate's bonus is its weight at that rate, rounded down to a kobo, and is shared by the weight that each collector sold into the bale.
 - Spare kobo of a bonus go to the collectors who lost most by rounding, and on a tie to whoever was registered first.
 - A bonus is withdrawn and restored with its certificate. If it's withdrawn once it's been paid, the collector's balance may go negative, and later bonuses make that up first.
