@@ -80,7 +80,7 @@ fn standings(lines: sql.Rows<LedgerLine>, caller: Caller, kiosk_id: Int) -> sql.
 
 // Returns the standing of each collector who has something due at the kiosk.
 pub fn standings_at(edit tx: Tx, manager: Manager, kiosk_id: Int) -> List<Standing> {
-  // Only those with a bonus from there can have, so the rest of the network's ledger isn't read.
+  // Nothing is due without a bonus from there, so other collectors' history isn't read.
   lines = access.ledger(manager).where("""
     collector_id = any(array(
       select distinct bonus.collector_id
