@@ -703,7 +703,8 @@ pub Migrations is db.Schema {
           if exists (
             select 1 from (
               select collector_id, kobo, null::bigint as held_by from bonus
-              where (select status from certificate where number = certificate_number) = 'in_force'
+              where exists (select 1 from certificate
+                where number = certificate_number and status <> 'in_force') is false
               union all
               select collector_id, -kobo, null from payout
               union all
