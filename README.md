@@ -152,7 +152,8 @@ The database doesn't stop another program from adding a line to an earlier order
 - That a new area's name differs from every other in its letters, digits or accents.
 - That kiosks' work doesn't make the manager's fail, even if that takes many seconds, and that two requests which overlap end as if one had come first.
 - Races, crashes and retries. The largest requests are sent to two copies of the built server while a kiosk is at work. So is a drawing of 5,000 entries from 200,000 shares.
+- That a drawing or a page of balances reads only the shares of the collectors that it looks at. slow/long_history.py times both on years of history, and is run by hand.
 
-Payments and receipts wait while the manager's run, voiding or drawing is under way. The longest is voiding a receipt, which takes about five seconds for 20,000 certificates. Any request is given up after 30 s.
+Payments and receipts wait while the manager's run, voiding or drawing is under way. Voiding a receipt takes about five seconds for 20,000 certificates. With 40 kiosks and 1,000 days of history (4 million shares), drawing a sheet for 500 collectors takes about a second, and listing every balance about seven. That list has to add up settled collectors too, so it takes as long when few are owed anything. Any request is given up after 30 s.
 
 Nothing here can tell whether a kiosk's or a recycler's scale told the truth.
