@@ -1,23 +1,24 @@
 # Plastic Recovery Certificates
 
-An HTTP service on Postgres for a buyback network. It fills sponsors' orders for recovered plastic only when kiosk purchase slips and a recycler's receipt support the same weight.
+Drink makers pay a buyback network in Lagos to recover plastic. This service keeps the network's records, and certifies plastic for those sponsors only when the kiosk that bought it and the recycler that received it both support the weight. It also works out the bonuses that the plastic's collectors have earned. It's an HTTP service that keeps its data in Postgres.
 
-Kiosks record **slips** and bundle them into **bales**. A bale's recycler gives it a **receipt**. The manager enters sponsors' **orders** and runs the **matching**, which issues numbered **certificates** and collectors' **bonuses**. The manager pays those directly, or sends a kiosk cash with a **sheet** of whom to pay. NOTES.md has the finer rules and the limits.
+The work goes in four steps:
+1. A **kiosk** buys plastic from **collectors**. It records each purchase on a **slip**, and bundles its slips into **bales**.
+2. A **recycler** cleans and weighs each bale, and gives it a **receipt**.
+3. The **manager** enters **sponsors' orders**, and runs the **matching**. A run fills the orders' lines from bales of the right material, area and period. It issues numbered **certificates**, each with a **bonus** for its bale's collectors.
+4. The manager pays those bonuses directly, or sends a kiosk the cash with a **sheet** that says whom to pay.
 
-## Running it
-It needs Postgres 14 or later, and makes its own tables. Any number of copies can share a database.
+NOTES.md has the rules in full, and AGENTS.md says how to work on the code.
+
+## Trying it
+You need Stet, Postgres 14 or later, bash, openssl, and curl 7.82 or later. From the top of this project, these commands build the service and start it at http://127.0.0.1:8080. It gets a development database of its own, which is empty the first time.
 
     stet build
     export ADMIN_TOKEN=$(openssl rand -hex 16)
     kit/bin/with-database tmp/main &
+    until curl -s 127.0.0.1:8080/healthz; do sleep 1; done
 
-That serves http://127.0.0.1:8080 on a development database. For a real one, set `DATABASE_URL` and run the program directly. `HOST` and `PORT` say where it listens, and `HOSTS` lists the names that it answers to.
-
-`ADMIN_TOKEN` is the first manager's token, and account 1 signs in only by that. A token that an earlier build issued to it no longer works. To lock that manager out, change `ADMIN_TOKEN` and restart every copy.
-
-To upgrade, stop the earlier build's copies first. They don't take turns with this one's, and won't start again. One that had no pay sheets knows nothing of held money, and one that couldn't retire weight can't bundle once the new build has changed the tables.
-
-On an empty database, this takes one bale from purchase to certificate:
+In the same shell, add an area and an account for each party. `ADMIN_TOKEN` signs in the first manager, who issues the others' tokens. The ids below are those that an empty database gives.
 
     call() { curl -s "127.0.0.1:8080$2" -H "Authorization: Bearer $1" ${3:+--json "$3"}; echo; }
     token() { call $ADMIN_TOKEN /accounts/$1/token '{}' | cut -d'"' -f4; }
@@ -28,38 +29,67 @@ On an empty database, this takes one bale from purchase to certificate:
     call $ADMIN_TOKEN /accounts '{"name": "Eko Cola", "role": "sponsor"}'
     KIOSK=$(token 2) RECYCLER=$(token 3) SPONSOR=$(token 4)
 
+The kiosk buys 100 kg of PET from Chidi and bundles it, and the recycler accepts 80 kg of that.
+
     call $KIOSK /collectors '{"name": "Chidi"}'
     call $KIOSK /slips '{"reference": "A-1", "collector_id": 1, "material": "pet",
       "grams": 100000, "paid_kobo": 2000000, "purchased_on": "2026-12-15"}'
     call $KIOSK /bales '{"recycler_id": 3, "slip_ids": [1]}'
-    call $ADMIN_TOKEN '/bales?status=waiting'
+    call $ADMIN_TOKEN '/bales?status=waiting'     # bale 1 is waiting for its receipt
     call $RECYCLER /receipts '{"bale_id": 1, "reference": "W-1", "accepted_grams": 80000}'
+
+The manager enters the sponsor's order for 500 kg, and runs the matching. It certifies the 80 kg that both scales support.
 
     call $ADMIN_TOKEN /orders '{"sponsor_id": 4, "reference": "PO-1", "lines": [{"material": "pet",
       "area_id": 1, "first_day": "2026-12-01", "last_day": "2026-12-31", "grams": 500000,
       "bonus_kobo_per_kg": 1500}]}'
     call $ADMIN_TOKEN /matching '{}'
-    call $SPONSOR /certificates/1                 # 80000 grams
-    call $ADMIN_TOKEN '/orders?status=unfilled'   # 80000 of 500000 filled
-    call $ADMIN_TOKEN /collectors/1/balance       # 120000 kobo owed
+    call $SPONSOR /certificates/1                 # grams is 80000
+    call $ADMIN_TOKEN '/orders?status=unfilled'   # filled_grams is 80000
+    call $ADMIN_TOKEN /collectors/1/balance       # owed_kobo is 120000
 
-And this has the kiosk pay that bonus:
+Last, the kiosk pays Chidi that bonus from a sheet.
 
-    call $ADMIN_TOKEN /sheets '{"kiosk_id": 2}'      # send the kiosk total_kobo in cash
+    call $ADMIN_TOKEN /sheets '{"kiosk_id": 2}'      # the manager sends total_kobo in cash
     call $KIOSK /sheets/1/entries
-    call $KIOSK /sheets/1/pay '{"collector_id": 1}'  # then hand over paid_kobo
-    call $ADMIN_TOKEN /sheets/1/close '{}'           # total_kobo less paid_kobo should come back
+    call $KIOSK /sheets/1/pay '{"collector_id": 1}'  # the kiosk then hands over paid_kobo
+    call $ADMIN_TOKEN /sheets/1/close '{}'           # it owes back total_kobo less paid_kobo
 
-## Routes
-Weights are whole grams, and money is whole kobo. A material is `pet`, `hdpe`, `pvc`, `ldpe`, `pp` or `ps`. Kiosks, recyclers and sponsors reach only their own slips, bales, receipts, orders, certificates and sheets.
+To stop the service and its database, run `kill $!`.
 
-| Route | Who | Body, or filters |
+## Using the API
+A caller sends their token as `Authorization: Bearer TOKEN`. Kiosks, recyclers and sponsors reach only their own slips, bales, receipts, orders, certificates and sheets.
+
+- Weights are whole grams, and money is whole kobo. A material is `pet`, `hdpe`, `pvc`, `ldpe`, `pp` or `ps`.
+- A list has up to 100 `items`. If it has a `next`, pass that as `after` to get the following page.
+- A list ignores a filter that it doesn't have, so `GET /certificates?sponsor_id=4` gives the manager every sponsor's certificates.
+- A route that takes no fields ignores its body, so `POST /matching` with `{"dry_run": true}` issues real certificates. A route that takes fields refuses any that it doesn't know.
+- A name or a reason can look blank, since an invisible character such as a zero-width space is enough for one.
+- A refusal has an `error`, and may have a `code` or the `field` at fault.
+- A write that's repeated within a day under the same `Idempotency-Key` header is done once, except that a token is always replaced or revoked. So a kiosk that loses the reply to a payment can repeat it under its key, or else read that entry's `paid_kobo`.
+
+### Naming areas
+An order is filled only from its own area, so an area can't be added twice. Its name is kept as it's typed, and gives `name_taken` if another has the same letters, digits and accents.
+
+Nothing else counts: not case, spaces, punctuation, symbols such as `&`, invisible characters, or the apostrophes that Unicode calls letters, such as `ʼ`. So `Ward 1-2` clashes with `Ward 12`, and all names with no letter, digit or accent are one name. Nor does it matter how an accent was typed, and Yoruba's short line below a letter counts as its dot below.
+
+The rule goes no further. A missing accent makes another area, so `Epe` and `Ẹ̀pẹ́` can be two. So does another spelling, or a look-alike letter from another alphabet, such as a Cyrillic `о`.
+
+### Correcting a mistake
+Records are never edited.
+- **A wrong slip or receipt** is voided and entered again. A slip has to leave its bale first, by unbundling it, and a bale can't be unbundled until its receipt is voided.
+- **A wrong order** is canceled. It can be entered again once its certificates are withdrawn, or what's left of it can be entered under a new reference.
+- **A wrong certificate** is withdrawn. If its plastic must never be certified again, retire it in the same request, and do that before you void its receipt.
+- **A wrong withdrawal** is undone by restoring the certificate. If a run has issued another in its place, find that one by `bale_id` or `order_id`, withdraw it without retiring it, and restore the first before the next run. NOTES.md says when restoring is refused.
+
+### Routes
+| Route | Who may call it | Its fields or filters, or what it does |
 |-|-|-|
 | `POST /areas` | manager | `name` |
 | `GET /areas` | anyone signed in | |
 | `POST /accounts` | manager | `name`, `role` (`manager`, `kiosk`, `recycler` or `sponsor`), and a kiosk's `area_id` |
 | `GET /accounts` | manager | |
-| `POST`, `DELETE /accounts/:id/token` | manager | Replaces or revokes the account's token. For account 1, both give 409 `token_is_a_setting` |
+| `POST`, `DELETE /accounts/:id/token` | manager | Replaces or revokes the account's token |
 | `GET /recyclers` | kiosk | |
 | `POST`, `GET /collectors` | kiosk, manager | `name` |
 | `POST /slips` | kiosk | `reference`, `collector_id`, `material`, `grams`, `paid_kobo`, `purchased_on` |
@@ -71,13 +101,13 @@ Weights are whole grams, and money is whole kobo. A material is `pet`, `hdpe`, `
 | `POST /receipts` | recycler | `bale_id`, `reference`, `accepted_grams` |
 | `GET /receipts` | recycler, manager | `bale_id` |
 | `POST /receipts/:id/void` | manager | `reason` |
-| `POST /orders` | manager | `sponsor_id`, `reference`, `lines`, as above |
+| `POST /orders` | manager | `sponsor_id`, `reference`, `lines`, as in the example |
 | `GET /orders`, `/orders/:id` | sponsor, manager | `status` (**`unfilled`**, `filled` or `canceled`) |
 | `POST /orders/:id/cancel` | manager | |
-| `POST /matching` | manager | Issues up to 100 certificates, or fewer if their bales have over 50 collectors. Call it again while `has_more` is true |
+| `POST /matching` | manager | Issues up to 100 certificates. Call it again while `has_more` is true |
 | `GET /certificates`, `/certificates/:number` | sponsor, manager | `status` (`in_force` or `withdrawn`), `order_id`, `bale_id` |
 | `POST /certificates/:number/withdraw` | manager | `reason`, which the sponsor sees, and `retire` (false by default). If that's true, the weight is never certified again, and shows as the certificate's `retired` and in its bale's `retired_grams` |
-| `POST /certificates/:number/restore` | manager | Puts a withdrawn certificate and its bonus back in force, with a `restored_at` that the sponsor sees. See below for when that's refused |
+| `POST /certificates/:number/restore` | manager | Puts a withdrawn certificate and its bonus back in force, with a `restored_at` that the sponsor sees |
 | `GET /bonuses` | manager | `certificate_number`, `collector_id` |
 | `GET /collectors/:id/balance` | manager | Gives `earned_kobo`, `paid_kobo`, `owed_kobo`, and the `held_kobo` that's waiting on sheets |
 | `GET /balances` | manager | Everyone whose `owed_kobo` or `held_kobo` isn't 0 |
@@ -90,17 +120,35 @@ Weights are whole grams, and money is whole kobo. A material is `pet`, `hdpe`, `
 | `POST /sheets/:id/close` | manager | Releases the entries that are waiting |
 | `GET /healthz` | anyone | |
 
-An area's name is kept as it's typed, and gives `name_taken` if another has the same letters, digits and accents. Case, spaces, punctuation and invisible characters don't count, so `Ward 1-2` clashes with `Ward 12`. Nor does the way that an accent was typed, and Yoruba's short line below a letter counts as its dot below. The rule goes no further: a look-alike letter from another alphabet, such as a Cyrillic `о`, makes another area, and so does a missing accent or another spelling. Twins that an earlier build added stay two areas.
+## Running it for real
+Set these variables, and run the built program directly. It makes its own tables, and any number of copies can share a database.
 
-A certificate can't be restored once it's `retired` or its receipt is voided (`receipt_voided`). Nor can it while its canceled order has been entered again (`order_entered_again`), or while its weight or its place on the line is taken (`bale_has_no_room` or `line_has_no_room`). So if a run has already issued another in its place, withdraw that one without retiring it, and restore the first before the next run. `GET /certificates` finds it by `bale_id` or `order_id`.
+| Variable | What it sets |
+|-|-|
+| `DATABASE_URL` | The database, on Postgres 14 or later |
+| `ADMIN_TOKEN` | The first manager's token. The service doesn't start unless that has at least 16 bytes |
+| `HOST`, `PORT` | Where it listens, which is 127.0.0.1 and 8080 by default |
+| `HOSTS` | The names that it answers to |
 
-A kiosk that loses the reply to a payment can read that entry's `paid_kobo`, or repeat the request under its `Idempotency-Key`.
+The first manager is account 1, and signs in only by `ADMIN_TOKEN`. Replacing or revoking that account's token gives 409 `token_is_a_setting`. To lock that manager out, change `ADMIN_TOKEN` and restart every copy.
 
-Earlier builds kept no record of an unbundled bale's slips, so a bale that one of them unbundled lists none.
+`GET /healthz` doesn't check the database, so it gives 200 even while that's down and other requests get 503.
 
-A list has up to 100 `items`. If it has a `next`, pass that as `after` for the following page. A refusal has an `error`, and may have a `code` or the `field` at fault. A write that's repeated within a day under the same `Idempotency-Key` header is done once, except that a token is always replaced or revoked.
+### How long the work takes
+Payments and receipts wait while the manager's run, voiding or drawing is under way, and can hold up other requests meanwhile. With 40 kiosks each paying once a second, slips waited 2 s during a voiding of 20,000 certificates. Such a voiding takes about five seconds.
 
-## What's proved, and what isn't
+With 40 kiosks and 1,000 days of history (4 million shares), drawing a sheet for 500 collectors takes about a second, and listing every balance about seven. That list has to add up settled collectors too, so it takes as long when few are owed anything. Any request is given up after 30 s.
+
+### Upgrading from an earlier build
+Stop the earlier build's copies first. They don't take turns with this one's, and won't start again. One that had no pay sheets knows nothing of held money, and one that couldn't retire weight can't bundle once the new build has changed the tables.
+
+An earlier build may have left records that this one wouldn't make:
+- A token that it issued to account 1 no longer works.
+- Two areas whose names now clash stay two areas.
+- A bale that it unbundled lists no slips, if that build kept no record of them.
+- An order that it let be entered again, while the canceled one had a certificate in force, stays and is still filled.
+
+## What's proved, and what's only tested
 The proofs cover what the service decides from the figures that it has read. They stop at the SQL. So it's only tested that it finds the right lines, bales, collectors, balances and dues, hands them on correctly and oldest first, and saves the answers. No rule about the saved rows is proved, but the database checks many (see below).
 
 **Proved,** of a matching run (src/matching.stet and src/issuing.stet):
@@ -153,7 +201,5 @@ The database doesn't stop another program from adding a line to an earlier order
 - That kiosks' work doesn't make the manager's fail, even if that takes many seconds, and that two requests which overlap end as if one had come first.
 - Races, crashes and retries. The largest requests are sent to two copies of the built server while a kiosk is at work. So is a drawing of 5,000 entries from 200,000 shares.
 - That a drawing or a page of balances reads only the shares of the collectors that it looks at. slow/long_history.py times both on years of history, and is run by hand.
-
-Payments and receipts wait while the manager's run, voiding or drawing is under way. Voiding a receipt takes about five seconds for 20,000 certificates. With 40 kiosks and 1,000 days of history (4 million shares), drawing a sheet for 500 collectors takes about a second, and listing every balance about seven. That list has to add up settled collectors too, so it takes as long when few are owed anything. Any request is given up after 30 s.
 
 Nothing here can tell whether a kiosk's or a recycler's scale told the truth.
