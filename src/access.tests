@@ -3,7 +3,7 @@ import server/request_search
 import server/scenarios { TestClient }
 import server/test_db
 import ./scene {
-  Network, Wanted, add_area, add_kiosk, add_party, because, created, manager, named, run_matching,
+  Network, Wanted, add_area, add_network, add_party, created, manager, named, run_matching,
   with_server,
 }
 
@@ -26,13 +26,7 @@ fn pay_both_ways(name: Str, network: Network, collector_id: Int) {
 // A kiosk, a recycler and a sponsor who deal only with each other, and have one of every record.
 fn set_up_parties(name: Str, spare_slips: Int, pays: Bool) -> Customer {
   area_id = add_area("{name}'s area")
-  network = Network {
-    area_id,
-    kiosk: add_kiosk("{name}'s kiosk", area_id),
-    recycler: add_party("{name}'s mill", "recycler"),
-    sponsor: add_party("{name}'s brand", "sponsor"),
-  }
-
+  network = add_network(name, area_id)
   collector_id = created(network.kiosk.client.post("/collectors", named("{name}'s collector")))
   for _ in 0..spare_slips { _ = network.buy(1000, collector_id) }
   bale_ids = List.filled_by(3, _ => created(network.bundle([network.buy(1000, collector_id)])))

@@ -21,7 +21,7 @@ test "a new token ends the last one, and a revoked one ends at once" {
 
 test "only a manager manages accounts and areas" {
   with_server(() => {
-    kiosk = add_kiosk("Ada's kiosk", add_area("Ikeja"))
+    kiosk = add_kiosk("Kiosk A", add_area("Ikeja"))
     for party in [kiosk, add_party("Mill", "recycler"), add_party("Cola", "sponsor")] {
       expect party.client.get("/accounts").status() == 403
       expect party.client.post("/accounts", `{"name":"Me","role":"manager"}`).status() == 403

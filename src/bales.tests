@@ -26,7 +26,7 @@ test "a bale holds loose slips of its own kiosk, once each, and of one material"
   with_network(network => {
     (pet, hdpe) = (network.buy(100), network.buy(100, material: "hdpe"))
     (baled, voided) = (network.buy(100), network.buy(100))
-    anothers = scene.Network { ..copy network, kiosk: add_kiosk("Bola", network.area_id) }.buy(100)
+    anothers = network.add_second_kiosk().buy(100)
     _ = created(network.bundle([baled]))
     expect manager().post("/slips/{voided}/void", "").status() == 200
 
@@ -44,13 +44,13 @@ test "a bale holds loose slips of its own kiosk, once each, and of one material"
 
 test "a slip is stuck in its bale until that's unbundled" {
   with_network(network => {
-    (ada, right, wrong) = (network.kiosk.client, network.buy(100), network.buy(900))
+    (kiosk, right, wrong) = (network.kiosk.client, network.buy(100), network.buy(900))
     id = created(network.bundle([right, wrong]))
-    expect is_conflict(ada.post("/slips/{wrong}/void", ""), "slip_is_baled")
+    expect is_conflict(kiosk.post("/slips/{wrong}/void", ""), "slip_is_baled")
     expect network.recycler.client.post("/bales/{id}/unbundle", "").status() == 403
 
-    expect ada.post("/bales/{id}/unbundle", "").text_at("status") == "unbundled"
-    expect ada.post("/slips/{wrong}/void", "").status() == 200
+    expect kiosk.post("/bales/{id}/unbundle", "").text_at("status") == "unbundled"
+    expect kiosk.post("/slips/{wrong}/void", "").status() == 200
     expect network.bundle([right]).int_at("purchased_grams") == 100
     expect manager().get("/bales?status=waiting").int_at("items.size") == 1
   })
@@ -59,10 +59,10 @@ test "a slip is stuck in its bale until that's unbundled" {
 test "a bale is seen by its own kiosk and recycler" {
   with_network(network => {
     id = created(network.bundle([network.buy(100)]))
-    expect network.kiosk.client.get("/recyclers").text_at("items.0.name") == "Mill"
+    expect network.kiosk.client.get("/recyclers").text_at("items.0.name") == "Mill A"
     expect network.recycler.client.get("/bales/{id}").status() == 200
     expect network.sponsor.client.get("/bales/{id}").status() == 403
-    for other in [add_kiosk("Bola", network.area_id), add_party("Works", "recycler")] {
+    for other in [add_kiosk("Kiosk B", network.area_id), add_party("Works", "recycler")] {
       expect other.client.get("/bales/{id}").status() == 404
     }
   })

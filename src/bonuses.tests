@@ -1,5 +1,5 @@
 import server/scenarios
-import ./scene { Wanted, because, created, manager, run_matching, with_network }
+import ./scene { Wanted, ada, because, bola, created, manager, run_matching, with_network }
 
 with scenarios
 
@@ -13,8 +13,8 @@ fn listed(query: Str) -> List<(Int, Int)> {
 
 test "a bonus is for the certified weight, and is shared by the weight that each sold" {
   with_network(network => {
-    slip_ids = [network.buy(1500, 2), network.buy(1000, 1), network.buy(500, 2)]
-    _ = network.buy(9000, 1)
+    slip_ids = [network.buy(1500, bola), network.buy(1000, ada), network.buy(500, bola)]
+    _ = network.buy(9000, ada)
     _ = created(network.receive(created(network.bundle(slip_ids)), 2500))
     _ = created(network.order([
       Wanted { grams: 1000, bonus_kobo_per_kg: 100 },
@@ -23,12 +23,12 @@ test "a bonus is for the certified weight, and is shared by the weight that each
     ]))
 
     expect run_matching().size == 3
-    expect listed("certificate_number=1") == [(1, 33), (2, 67)]
-    expect listed("certificate_number=2") == [(1, 0), (2, 0)]
+    expect listed("certificate_number=1") == [(ada, 33), (bola, 67)]
+    expect listed("certificate_number=2") == [(ada, 0), (bola, 0)]
 
     // 1.499 kg at 2001 kobo is 2999.499 kobo.
     expect network.sponsor.client.get("/certificates/3").int_at("bonus_kobo") == 2999
-    expect listed("collector_id=2") == [(2, 67), (2, 0), (2, 1999)]
+    expect listed("collector_id={bola}") == [(bola, 67), (bola, 0), (bola, 1999)]
     expect network.sponsor.client.get("/bonuses").status() == 403
   })
 }

@@ -2,7 +2,7 @@
 // a large one does on a near database.
 import tasks
 import server/scenarios { Reply, set_peer }
-import ./scene { Network, Wanted, because, created, draw, manager, with_bonuses }
+import ./scene { Network, Wanted, add_collector, because, created, draw, manager, with_bonuses }
 
 with scenarios
 
@@ -11,7 +11,7 @@ const payees = 12
 // Gives the kiosk a sheet with an entry for each of some new collectors. Returns the sheet's id and
 // theirs.
 fn Network.start_pay_day(self) -> (Int, List<Int>) {
-  ids = List.filled_by(payees, n => created(manager().post("/collectors", scene.named("No. {n}"))))
+  ids = List.filled_by(payees, n => add_collector("No. {n}"))
   _ = created(@receive(created(@bundle(ids.map(id => @buy(1000, id)))), 1000 * payees))
   _ = created(@order([Wanted { grams: 1000 * payees }]))
   expect scene.run_matching().size == 1

@@ -6,9 +6,9 @@ with scenarios
 test "kiosks share one register of collectors, which recyclers and sponsors can't see" {
   with_server(() => {
     area_id = add_area("Ikeja")
-    (ada, bola) = (add_kiosk("Ada", area_id), add_kiosk("Bola", area_id))
-    expect ada.client.post("/collectors", named("Ọláolúwa")).status() == 201
-    expect bola.client.get("/collectors").text_at("items.0.name") == "Ọláolúwa"
+    (a, b) = (add_kiosk("Kiosk A", area_id), add_kiosk("Kiosk B", area_id))
+    expect a.client.post("/collectors", named("Ọláolúwa")).status() == 201
+    expect b.client.get("/collectors").text_at("items.0.name") == "Ọláolúwa"
     expect manager().get("/collectors").int_at("items.size") == 1
 
     for party in [add_party("Mill", "recycler"), add_party("Cola", "sponsor")] {

@@ -179,17 +179,20 @@ fn listed_slips(client: TestClient, query: Str) -> List<Text> {
 
 test "a bale's slips are listed after it's unbundled, as they stand today" {
   with_filled_order(network => {
-    (ada, bola) = (network.kiosk.client, add_kiosk("Bola", network.area_id).client)
+    (kiosk, rival) = (network.kiosk.client, add_kiosk("Kiosk B", network.area_id).client)
     expect manager().post("/receipts/1/void", because("forged")).status() == 200
-    expect ada.post("/bales/1/unbundle", "").status() == 200
+    expect kiosk.post("/bales/1/unbundle", "").status() == 200
     expect created(network.bundle([1])) == 3
     for query in ["bale_id=1", "bale_id=3"] {
-      for client in [manager(), ada] { expect listed_slips(client, query) == ["1 baled in 3"] }
-      expect listed_slips(bola, query).is_empty()
+      for client in [manager(), kiosk] { expect listed_slips(client, query) == ["1 baled in 3"] }
+      expect listed_slips(rival, query).is_empty()
     }
 
-    for path in ["/bales/3/unbundle", "/slips/1/void"] { expect ada.post(path, "").status() == 200 }
-    for client in [manager(), ada] {
+    for path in ["/bales/3/unbundle", "/slips/1/void"] {
+      expect kiosk.post(path, "").status() == 200
+    }
+
+    for client in [manager(), kiosk] {
       for query in ["bale_id=1", "bale_id=3"] { expect listed_slips(client, query) == ["1 void"] }
       expect listed_slips(client, "bale_id=1&status=loose").is_empty()
     }
@@ -198,17 +201,17 @@ test "a bale's slips are listed after it's unbundled, as they stand today" {
 
 test "an unbundled bale's slips are filtered and paged as usual" {
   with_network(network => {
-    ada = network.kiosk.client
+    kiosk = network.kiosk.client
     for _ in 0..5 { _ = network.buy(100) }
     expect created(network.bundle([5, 1, 4, 3])) == 1
     for path in ["/bales/1/unbundle", "/bales/1/unbundle", "/slips/3/void"] {
-      expect ada.post(path, "").status() == 200
+      expect kiosk.post(path, "").status() == 200
     }
 
     expect created(network.bundle([2, 4])) == 2
-    expect listed_slips(ada, "bale_id=1&status=loose") == ["1 loose", "5 loose"]
-    expect listed_slips(ada, "bale_id=1&limit=2") == ["1 loose", "3 void"]
-    next = ada.get("/slips?bale_id=1&limit=2").text_at("next")
-    expect listed_slips(ada, "bale_id=1&limit=2&after={next}") == ["4 baled in 2", "5 loose"]
+    expect listed_slips(kiosk, "bale_id=1&status=loose") == ["1 loose", "5 loose"]
+    expect listed_slips(kiosk, "bale_id=1&limit=2") == ["1 loose", "3 void"]
+    next = kiosk.get("/slips?bale_id=1&limit=2").text_at("next")
+    expect listed_slips(kiosk, "bale_id=1&limit=2&after={next}") == ["4 baled in 2", "5 loose"]
   })
 }

@@ -4,7 +4,9 @@ import tasks
 import server/db { Db }
 import server/scenarios { set_peer }
 import server/test_db
-import ./scene { Network, Wanted, because, created, manager, run_matching, with_network }
+import ./scene {
+  Network, Wanted, ada, because, bola, chidi, created, manager, run_matching, with_network,
+}
 
 with scenarios
 
@@ -79,10 +81,10 @@ fn certify_with(number: Int, bale_id: Int, line_id: Int, grams: Int, shares: [Sh
   statements
 }
 
-// Collector 1 sold all of bales 1 and 2, and each line pays a kobo and a half for a gram.
+// Ada sold all of bales 1 and 2, and each line pays a kobo and a half for a gram.
 fn certify(number: Int, bale_id: Int, line_id: Int, grams: Int) -> List<Sql> {
   sold_grams = if bale_id == 1 { 1000 } else { 100 }
-  certify_with(number, bale_id, line_id, grams, [(1, sold_grams, grams * 3 / 2)])
+  certify_with(number, bale_id, line_id, grams, [(ada, sold_grams, grams * 3 / 2)])
 }
 
 test "the database refuses weight that the evidence or the order doesn't support" {
@@ -416,7 +418,7 @@ test "the database refuses an order under the reference of a canceled one that's
 
 test "the database refuses to swap a baled slip for one of the same weight" {
   with_certificates(network => {
-    (loose, baled) = (network.buy(1000, collector_id: 2), network.buy(1000, collector_id: 2))
+    (loose, baled) = (network.buy(1000, collector_id: bola), network.buy(1000, collector_id: bola))
     other_bale = created(network.bundle([baled]))
 
     rule = "slip_stays_until_unbundled"
@@ -483,25 +485,24 @@ test "the database refuses to leave a certificate in force on a voided receipt" 
 
 test "the database refuses a bonus that isn't at the rate, or isn't shared by what each sold" {
   with_certificates(network => {
-    stranger = created(manager().post("/collectors", scene.named("Efe")))
-    slip_ids = [network.buy(100, 1), network.buy(150, 2), network.buy(50, 2)]
+    slip_ids = [network.buy(100, ada), network.buy(150, bola), network.buy(50, bola)]
     _ = created(network.receive(created(network.bundle(slip_ids)), 300))
 
-    // 67 g earn 100.5 kobo, and a third of that bale was collector 1's.
+    // 67 g earn 100.5 kobo, and a third of that bale was Ada's. Chidi sold none of it.
     cases: List<(Text, List<Share>)> = [
-      ("bonus_is_at_its_lines_rate", [(1, 100, 33), (2, 200, 66)]),
-      ("bonus_is_at_its_lines_rate", [(1, 100, 34), (2, 200, 67)]),
-      ("shares_follow_the_slips", [(1, 100, 32), (2, 200, 68)]),
-      ("shares_follow_the_slips", [(1, 100, 35), (2, 200, 65)]),
-      ("shares_follow_the_slips", [(2, 200, 100)]),
-      ("shares_follow_the_slips", [(2, 300, 100)]),
-      ("shares_follow_the_slips", [(1, 200, 67), (2, 100, 33)]),
-      ("shares_follow_the_slips", [(stranger, 100, 33), (2, 200, 67)]),
-      ("shares_follow_the_slips", [(1, 100, 33), (2, 200, 66), (stranger, 1, 1)]),
+      ("bonus_is_at_its_lines_rate", [(ada, 100, 33), (bola, 200, 66)]),
+      ("bonus_is_at_its_lines_rate", [(ada, 100, 34), (bola, 200, 67)]),
+      ("shares_follow_the_slips", [(ada, 100, 32), (bola, 200, 68)]),
+      ("shares_follow_the_slips", [(ada, 100, 35), (bola, 200, 65)]),
+      ("shares_follow_the_slips", [(bola, 200, 100)]),
+      ("shares_follow_the_slips", [(bola, 300, 100)]),
+      ("shares_follow_the_slips", [(ada, 200, 67), (bola, 100, 33)]),
+      ("shares_follow_the_slips", [(chidi, 100, 33), (bola, 200, 67)]),
+      ("shares_follow_the_slips", [(ada, 100, 33), (bola, 200, 66), (chidi, 1, 1)]),
     ]
 
     for (rule, shares) in cases { expect_refused(rule, certify_with(3, 3, 3, 67, shares)) }
-    expect outcome(certify_with(3, 3, 3, 67, [(1, 100, 33), (2, 200, 67)])) == "saved"
+    expect outcome(certify_with(3, 3, 3, 67, [(ada, 100, 33), (bola, 200, 67)])) == "saved"
   })
 }
 
@@ -543,14 +544,14 @@ test "the database refuses to add a share to an earlier certificate, even one of
 
 test "the database refuses to give an account another role, or to move a kiosk" {
   with_certificates(network => {
-    kiosk = scene.add_kiosk("Bola", network.area_id)
+    kiosk = scene.add_kiosk("Kiosk B", network.area_id)
     rule = "account_keeps_its_role_and_area"
     expect_refused(rule, ["update account set role = 'manager' where id = {network.sponsor.id}"])
     expect_refused(rule, ["update account set area_id = 2 where id = {kiosk.id}"])
   })
 }
 
-// Returns the statements that draw a sheet for the kiosk, whose one entry is collector 1's.
+// Returns the statements that draw a sheet for the kiosk, whose one entry is Ada's.
 fn draw(id: Int, kiosk_id: Int, kobo: Int) -> List<Sql> {
   [
     "insert into sheet (id, kiosk_id, total_kobo) values ({id}, {kiosk_id}, {kobo})",
@@ -560,7 +561,7 @@ fn draw(id: Int, kiosk_id: Int, kobo: Int) -> List<Sql> {
 
 test "the database refuses to change a sheet's entries, to reopen it, or to open a second" {
   with_certificates(network => {
-    (ours, theirs) = (network.kiosk.id, scene.add_kiosk("Bola", network.area_id).id)
+    (ours, theirs) = (network.kiosk.id, scene.add_kiosk("Kiosk B", network.area_id).id)
     expect outcome(draw(1, ours, 500)) == "saved"
     expect_refused("one_open_sheet_for_a_kiosk", draw(2, ours, 1))
 
@@ -576,7 +577,7 @@ test "the database refuses to change a sheet's entries, to reopen it, or to open
   })
 }
 
-fn pay_from(sheet_id: Int, kobo: Int, collector_id: Int = 1) -> List<Sql> {
+fn pay_from(sheet_id: Int, kobo: Int, collector_id: Int = ada) -> List<Sql> {
   ["insert into payout (sheet_id, collector_id, kobo) values ({sheet_id}, {collector_id}, {kobo})"]
 }
 
@@ -584,7 +585,7 @@ test "the database refuses to pay an entry twice, above its amount, or once it's
   with_certificates(network => {
     expect outcome(draw(1, network.kiosk.id, 500)) == "saved"
     expect_refused("payout_fits_a_waiting_entry", pay_from(1, 501))
-    expect_refused("payout_has_its_entry", pay_from(1, 1, collector_id: 2))
+    expect_refused("payout_has_its_entry", pay_from(1, 1, collector_id: bola))
     expect_refused("entry_is_paid_once", pay_from(1, 1) + pay_from(1, 1))
     for (sheet_id, reference) in [(some(1), some("A")), (none, none)] {
       expect_refused("payout_is_direct_or_from_a_sheet", [
@@ -607,10 +608,10 @@ fn pay_directly(kobo: Int) -> List<Sql> {
   ["insert into payout (collector_id, reference, kobo) values (1, {scene.new_reference()}, {kobo})"]
 }
 
-// Collector 1 is owed 750 kobo.
+// Ada is owed 750 kobo.
 test "the database refuses to put held money on another sheet, or to pay it directly" {
   with_certificates(network => {
-    (ours, theirs) = (network.kiosk.id, scene.add_kiosk("Bola", network.area_id).id)
+    (ours, theirs) = (network.kiosk.id, scene.add_kiosk("Kiosk B", network.area_id).id)
     rule = "held_money_is_not_taken"
     expect_refused(rule, draw(1, ours, 751))
     expect outcome(draw(1, ours, 500)) == "saved"
@@ -690,7 +691,7 @@ fn can_edit(table_name: Str, column_name: Str, column_type: Str) -> Bool {
 test "only names, tokens and a slip's status can be changed by themselves" {
   with_certificates(network => {
     // Every column needs a value, or nothing is there to refuse.
-    _ = network.buy(100, collector_id: 2)
+    _ = network.buy(100, collector_id: bola)
     expect outcome(restore(2)) == "saved" and scene.withdraw(2, retire: false).status() == 200
     expect outcome(replace_receipt(2)) == "saved"
     expect outcome(["insert into payout (collector_id, reference, kobo) values (1, 'A', 2)"])

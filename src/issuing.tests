@@ -2,8 +2,8 @@ import tasks
 import server/scenarios { becomes_true }
 import server/test_db
 import ./scene {
-  Network, Wanted, add_area, add_kiosk, add_party, because, created, manager, run_matching,
-  with_network,
+  Network, Wanted, add_area, add_collector, add_kiosk, add_party, because, created, dayo, manager,
+  run_matching, with_network,
 }
 
 with scenarios
@@ -58,7 +58,7 @@ test "a bale fills only a line of its material and area, whose period covers all
 test "each material fills only its own line, and its slips are only its own kiosk's" {
   with_network(network => {
     materials = ["pet", "hdpe", "pvc", "ldpe", "pp", "ps"]
-    rival = add_kiosk("Bola", network.area_id)
+    rival = add_kiosk("Kiosk B", network.area_id)
     for material in materials.reversed() {
       slip_id = network.buy(100, material: material)
       expect rival.client.post("/slips/{slip_id}/void", "").status() == 404
@@ -99,10 +99,7 @@ test "a run stops at 100 certificates, and the next one carries on" {
 
 // Delivers a bale of 100 g slips, which that many collectors sold in turn, and returns its id.
 fn Network.deliver_shared(self, slips: Size, collectors: Size) -> Int {
-  for n in 3..=collectors {
-    _ = created(manager().post("/collectors", scene.named("Collector {n}")))
-  }
-
+  for n in dayo + 1..=collectors { _ = add_collector("No. {n}") }
   bale_id = created(@bundle(List.filled_by(slips, i => @buy(100, 1 + i % collectors))))
   _ = created(@receive(bale_id, 100 * slips))
   bale_id
@@ -150,7 +147,7 @@ test "a crowded bale sets the limit only if one of the next 100 certificates wou
 test "collectors are counted for each bale, and not across a run's bales" {
   with_network(network => {
     _ = network.deliver_shared(slips: 50, collectors: 50)
-    another = created(manager().post("/collectors", scene.named("Efe")))
+    another = add_collector("Efe")
     older = network.buy(1, another, purchased_on: "2027-02-14")
     _ = created(network.receive(created(network.bundle([older])), 1))
     expect network.run_for_100_lines() == (100, false)

@@ -3,11 +3,13 @@
 // server's code.
 import random
 import server/scenarios
-import ./scene { Network, Wanted, because, created, is_conflict, manager, run_matching }
+import ./scene {
+  Network, Wanted, ada, because, bola, chidi, created, is_conflict, manager, run_matching,
+}
 
 with scenarios
 
-const collector_ids: List<Int> = [1, 2, 3]
+const collector_ids: List<Int> = [ada, bola, chidi]
 
 // Records refer to each other by their positions in the model's lists. The server's ids and numbers
 // are one more, apart from an order's, since one that's refused may use up an id.
@@ -583,9 +585,8 @@ fn Model.compare(self) {
 
 fn with_two_areas(steps: fn(Network, Network)) {
   scene.with_network(ikeja => {
-    _ = created(ikeja.kiosk.client.post("/collectors", scene.named("Efe")))
     area_id = scene.add_area("Epe")
-    (kiosk, sponsor) = (scene.add_kiosk("Bola", area_id), scene.add_party("Fizz", "sponsor"))
+    (kiosk, sponsor) = (scene.add_kiosk("Kiosk B", area_id), scene.add_party("Fizz", "sponsor"))
     steps(ikeja, Network { ..copy ikeja, area_id, kiosk, sponsor })
   })
 }

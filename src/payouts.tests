@@ -1,12 +1,12 @@
 import tasks
 import server/scenarios
 import ./scene {
-  Network, Wanted, because, created, is_conflict, manager, pay, run_matching, with_network,
+  Network, Wanted, because, bola, created, is_conflict, manager, pay, run_matching, with_network,
 }
 
 with scenarios
 
-// Chidi earns 1500 kobo, on certificate 1.
+// Ada earns 1500 kobo, on certificate 1.
 fn earn_a_bonus(network: Network) {
   _ = network.deliver(1000, 1000)
   _ = created(network.order([Wanted { grams: 5000 }]))
@@ -19,7 +19,7 @@ test "a collector is paid up to what they're owed, and each payout counts once" 
   with_network(network => {
     earn_a_bonus(network)
     expect is_conflict(pay("P-1", 1501), "not_owed")
-    expect is_conflict(pay("P-1", 1, collector_id: 2), "not_owed")
+    expect is_conflict(pay("P-1", 1, collector_id: bola), "not_owed")
     expect pay("P-1", 0).status() == 400 and pay("P-1", 1, collector_id: 99).status() == 400
     expect pay("P-1", 1000).status() == 201
     expect is_conflict(pay("p-1", 1000), "reference_taken")

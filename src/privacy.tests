@@ -4,20 +4,11 @@ import json
 import server/scenarios { Reply, TestClient }
 import server/two_worlds
 import ./scene {
-  Network, Purchase, Wanted, add_kiosk, add_party, because, created, manager, run_matching,
-  with_server,
+  Network, Purchase, Wanted, ada, add_network, because, created, manager, run_matching,
+  set_up_network, with_server,
 }
 
 with scenarios
-
-fn add_network(name: Str, area_id: Int) -> Network {
-  Network {
-    area_id,
-    kiosk: add_kiosk("{name}'s kiosk", area_id),
-    recycler: add_party("{name}'s mill", "recycler"),
-    sponsor: add_party("{name}'s brand", "sponsor"),
-  }
-}
 
 fn Network.clients(self) -> List<TestClient> { [@kiosk.client, @recycler.client, @sponsor.client] }
 
@@ -25,13 +16,12 @@ fn Network.record(self, reference: Str, material: Str, grams: Int) -> Reply {
   @kiosk.client.post("/slips", json.encode(Purchase { reference, material, grams }))
 }
 
-// Returns two networks that share an area and a collector. The second has no records yet. The first
-// has slips 1 to 4 (1 and 2 are loose), bales 1 (certified) and 2 (waiting), and receipt, order and
-// certificate 1.
+// Returns two networks that share an area and its collectors. The second has no records yet. The
+// first has slips 1 to 4 (1 and 2 are loose), bales 1 (certified) and 2 (waiting), and receipt,
+// order and certificate 1.
 fn set_up() -> (Network, Network) {
-  area_id = scene.add_area("Ikeja")
-  (ours, theirs) = (add_network("Ada", area_id), add_network("Bola", area_id))
-  _ = created(manager().post("/collectors", scene.named("Chidi")))
+  ours = set_up_network()
+  theirs = add_network("B", ours.area_id)
   for _ in 0..2 { _ = ours.buy(100) }
   _ = ours.deliver(1000, 800)
   _ = created(ours.bundle([ours.buy(100)]))
@@ -141,7 +131,7 @@ test "nobody can tell what other parties' records say, or what became of them" {
   })
 }
 
-// Chidi sells at both kiosks. What he's paid for the other's bale never exceeds its bonus, so it
+// Ada sells at both kiosks. What she's paid for the other's bale never exceeds its bonus, so it
 // lowers nothing at ours. Both worlds have as many sheets, so ours has the same id in each.
 test "a kiosk that pays a collector can't tell what they earned or were paid elsewhere" {
   set_time_limit(5m)
@@ -158,7 +148,7 @@ test "a kiosk that pays a collector can't tell what they earned or were paid els
       () => {
         _ = theirs.deal("Y-1", "hdpe", 700)
         expect created(scene.draw(theirs.kiosk)) == 1
-        if not is_paid_directly { expect theirs.pay_entry(1, 1).status() == 200 }
+        if not is_paid_directly { expect theirs.pay_entry(1, ada).status() == 200 }
         closed = scene.close(1)
         if is_paid_directly { _ = created(scene.pay("P-1", 1050)) }
         closed
@@ -166,7 +156,7 @@ test "a kiosk that pays a collector can't tell what they earned or were paid els
     )
 
     expect created(scene.draw(ours.kiosk)) == 2
-    for sheet_id in [1, 2, 2] { _ = ours.pay_entry(sheet_id, 1) }
+    for sheet_id in [1, 2, 2] { _ = ours.pay_entry(sheet_id, ada) }
     worlds.also_get([
       "/sheets/1",
       "/sheets/1/entries",

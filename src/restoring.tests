@@ -3,7 +3,7 @@ import server/scenarios { Reply, becomes_true, wait }
 import server/test_db
 import ./scene {
   Network, Wanted, ada, balances, because, bola, created, entries_of, is_conflict, listed_ids,
-  manager, run_matching, withdraw,
+  manager, run_matching, with_network, withdraw,
 }
 
 with scenarios
@@ -15,19 +15,7 @@ fn Network.order_grams(self, grams: Int, reference: Str? = none) -> Int {
 // Bale 1 has 60 kg from Ada and 40 kg from Bola, and bale 2 has 50 kg from Ada. Certificates 1 and
 // 2 are for all of those, and have filled order 1, which is PO-1.
 fn with_two_certificates(steps: fn(Network)) {
-  scene.with_server(() => {
-    area_id = scene.add_area("Ikeja")
-    network = Network {
-      area_id,
-      kiosk: scene.add_kiosk("Allen Avenue", area_id),
-      recycler: scene.add_party("Mill", "recycler"),
-      sponsor: scene.add_party("Cola", "sponsor"),
-    }
-
-    for name in ["Ada", "Bola"] {
-      _ = created(manager().post("/collectors", scene.named(name)))
-    }
-
+  with_network(network => {
     slip_ids = [network.buy(60_000, ada), network.buy(40_000, bola)]
     _ = created(network.receive(created(network.bundle(slip_ids)), 100_000))
     _ = network.deliver(50_000, 50_000)
@@ -210,7 +198,7 @@ test "a certificate that a run has replaced is restored once its replacement is 
 
 test "a certificate isn't restored if a gram of its weight has been certified or retired since" {
   (purchased_grams, accepted_grams) = each((1001, 2000), (2000, 1001))
-  scene.with_network(network => {
+  with_network(network => {
     _ = [network.deliver(purchased_grams, accepted_grams), network.order_grams(1000)]
     expect run_matching() == [(1, 1, 1000)]
     cancel(1)
@@ -226,7 +214,7 @@ test "a certificate isn't restored if a gram of its weight has been certified or
 }
 
 test "a certificate isn't restored if it would give its line a gram too much" {
-  scene.with_network(network => {
+  with_network(network => {
     _ = [network.deliver(1, 1), network.order_grams(1000)]
     expect run_matching() == [(1, 1, 1)]
     take_back(1)

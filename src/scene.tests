@@ -64,25 +64,47 @@ pub fn add_kiosk(name: Str, area_id: Int) -> Party {
   add_account(name, body.finish())
 }
 
-// One of each party. Its two collectors, Chidi and Dayo, have the ids 1 and 2.
+pub fn add_collector(name: Str) -> Int { created(manager().post("/collectors", named(name))) }
+
+// One of each party.
 pub data Network { area_id: Int, kiosk: Party, recycler: Party, sponsor: Party }
 
-pub fn with_network(scene: fn(Network)) {
-  with_server(() => {
-    area_id = add_area("Ikeja")
-    kiosk = add_kiosk("Ada", area_id)
-    for name in ["Chidi", "Dayo"] { _ = created(kiosk.client.post("/collectors", named(name))) }
-    recycler = add_party("Mill", "recycler")
-    scene(Network { area_id, kiosk, recycler, sponsor: add_party("Cola", "sponsor") })
-  })
+pub fn add_network(name: Str, area_id: Int) -> Network {
+  Network {
+    area_id,
+    kiosk: add_kiosk("Kiosk {name}", area_id),
+    recycler: add_party("Mill {name}", "recycler"),
+    sponsor: add_party("Brand {name}", "sponsor"),
+  }
 }
+
+// Adds kiosk B in the same area, which deals with the same recycler and sponsor.
+pub fn Network.add_second_kiosk(self) -> Network {
+  Network { ..copy self, kiosk: add_kiosk("Kiosk B", @area_id) }
+}
+
+// In the tests, a person's name is always a collector's, and these are their ids.
+pub const ada = 1
+pub const bola = 2
+pub const chidi = 3
+pub const dayo = 4
+
+// On an empty database, this adds area 1, the four collectors and network A, whose kiosk, recycler
+// and sponsor are accounts 2, 3 and 4.
+pub fn set_up_network() -> Network {
+  expect ["Ada", "Bola", "Chidi", "Dayo"].map(name => add_collector(name))
+    == [ada, bola, chidi, dayo]
+  add_network("A", add_area("Ikeja"))
+}
+
+pub fn with_network(scene: fn(Network)) { with_server(() => scene(set_up_network())) }
 
 pub fn new_reference() -> Text { "R-{Random.below(1 << 50)}" }
 
 // A request's body, with no limits on its fields, so that a test can send a bad one.
 pub data Purchase is Json {
   reference: Text,
-  collector_id: Int = 1,
+  collector_id: Int = ada,
   material: Text = "pet",
   grams: Int,
   paid_kobo: Int = 50_000,
@@ -93,7 +115,7 @@ pub data Purchase is Json {
 pub fn Network.buy(
   self,
   grams: Int,
-  collector_id: Int = 1,
+  collector_id: Int = ada,
   material: Str = "pet",
   purchased_on: Str = "2027-02-15",
 ) -> Int {
@@ -160,16 +182,11 @@ pub fn run_matching() -> List<(Int, Int, Int)> {
   })
 }
 
-pub fn pay(reference: Str, kobo: Int, collector_id: Int = 1) -> Reply {
+pub fn pay(reference: Str, kobo: Int, collector_id: Int = ada) -> Reply {
   body =
     json.object().put("collector_id", collector_id).put("reference", reference).put("kobo", kobo)
   manager().post("/payouts", body.finish())
 }
-
-pub const ada = 1
-pub const bola = 2
-pub const chidi = 3
-pub const dayo = 4
 
 // The scene is given two kiosks, A and B. Certificates 1 to 3 are from bales 1 to 3, and have
 // earned these bonuses, in kobo. Dayo has sold nothing.
@@ -178,15 +195,8 @@ pub const dayo = 4
 //     2, from B: Ada 50,000
 //     3, from A: Ada 20,000
 pub fn with_bonuses(scene: fn(Network, Network)) {
-  with_server(() => {
-    area_id = add_area("Ikeja")
-    (recycler, sponsor) = (add_party("Mill", "recycler"), add_party("Cola", "sponsor"))
-    a = Network { area_id, kiosk: add_kiosk("A", area_id), recycler, sponsor }
-    b = Network { ..copy a, kiosk: add_kiosk("B", area_id) }
-    for name in ["Ada", "Bola", "Chidi", "Dayo"] {
-      _ = created(manager().post("/collectors", named(name)))
-    }
-
+  with_network(a => {
+    b = a.add_second_kiosk()
     slip_ids = [a.buy(60_000, ada), a.buy(39_000, bola), a.buy(1000, chidi)]
     _ = created(a.receive(created(a.bundle(slip_ids)), 100_000))
     _ = [b.deliver(50_000, 50_000), a.deliver(20_000, 20_000)]

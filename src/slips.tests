@@ -5,19 +5,19 @@ with scenarios
 
 test "a slip is recorded once, until it's voided" {
   with_network(network => {
-    (ada, bola) = (network.kiosk.client, add_kiosk("Bola", network.area_id).client)
+    (kiosk, rival) = (network.kiosk.client, add_kiosk("Kiosk B", network.area_id).client)
     purchase = Purchase { reference: "A-1", grams: 5000 }
-    id = created(ada.post("/slips", json.encode(purchase)))
+    id = created(kiosk.post("/slips", json.encode(purchase)))
 
     again = json.encode(Purchase { ..purchase, reference: "a-1" })
-    expect is_conflict(ada.post("/slips", again), "reference_taken")
-    expect bola.post("/slips", again).status() == 201
+    expect is_conflict(kiosk.post("/slips", again), "reference_taken")
+    expect rival.post("/slips", again).status() == 201
 
-    expect ada.post("/slips/{id}/void", "").text_at("status") == "void"
-    expect ada.post("/slips/{id}/void", "").text_at("status") == "void"
-    expect ada.post("/slips", again).status() == 201
-    expect ada.get("/slips").int_at("items.size") == 2
-    expect ada.get("/slips?status=loose").int_at("items.size") == 1
+    expect kiosk.post("/slips/{id}/void", "").text_at("status") == "void"
+    expect kiosk.post("/slips/{id}/void", "").text_at("status") == "void"
+    expect kiosk.post("/slips", again).status() == 201
+    expect kiosk.get("/slips").int_at("items.size") == 2
+    expect kiosk.get("/slips?status=loose").int_at("items.size") == 1
   })
 }
 
@@ -61,9 +61,9 @@ test "a new day starts at midnight in Lagos, an hour before it does in UTC" {
 test "only a kiosk records slips, and only it and the manager see them" {
   with_network(network => {
     id = network.buy(5000)
-    bola = add_kiosk("Bola", network.area_id).client
-    expect bola.get("/slips").int_at("items.size") == 0
-    expect bola.post("/slips/{id}/void", "").status() == 404
+    rival = add_kiosk("Kiosk B", network.area_id).client
+    expect rival.get("/slips").int_at("items.size") == 0
+    expect rival.post("/slips/{id}/void", "").status() == 404
     expect manager().get("/slips").int_at("items.size") == 1
 
     body = json.encode(Purchase { reference: "A-1", grams: 5000 })

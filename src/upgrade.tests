@@ -2,7 +2,9 @@
 import json
 import sql
 import server/scenarios
-import ./scene { is_conflict, manager, run_matching, with_earlier_database }
+import ./scene {
+  ada, add_collector, add_network, is_conflict, manager, run_matching, with_earlier_database,
+}
 
 with scenarios
 
@@ -15,8 +17,8 @@ const earlier_rows: Sql = """
   do $$ begin
     insert into area (name) values ('Ikeja');
     insert into account (name, role, area_id)
-      values ('Ada', 'kiosk', 1), ('Mill', 'recycler', null), ('Cola', 'sponsor', null);
-    insert into collector (name) values ('Chidi');
+      values ('Kiosk A', 'kiosk', 1), ('Mill A', 'recycler', null), ('Brand A', 'sponsor', null);
+    insert into collector (name) values ('Ada');
     insert into bale (kiosk_id, recycler_id, area_id, material, first_day, last_day,
         purchased_grams, status, accepted_grams, certified_grams)
       values (2, 3, 1, 'pet', '2027-02-15', '2027-02-15', 1100, 'unbundled', null, 0),
@@ -92,13 +94,13 @@ test "an order that was already entered again has its certificates restored, but
 // The last of them is bale_slip_is_never_deleted.
 const steps_before_sheets = 59
 
-// Chidi has earned 1000 kobo from kiosk 2's bale, and been paid 300.
+// Ada has earned 1000 kobo from kiosk 2's bale, and been paid 300.
 const rows_before_sheets: Sql = """
   do $$ begin
     insert into area (name) values ('Ikeja');
     insert into account (name, role, area_id)
-      values ('Ada', 'kiosk', 1), ('Mill', 'recycler', null), ('Cola', 'sponsor', null);
-    insert into collector (name) values ('Chidi');
+      values ('Kiosk A', 'kiosk', 1), ('Mill A', 'recycler', null), ('Brand A', 'sponsor', null);
+    insert into collector (name) values ('Ada');
     insert into bale (kiosk_id, recycler_id, area_id, material, first_day, last_day,
         purchased_grams, status, accepted_grams, certified_grams)
       values (2, 3, 1, 'pet', '2027-02-15', '2027-02-15', 1000, 'received', 1000, 1000);
@@ -123,11 +125,11 @@ test "an earlier bonus is due at its kiosk, and an earlier payout is a direct on
   with_earlier_database(steps_before_sheets, [rows_before_sheets], () => {
     payouts = manager().get("/payouts")
     expect payouts.text_at("items.0.reference") == "P-1" and not payouts.contains("sheet_id")
-    expect scene.balances() == ["Chidi: earned 1000, paid 300, owed 700, held 0"]
+    expect scene.balances() == ["Ada: earned 1000, paid 300, owed 700, held 0"]
 
     id = scene.created(manager().post("/sheets", `{"kiosk_id":2}`))
-    expect scene.entries_of(id) == ["Chidi 700 waiting"]
-    kiosk = scene.with_token("Ada", manager().post("/accounts/2/token", "").text_at("token"))
+    expect scene.entries_of(id) == ["Ada 700 waiting"]
+    kiosk = scene.with_token("Kiosk A", manager().post("/accounts/2/token", "").text_at("token"))
     expect kiosk.post("/sheets/{id}/pay", `{"collector_id":1}`).int_at("paid_kobo") == 700
     expect scene.balances().is_empty()
   })
@@ -148,13 +150,13 @@ test "a certificate that an earlier build withdrew can be restored" {
   with_earlier_database(steps_before_restoring, [rows_before_sheets, withdrawal], () => {
     withdrawn = manager().get("/certificates/1")
     expect withdrawn.text_at("status") == "withdrawn" and not withdrawn.contains("restored_at")
-    expect scene.balances() == ["Chidi: earned 0, paid 300, owed -300, held 0"]
+    expect scene.balances() == ["Ada: earned 0, paid 300, owed -300, held 0"]
 
     restored = scene.restore(1)
     expect restored.text_at("status") == "in_force" and restored.contains("restored_at")
     expect restored.text_at("issued_at") == withdrawn.text_at("issued_at")
     expect manager().get("/orders/1").text_at("status") == "filled"
-    expect scene.balances() == ["Chidi: earned 1000, paid 300, owed 700, held 0"]
+    expect scene.balances() == ["Ada: earned 1000, paid 300, owed 700, held 0"]
   })
 }
 
@@ -184,10 +186,8 @@ test "twin areas that an earlier build added stay apart, and there can't be a th
     listed = manager().get("/areas")
     expect [0, 1].map(i => listed.text_at("items.{i}.name")) == ["Ibeju-Lekki", "Ibeju - Lekki"]
 
-    _ = scene.created(manager().post("/collectors", scene.named("Chidi")))
-    (recycler, sponsor) = (scene.add_party("Mill", "recycler"), scene.add_party("Cola", "sponsor"))
-    first = scene.Network { area_id: 1, kiosk: scene.add_kiosk("A", 1), recycler, sponsor }
-    second = scene.Network { ..copy first, area_id: 2, kiosk: scene.add_kiosk("B", 2) }
+    expect add_collector("Ada") == ada
+    (first, second) = (add_network("A", 1), add_network("B", 2))
     expect [first.deliver(100, 100), second.deliver(100, 100)] == [1, 2]
     _ = scene.created(second.order([scene.Wanted { area_id: 2, grams: 200 }]))
     expect run_matching() == [(1, 2, 100)]
