@@ -1,5 +1,5 @@
 import server/scenarios
-import ./scene { ada, balances, bola, chidi, dayo, manager, pay, with_bonuses, withdraw }
+import ./scene { ada, balances, bola, chidi, dayo, manager, owed_kobo, pay, with_bonuses, withdraw }
 
 with scenarios
 
@@ -15,7 +15,7 @@ test "everyone who is owed something is listed, by id and a page at a time" {
     expect first.int_at("items.size") == 2 and first.int_at("items.1.collector_id") == bola
     rest = manager().get("/balances?limit=2&after={first.text_at("next")}")
     expect rest.int_at("items.size") == 1 and rest.int_at("items.0.collector_id") == chidi
-    expect manager().get("/collectors/{dayo}/balance").int_at("owed_kobo") == 0
+    expect owed_kobo(dayo) == 0
   })
 }
 

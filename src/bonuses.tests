@@ -15,7 +15,7 @@ test "a bonus is for the certified weight, and is shared by the weight that each
   with_network(network => {
     slip_ids = [network.buy(1500, bola), network.buy(1000, ada), network.buy(500, bola)]
     _ = network.buy(9000, ada)
-    _ = created(network.receive(created(network.bundle(slip_ids)), 2500))
+    _ = network.deliver_slips(slip_ids, 2500)
     _ = created(network.order([
       Wanted { grams: 1000, bonus_kobo_per_kg: 100 },
       Wanted { grams: 1, bonus_kobo_per_kg: 0 },

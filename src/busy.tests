@@ -2,7 +2,9 @@
 // a large one does on a near database.
 import tasks
 import server/scenarios { Reply, set_peer }
-import ./scene { Network, Wanted, add_collector, because, created, draw, manager, with_bonuses }
+import ./scene {
+  Network, Wanted, add_collector, created, draw, manager, void_receipt, with_bonuses,
+}
 
 with scenarios
 
@@ -12,7 +14,7 @@ const payees = 12
 // theirs.
 fn Network.start_pay_day(self) -> (Int, List<Int>) {
   ids = List.filled_by(payees, n => add_collector("No. {n}"))
-  _ = created(@receive(created(@bundle(ids.map(id => @buy(1000, id)))), 1000 * payees))
+  _ = @deliver_slips(ids.map(id => @buy(1000, id)), 1000 * payees)
   _ = created(@order([Wanted { grams: 1000 * payees }]))
   expect scene.run_matching().size == 1
   (created(draw(@kiosk)), ids)
@@ -23,7 +25,7 @@ type Job = run | void | draw | withdraw | pay | order
 fn Job.status(self, kiosk: Network) -> Int {
   reply = match self {
     :run => manager().post("/matching", "")
-    :void => manager().post("/receipts/1/void", because("forged"))
+    :void => void_receipt(1)
     :draw => draw(kiosk.kiosk)
     :withdraw => scene.withdraw(3, retire: true)
     :pay => scene.pay("P-1", 1, scene.bola)
@@ -69,7 +71,7 @@ test "the manager's largest requests keep kiosks waiting for only a few round tr
       round_trips(() => network.order(lines)),
       round_trips(() => manager().post("/matching", "")),
       round_trips(() => draw(network.kiosk)),
-      round_trips(() => manager().post("/receipts/1/void", because("forged"))),
+      round_trips(() => void_receipt(1)),
     ]
 
     // A statement takes two the first time that it's sent.

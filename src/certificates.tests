@@ -1,5 +1,7 @@
 import server/scenarios
-import ./scene { Wanted, because, created, manager, run_matching, with_network }
+import ./scene {
+  Wanted, because, cancel_order, created, manager, run_matching, void_receipt, with_network,
+}
 
 with scenarios
 
@@ -30,7 +32,7 @@ test "the weight of a canceled order's withdrawn certificate can go to another" 
     bale_id = network.deliver(1000, 800)
     order_ids = [800, 900].map(grams => created(network.order([Wanted { grams }])))
     expect run_matching() == [(1, bale_id, 800)]
-    expect manager().post("/orders/{order_ids[0]}/cancel", "").status() == 200
+    expect cancel_order(order_ids[0]).status() == 200
     expect run_matching().is_empty()
 
     expect manager().post("/certificates/1/withdraw", because("unpaid")).status() == 200
@@ -45,7 +47,7 @@ test "voiding a receipt withdraws the certificates that rest on it, and no other
     _ = created(network.order([Wanted { grams: 500 }, Wanted { grams: 600 }]))
     expect run_matching() == [(1, wrong, 500), (2, wrong, 400), (3, right, 100)]
 
-    expect manager().post("/receipts/1/void", because("faulty scale")).status() == 200
+    expect void_receipt(1).status() == 200
     withdrawn = manager().get("/certificates?status=withdrawn")
     expect withdrawn.int_at("items.size") == 2
     expect withdrawn.text_at("items.1.withdrawal_reason") == "Its receipt was voided."

@@ -2,8 +2,8 @@
 import tasks
 import server/scenarios { Reply, TestClient }
 import ./scene {
-  Network, Wanted, add_kiosk, add_party, because, created, is_conflict, manager, run_matching,
-  with_network, withdraw,
+  Network, Wanted, ada, add_kiosk, add_party, because, cancel_order, created, is_conflict, manager,
+  owed_kobo, run_matching, void_receipt, with_network, withdraw,
 }
 
 with scenarios
@@ -12,19 +12,17 @@ fn Network.order_50_kg(self, reference: Str) -> Reply {
   @order([Wanted { grams: 50_000, first_day: "2026-12-01", last_day: "2026-12-31" }], reference)
 }
 
-fn owed_kobo() -> Int { manager().get("/collectors/1/balance").int_at("owed_kobo") }
-
 // Bales 1 and 2 each hold one slip of 100 kg, and have a receipt for 80 kg. Order 1 is PO-1, and
 // certificate 1 has filled it with 50 kg of bale 1.
 fn with_filled_order(steps: fn(Network)) {
   with_network(network => {
     for _ in 0..2 {
       slip_id = network.buy(100_000, purchased_on: "2026-12-15")
-      _ = created(network.receive(created(network.bundle([slip_id])), 80_000))
+      _ = network.deliver_slips([slip_id], 80_000)
     }
 
     _ = created(network.order_50_kg("PO-1"))
-    expect run_matching() == [(1, 1, 50_000)] and owed_kobo() == 75_000
+    expect run_matching() == [(1, 1, 50_000)] and owed_kobo(ada) == 75_000
     steps(network)
   })
 }
@@ -32,11 +30,11 @@ fn with_filled_order(steps: fn(Network)) {
 test "a canceled order can't be entered again while it has a certificate in force" {
   with_filled_order(network => {
     expect is_conflict(network.order_50_kg("po-1"), "reference_taken")
-    expect manager().post("/orders/1/cancel", "").status() == 200
+    expect cancel_order(1).status() == 200
     refusal = network.order_50_kg("po-1")
     expect is_conflict(refusal, "has_certificates")
     expect refusal.contains("Withdraw") and refusal.contains("new reference")
-    expect run_matching().is_empty() and owed_kobo() == 75_000
+    expect run_matching().is_empty() and owed_kobo(ada) == 75_000
 
     rival = Network { ..copy network, sponsor: add_party("Fizz", "sponsor") }
     expect rival.order_50_kg("PO-1").status() == 201
@@ -45,10 +43,10 @@ test "a canceled order can't be entered again while it has a certificate in forc
 
 test "a canceled order can be entered again once its certificates are withdrawn" {
   with_filled_order(network => {
-    expect manager().post("/orders/1/cancel", "").status() == 200
+    expect cancel_order(1).status() == 200
     expect manager().post("/certificates/1/withdraw", because("wrong order")).status() == 200
     expect network.order_50_kg("PO-1").status() == 201
-    expect run_matching() == [(2, 1, 50_000)] and owed_kobo() == 75_000
+    expect run_matching() == [(2, 1, 50_000)] and owed_kobo(ada) == 75_000
   })
 }
 
@@ -61,7 +59,7 @@ test "an order that's canceled and entered again during a run is filled once" {
       () => tasks.all(
         () => run_matching(),
         () => {
-          expect manager().post("/orders/2/cancel", "").status() == 200
+          expect cancel_order(2).status() == 200
           network.order_50_kg("PO-2")
         },
       ),
@@ -75,7 +73,7 @@ test "an order that's canceled and entered again during a run is filled once" {
     }
 
     _ = run_matching()
-    expect owed_kobo() == 150_000
+    expect owed_kobo(ada) == 150_000
   })
 }
 
@@ -89,7 +87,7 @@ fn with_retired_certificate(steps: fn(Network)) {
     retired = withdraw(1, retire: true)
     expect retired.status() == 200
     expect retired.text_at("status") == "withdrawn" and retired.json_at("retired") == "true"
-    expect certified_and_retired(1) == (0, 50_000) and owed_kobo() == 0
+    expect certified_and_retired(1) == (0, 50_000) and owed_kobo(ada) == 0
     expect run_matching() == [(2, 1, 30_000), (3, 2, 20_000)]
     steps(network)
   })
@@ -106,7 +104,7 @@ test "retired weight isn't certified again, and withdrawing it again changes not
       expect again.status() == 200 and again.body == shown
     }
 
-    expect certified_and_retired(1) == (30_000, 50_000) and owed_kobo() == 75_000
+    expect certified_and_retired(1) == (30_000, 50_000) and owed_kobo(ada) == 75_000
     expect run_matching().is_empty()
   })
 }
@@ -117,7 +115,7 @@ test "weight stays retired when its receipt is replaced, and its bale stays bund
 
   with_retired_certificate(network => {
     expect is_conflict(manager().post("/bales/1/unbundle", ""), "has_retired_weight")
-    expect manager().post("/receipts/1/void", because("faulty scale")).status() == 200
+    expect void_receipt(1).status() == 200
     second = manager().get("/certificates/2")
     expect second.text_at("status") == "withdrawn" and second.json_at("retired") == "false"
     expect certified_and_retired(1) == (0, 50_000)
@@ -146,11 +144,7 @@ test "when retiring races with a run and a voiding, only weight that was retired
     _ = created(network.order_50_kg("PO-2"))
     (retiring, _, voiding) = simulate(
       only: [],
-      () => tasks.all(
-        () => withdraw(1, retire: true),
-        () => run_matching(),
-        () => manager().post("/receipts/1/void", because("faulty scale")),
-      ),
+      () => tasks.all(() => withdraw(1, retire: true), () => run_matching(), () => void_receipt(1)),
     )
 
     was_retired = manager().get("/certificates/1").json_at("retired") == "true"
@@ -180,7 +174,7 @@ fn listed_slips(client: TestClient, query: Str) -> List<Text> {
 test "a bale's slips are listed after it's unbundled, as they stand today" {
   with_filled_order(network => {
     (kiosk, rival) = (network.kiosk.client, add_kiosk("Kiosk B", network.area_id).client)
-    expect manager().post("/receipts/1/void", because("forged")).status() == 200
+    expect void_receipt(1).status() == 200
     expect kiosk.post("/bales/1/unbundle", "").status() == 200
     expect created(network.bundle([1])) == 3
     for query in ["bale_id=1", "bale_id=3"] {

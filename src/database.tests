@@ -5,7 +5,8 @@ import server/db { Db }
 import server/scenarios { set_peer }
 import server/test_db
 import ./scene {
-  Network, Wanted, ada, because, bola, chidi, created, manager, run_matching, with_network,
+  Network, Wanted, ada, because, bola, cancel_order, chidi, created, manager, run_matching,
+  void_receipt, with_network,
 }
 
 with scenarios
@@ -20,7 +21,7 @@ fn with_certificates(steps: fn(Network)) {
     _ = created(network.order([Wanted { grams: 100 }]))
     expect run_matching().size == 2
     expect manager().post("/certificates/2/withdraw", because("unpaid")).status() == 200
-    expect manager().post("/orders/2/cancel", "").status() == 200
+    expect cancel_order(2).status() == 200
 
     _ = network.deliver(100, 150)
     open = Wanted { grams: 2000 }
@@ -188,7 +189,7 @@ test "the database refuses to certify retired weight, or to unbundle it" {
     expect_refused("retired_weight_is_not_certified", certify(3, 1, 3, 301))
     expect outcome(certify(3, 1, 3, 300)) == "saved"
 
-    expect manager().post("/receipts/1/void", because("wrong")).status() == 200
+    expect void_receipt(1).status() == 200
     expect_refused("retired_weight_stays_bundled", [
       "update bale set status = 'unbundled' where id = 1",
       "update slip set status = 'loose', bale_id = null where bale_id = 1",
@@ -292,7 +293,7 @@ test "the database refuses to restore a canceled order's certificate beside its 
     expect_refused(rule, restore(2))
 
     expect outcome(certify(3, 2, 8, 100)) == "saved"
-    expect manager().post("/orders/4/cancel", "").status() == 200
+    expect cancel_order(4).status() == 200
     expect_refused(rule, restore(2))
 
     expect scene.withdraw(3, retire: false).status() == 200
@@ -364,7 +365,7 @@ test "the database refuses to edit, revive or delete a receipt" {
       "update bale set accepted_grams = 900 where id = 1",
     ])
 
-    expect manager().post("/receipts/2/void", because("wrong")).status() == 200
+    expect void_receipt(2).status() == 200
     expect_refused(rule, ["update receipt set void_reason = 'right' where id = 2"])
     expect_refused(rule, [
       "update receipt set voided_at = null where id = 2",
@@ -437,7 +438,7 @@ test "the database refuses to swap a baled slip for one of the same weight" {
 
 test "the database refuses to lose or pad the record of a bale's slips" {
   with_certificates(network => {
-    expect manager().post("/receipts/1/void", because("forged")).status() == 200
+    expect void_receipt(1).status() == 200
     expect manager().post("/bales/1/unbundle", "").status() == 200
     expect_refused("bale_slip_is_never_deleted", ["delete from bale_slip where bale_id = 1"])
     expect_refused("bale_slip_is_never_edited", [
@@ -486,7 +487,7 @@ test "the database refuses to leave a certificate in force on a voided receipt" 
 test "the database refuses a bonus that isn't at the rate, or isn't shared by what each sold" {
   with_certificates(network => {
     slip_ids = [network.buy(100, ada), network.buy(150, bola), network.buy(50, bola)]
-    _ = created(network.receive(created(network.bundle(slip_ids)), 300))
+    _ = network.deliver_slips(slip_ids, 300)
 
     // 67 g earn 100.5 kobo, and a third of that bale was Ada's. Chidi sold none of it.
     cases: List<(Text, List<Share>)> = [

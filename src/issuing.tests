@@ -2,8 +2,8 @@ import tasks
 import server/scenarios { becomes_true }
 import server/test_db
 import ./scene {
-  Network, Wanted, add_area, add_collector, add_kiosk, add_party, because, created, dayo, manager,
-  run_matching, with_network,
+  Network, Wanted, add_area, add_collector, add_kiosk, add_party, cancel_order, created, dayo,
+  manager, run_matching, void_receipt, with_network,
 }
 
 with scenarios
@@ -28,7 +28,7 @@ test "an order is filled only as far as both the slips and a receipt support it"
 test "orders share a bale, oldest first, and a canceled one gets nothing" {
   with_network(network => {
     order_ids = [300, 500, 600, 1].map(grams => created(network.order([Wanted { grams }])))
-    expect manager().post("/orders/{order_ids[0]}/cancel", "").status() == 200
+    expect cancel_order(order_ids[0]).status() == 200
     bale_id = network.deliver(1000, 800)
     expect run_matching() == [(1, bale_id, 500), (2, bale_id, 300)]
     expect manager().get("/certificates?order_id={order_ids[2]}").int_at("items.0.grams") == 300
@@ -38,8 +38,7 @@ test "orders share a bale, oldest first, and a canceled one gets nothing" {
 test "a bale fills only a line of its material and area, whose period covers all of its days" {
   with_network(network => {
     slip_ids = ["2027-02-10", "2027-02-20"].map(day => network.buy(500, purchased_on: day))
-    bale_id = created(network.bundle(slip_ids))
-    _ = created(network.receive(bale_id, 1000))
+    bale_id = network.deliver_slips(slip_ids, 1000)
 
     exact = Wanted { grams: 70, first_day: "2027-02-10", last_day: "2027-02-20" }
     order_id = created(network.order([
@@ -62,7 +61,7 @@ test "each material fills only its own line, and its slips are only its own kios
     for material in materials.reversed() {
       slip_id = network.buy(100, material: material)
       expect rival.client.post("/slips/{slip_id}/void", "").status() == 404
-      _ = created(network.receive(created(network.bundle([slip_id])), 100))
+      _ = network.deliver_slips([slip_id], 100)
     }
 
     _ = created(network.order(materials.map(material => Wanted { material, grams: 1000 })))
@@ -100,9 +99,7 @@ test "a run stops at 100 certificates, and the next one carries on" {
 // Delivers a bale of 100 g slips, which that many collectors sold in turn, and returns its id.
 fn Network.deliver_shared(self, slips: Size, collectors: Size) -> Int {
   for n in dayo + 1..=collectors { _ = add_collector("No. {n}") }
-  bale_id = created(@bundle(List.filled_by(slips, i => @buy(100, 1 + i % collectors))))
-  _ = created(@receive(bale_id, 100 * slips))
-  bale_id
+  @deliver_slips(List.filled_by(slips, i => @buy(100, 1 + i % collectors)), 100 * slips)
 }
 
 // Orders 100 lines of a gram. Returns how many certificates one run issues, and its `has_more`.
@@ -149,7 +146,7 @@ test "collectors are counted for each bale, and not across a run's bales" {
     _ = network.deliver_shared(slips: 50, collectors: 50)
     another = add_collector("Efe")
     older = network.buy(1, another, purchased_on: "2027-02-14")
-    _ = created(network.receive(created(network.bundle([older])), 1))
+    _ = network.deliver_slips([older], 1)
     expect network.run_for_100_lines() == (100, false)
   })
 }
@@ -157,12 +154,11 @@ test "collectors are counted for each bale, and not across a run's bales" {
 test "a run finds each line's oldest bales, among more than it can use" {
   with_network(network => {
     // Each of these is older than the one before, and the bale of PP is the newest of all.
-    pp_bale = created(network.bundle([network.buy(10, material: "pp")]))
-    _ = created(network.receive(pp_bale, 10))
+    pp_bale = network.deliver_slips([network.buy(10, material: "pp")], 10)
     for year in reverse 2000..2021 {
       for month in reverse 1..6 {
         slip_id = network.buy(10, purchased_on: "{year}-0{month}-01")
-        _ = created(network.receive(created(network.bundle([slip_id])), 10))
+        _ = network.deliver_slips([slip_id], 10)
       }
     }
 
@@ -202,12 +198,7 @@ test "a run that races with a receipt's voiding leaves nothing in force on that 
     _ = [network.deliver(1000, 800), network.deliver(100, 100)]
     _ = created(network.order([Wanted { grams: 5000 }]))
     simulate(only: [], () => {
-      _ = tasks.all(
-        () => run_matching(),
-        () => {
-          expect manager().post("/receipts/1/void", because("forged")).status() == 200
-        },
-      )
+      _ = tasks.all(() => run_matching(), () => { expect void_receipt(1).status() == 200 })
     })
 
     expect grams_in_force() == "100"

@@ -4,7 +4,8 @@
 import random
 import server/scenarios
 import ./scene {
-  Network, Wanted, ada, because, bola, chidi, created, is_conflict, manager, run_matching,
+  Network, Wanted, ada, bola, cancel_order, chidi, created, is_conflict, manager, run_matching,
+  void_receipt,
 }
 
 with scenarios
@@ -300,7 +301,7 @@ fn Model.add_order(edit self, network: Network, po_number: Int, edit rng: random
 }
 
 fn Model.cancel(edit self, at: Int) {
-  expect manager().post("/orders/{@orders[at].id}/cancel", "").status() == 200
+  expect cancel_order(@orders[at].id).status() == 200
   @orders[at].is_canceled = true
 }
 
@@ -359,7 +360,7 @@ fn Model.receive(edit self, network: Network, at: Int, grams: Int) {
 
 fn Model.void_receipt(edit self, at: Int) {
   id = @bales[at].receipt_id.take() else return
-  expect manager().post("/receipts/{id}/void", because("wrong")).status() == 200
+  expect void_receipt(id).status() == 200
   for edit certificate in @certificates {
     if certificate.bale == at { certificate.is_withdrawn = true }
   }

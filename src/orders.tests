@@ -13,9 +13,9 @@ test "an order is unfilled until it's canceled" {
     expect unfilled.int_at("items.0.lines.1.filled_grams") == 0
     expect unfilled.int_at("items.1.lines.0.grams") == 9
 
-    expect manager().post("/orders/{id}/cancel", "").text_at("status") == "canceled"
+    expect scene.cancel_order(id).text_at("status") == "canceled"
     expect manager().get("/orders?status=unfilled").int_at("items.size") == 1
-    expect manager().post("/orders/99/cancel", "").status() == 404
+    expect scene.cancel_order(99).status() == 404
   })
 }
 
@@ -24,7 +24,7 @@ test "an order is recorded once, until it's canceled" {
     lines = [Wanted { grams: 500 }]
     id = created(network.order(lines, reference: "PO-1"))
     expect is_conflict(network.order(lines, reference: "po-1"), "reference_taken")
-    expect manager().post("/orders/{id}/cancel", "").status() == 200
+    expect scene.cancel_order(id).status() == 200
     expect network.order(lines, reference: "PO-1").status() == 201
   })
 }

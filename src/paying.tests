@@ -2,8 +2,8 @@
 import tasks
 import server/scenarios { Reply }
 import ./scene {
-  ada, balances, because, bola, chidi, close, created, dayo, draw, entries_of, is_conflict,
-  listed_ids, manager, pay, run_matching, with_bonuses, withdraw,
+  ada, balances, bola, chidi, close, created, dayo, draw, entries_of, is_conflict, listed_ids,
+  manager, pay, run_matching, void_receipt, with_bonuses, withdraw,
 }
 
 with scenarios
@@ -84,7 +84,7 @@ test "an entry is paid no more than its collector is still owed" {
     expect cash(a.pay_entry(ours, ada)) == 80_000
     expect withdraw(3, retire: false).status() == 200
     expect cash(b.pay_entry(theirs, ada)) == 30_000
-    expect manager().post("/receipts/1/void", because("forged")).status() == 200
+    expect void_receipt(1).status() == 200
     expect balances() == [
       "Ada: earned 50000, paid 110000, owed -60000, held 0",
       "Bola: earned 0, paid 0, owed 0, held 39000",

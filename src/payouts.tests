@@ -1,7 +1,8 @@
 import tasks
 import server/scenarios
 import ./scene {
-  Network, Wanted, because, bola, created, is_conflict, manager, pay, run_matching, with_network,
+  Network, Wanted, ada, because, bola, created, is_conflict, manager, owed_kobo, pay, run_matching,
+  with_network,
 }
 
 with scenarios
@@ -13,8 +14,6 @@ fn earn_a_bonus(network: Network) {
   expect run_matching().size == 1
 }
 
-fn owed() -> Int { manager().get("/collectors/1/balance").int_at("owed_kobo") }
-
 test "a collector is paid up to what they're owed, and each payout counts once" {
   with_network(network => {
     earn_a_bonus(network)
@@ -23,8 +22,8 @@ test "a collector is paid up to what they're owed, and each payout counts once" 
     expect pay("P-1", 0).status() == 400 and pay("P-1", 1, collector_id: 99).status() == 400
     expect pay("P-1", 1000).status() == 201
     expect is_conflict(pay("p-1", 1000), "reference_taken")
-    expect owed() == 500
-    expect pay("P-2", 500).status() == 201 and owed() == 0
+    expect owed_kobo(ada) == 500
+    expect pay("P-2", 500).status() == 201 and owed_kobo(ada) == 0
     expect manager().get("/payouts?collector_id=1").int_at("items.size") == 2
     expect manager().get("/collectors/99/balance").status() == 404
     expect network.kiosk.client.post("/payouts", "\{}").status() == 403
@@ -36,8 +35,8 @@ test "weight that's withdrawn and certified again doesn't earn a second payout" 
     earn_a_bonus(network)
     expect pay("P-1", 1500).status() == 201
     expect manager().post("/certificates/1/withdraw", because("disputed")).status() == 200
-    expect owed() == -1500
-    expect run_matching().size == 1 and owed() == 0
+    expect owed_kobo(ada) == -1500
+    expect run_matching().size == 1 and owed_kobo(ada) == 0
     expect is_conflict(pay("P-2", 1), "not_owed")
   })
 }
@@ -46,6 +45,6 @@ test "when a bonus is paid out twice at once, only one payout is recorded" {
   with_network(network => {
     earn_a_bonus(network)
     statuses = simulate(only: [], () => tasks.map_index(2, i => pay("P-{i}", 1000).status()))
-    expect statuses.sorted() == [201, 409] and owed() == 500
+    expect statuses.sorted() == [201, 409] and owed_kobo(ada) == 500
   })
 }

@@ -4,8 +4,8 @@ import json
 import server/scenarios { Reply, TestClient }
 import server/two_worlds
 import ./scene {
-  Network, Purchase, Wanted, ada, add_network, because, created, manager, run_matching,
-  set_up_network, with_server,
+  Network, Purchase, Wanted, ada, add_network, cancel_order, created, manager, run_matching,
+  set_up_network, void_receipt, with_server,
 }
 
 with scenarios
@@ -114,11 +114,12 @@ test "nobody can tell what other parties' records say, or what became of them" {
       () => theirs.deal("X-1", "pp", 500),
       () => {
         _ = theirs.deal("Y-1", "hdpe", 700)
-        for path in ["/slips/6/void", "/bales/4/unbundle", "/orders/2/cancel"] {
+        for path in ["/slips/6/void", "/bales/4/unbundle"] {
           expect manager().post(path, "").status() == 200
         }
 
-        manager().post("/receipts/2/void", because("forged"))
+        expect cancel_order(2).status() == 200
+        void_receipt(2)
       },
     )
 

@@ -2,8 +2,8 @@ import tasks
 import server/scenarios { Reply, becomes_true, wait }
 import server/test_db
 import ./scene {
-  Network, Wanted, ada, balances, because, bola, created, entries_of, is_conflict, listed_ids,
-  manager, run_matching, with_network, withdraw,
+  Network, Wanted, ada, balances, because, bola, cancel_order, created, entries_of, is_conflict,
+  listed_ids, manager, owed_kobo, run_matching, void_receipt, with_network, withdraw,
 }
 
 with scenarios
@@ -17,7 +17,7 @@ fn Network.order_grams(self, grams: Int, reference: Str? = none) -> Int {
 fn with_two_certificates(steps: fn(Network)) {
   with_network(network => {
     slip_ids = [network.buy(60_000, ada), network.buy(40_000, bola)]
-    _ = created(network.receive(created(network.bundle(slip_ids)), 100_000))
+    _ = network.deliver_slips(slip_ids, 100_000)
     _ = network.deliver(50_000, 50_000)
     _ = network.order_grams(150_000, "PO-1")
     expect run_matching() == [(1, 1, 100_000), (2, 2, 50_000)]
@@ -33,15 +33,7 @@ fn put_back(number: Int) -> ignorable Reply {
   reply
 }
 
-fn cancel(order_id: Int) {
-  expect manager().post("/orders/{order_id}/cancel", "").status() == 200
-}
-
 fn filled_grams() -> Int { manager().get("/orders/1").int_at("lines.0.filled_grams") }
-
-fn owed(id: Int) -> Int {
-  manager().get("/collectors/{id}/balance").int_at("owed_kobo")
-}
 
 // ## The ticket's cases
 
@@ -68,9 +60,9 @@ test "a restored certificate is as it was issued, and its sponsor sees when it w
 test "a restored certificate's bonus is back in force, with the same shares" {
   with_two_certificates(_ => {
     take_back(1)
-    expect (owed(ada), owed(bola)) == (50_000, 0)
+    expect (owed_kobo(ada), owed_kobo(bola)) == (50_000, 0)
     put_back(1)
-    expect (owed(ada), owed(bola)) == (110_000, 40_000)
+    expect (owed_kobo(ada), owed_kobo(bola)) == (110_000, 40_000)
 
     path = "/bonuses?certificate_number=1"
     expect listed_ids(manager(), path, "kobo") == [60_000, 40_000]
@@ -125,7 +117,7 @@ test "restoring changes no entry, and lets a waiting one be paid" {
 
 test "a canceled order's certificate can be restored, and the order stays canceled" {
   with_two_certificates(_ => {
-    cancel(1)
+    expect cancel_order(1).status() == 200
     take_back(1)
     put_back(1)
     expect manager().get("/orders/1").text_at("status") == "canceled" and filled_grams() == 150_000
@@ -165,7 +157,7 @@ test "a retired certificate isn't restored, and one that's restored can be retir
     put_back(1)
     expect withdraw(1, retire: true).status() == 200
     expect_refused(1, "retired")
-    expect manager().post("/receipts/1/void", because("forged")).status() == 200
+    expect void_receipt(1).status() == 200
     expect_refused(1, "retired")
   })
 }
@@ -174,7 +166,7 @@ test "a certificate isn't restored once its receipt is voided, whatever becomes 
   with_two_certificates(network => {
     take_back(2)
     for id in 1..=2 {
-      expect manager().post("/receipts/{id}/void", because("forged")).status() == 200
+      expect void_receipt(id).status() == 200
       expect_refused(id, "receipt_voided")
     }
 
@@ -192,7 +184,7 @@ test "a certificate that a run has replaced is restored once its replacement is 
     take_back(3)
     put_back(1)
     expect_refused(3, "bale_has_no_room")
-    expect (owed(ada), owed(bola)) == (110_000, 40_000)
+    expect (owed_kobo(ada), owed_kobo(bola)) == (110_000, 40_000)
   })
 }
 
@@ -201,7 +193,7 @@ test "a certificate isn't restored if a gram of its weight has been certified or
   with_network(network => {
     _ = [network.deliver(purchased_grams, accepted_grams), network.order_grams(1000)]
     expect run_matching() == [(1, 1, 1000)]
-    cancel(1)
+    expect cancel_order(1).status() == 200
     take_back(1)
     for _ in 0..2 { _ = network.order_grams(1) }
     expect run_matching() == [(2, 1, 1), (3, 1, 1)]
@@ -218,13 +210,7 @@ test "a certificate isn't restored if it would give its line a gram too much" {
     _ = [network.deliver(1, 1), network.order_grams(1000)]
     expect run_matching() == [(1, 1, 1)]
     take_back(1)
-    _ = created(
-      network.receive(
-        created(network.bundle([network.buy(1000, purchased_on: "2027-02-01")])),
-        1000,
-      )
-    )
-
+    _ = network.deliver_slips([network.buy(1000, purchased_on: "2027-02-01")], 1000)
     expect run_matching() == [(2, 2, 1000)]
     expect_refused(1, "line_has_no_room")
     take_back(2)
@@ -235,7 +221,7 @@ test "a certificate isn't restored if it would give its line a gram too much" {
 
 test "of an order and the one that was entered again in its place, only one is ever certified" {
   with_two_certificates(network => {
-    cancel(1)
+    expect cancel_order(1).status() == 200
     for number in 1..=2 { take_back(number) }
     expect network.order_grams(10_000, "po-1") == 2
     expect_refused(2, "order_entered_again")
@@ -243,7 +229,7 @@ test "of an order and the one that was entered again in its place, only one is e
     expect run_matching() == [(3, 1, 10_000)]
     take_back(3)
     put_back(3)
-    cancel(2)
+    expect cancel_order(2).status() == 200
     expect_refused(2, "order_entered_again")
 
     take_back(3)
@@ -255,7 +241,7 @@ test "of an order and the one that was entered again in its place, only one is e
 
 test "another sponsor's order under the reference, or one under another, stops no restoring" {
   with_two_certificates(network => {
-    cancel(1)
+    expect cancel_order(1).status() == 200
     take_back(1)
     rival = Network { ..copy network, sponsor: scene.add_party("Fizz", "sponsor") }
     _ = [rival.order_grams(1000, "PO-1"), network.order_grams(1000, "PO-2")]
@@ -284,24 +270,23 @@ test "when restoring races with a run, only one of them gets the weight" {
     (was_restored, issued) = restore_during("bale_has_no_room", () => run_matching())
     expect issued == if was_restored { [] } else { [(3, 1, 100_000)] }
     expect numbers_in_force() == if was_restored { [1, 2] } else { [2, 3] }
-    expect filled_grams() == 150_000 and owed(bola) == 40_000
+    expect filled_grams() == 150_000 and owed_kobo(bola) == 40_000
   })
 }
 
 test "when restoring races with a voiding, nothing is left in force on that receipt" {
   set_time_limit(120s)
   with_two_certificates(_ => {
-    (_, voiding) =
-      restore_during("receipt_voided", () => manager().post("/receipts/1/void", because("forged")))
+    (_, voiding) = restore_during("receipt_voided", () => void_receipt(1))
     expect voiding.status() == 200 and numbers_in_force() == [2]
-    expect filled_grams() == 50_000 and owed(bola) == 0
+    expect filled_grams() == 50_000 and owed_kobo(bola) == 0
   })
 }
 
 test "when restoring races with entering its order again, only one of them succeeds" {
   set_time_limit(120s)
   with_two_certificates(network => {
-    cancel(1)
+    expect cancel_order(1).status() == 200
     take_back(2)
     (was_restored, again) =
       restore_during("order_entered_again", () => network.order([Wanted { grams: 1 }], "po-1"))
@@ -313,13 +298,13 @@ test "when restoring races with entering its order again, only one of them succe
 test "of two namesakes' certificates that are restored at once, only one comes back" {
   set_time_limit(120s)
   with_two_certificates(network => {
-    cancel(1)
+    expect cancel_order(1).status() == 200
     for number in 1..=2 { take_back(number) }
 
     // The two share no bale and no line, so only their reference keeps them apart.
     _ = [network.order_grams(100_000, "PO-2"), network.order_grams(50_000, "po-1")]
     expect run_matching() == [(3, 1, 100_000), (4, 2, 50_000)]
-    cancel(3)
+    expect cancel_order(3).status() == 200
     for number in 3..=4 { take_back(number) }
 
     (was_restored, other) = restore_during("order_entered_again", () => scene.restore(4))
@@ -339,7 +324,7 @@ test "a restoring that's cut off and tried again counts once" {
     take_back(1)
     _ = simulate(() => scene.restore(1))
     expect becomes_true(1m, () => scene.restore(1).end is :status(200))
-    expect filled_grams() == 150_000 and owed(bola) == 40_000
+    expect filled_grams() == 150_000 and owed_kobo(bola) == 40_000
   })
 }
 

@@ -139,6 +139,8 @@ pub fn Network.receive(self, bale_id: Int, grams: Int, reference: Str? = none) -
 
 pub fn because(reason: Str) -> Text { json.object().put("reason", reason).finish() }
 
+pub fn void_receipt(id: Int) -> Reply { manager().post("/receipts/{id}/void", because("forged")) }
+
 pub fn withdraw(number: Int, retire: Bool) -> Reply {
   body = json.object().put("reason", "sold elsewhere").put("retire", retire)
   manager().post("/certificates/{number}/withdraw", body.finish())
@@ -165,11 +167,18 @@ pub fn Network.order(self, lines: [Wanted], reference: Str? = none) -> Reply {
   manager().post("/orders", body.finish())
 }
 
-// Buys, bundles and receives a bale of one slip, and returns its id.
-pub fn Network.deliver(self, purchased_grams: Int, accepted_grams: Int) -> Int {
-  bale_id = created(@bundle([@buy(purchased_grams)]))
+pub fn cancel_order(id: Int) -> Reply { manager().post("/orders/{id}/cancel", "") }
+
+// Bundles and receives a bale, and returns its id.
+pub fn Network.deliver_slips(self, slip_ids: [Int], accepted_grams: Int) -> Int {
+  bale_id = created(@bundle(slip_ids))
   _ = created(@receive(bale_id, accepted_grams))
   bale_id
+}
+
+// Delivers a bale of one slip, which is Ada's, and returns its id.
+pub fn Network.deliver(self, purchased_grams: Int, accepted_grams: Int) -> Int {
+  @deliver_slips([@buy(purchased_grams)], accepted_grams)
 }
 
 // Returns the number, the bale and the grams of each certificate that the run issues.
@@ -180,6 +189,10 @@ pub fn run_matching() -> List<(Int, Int, Int)> {
     at = "certificates.{i}"
     (run.int_at("{at}.number"), run.int_at("{at}.bale_id"), run.int_at("{at}.grams"))
   })
+}
+
+pub fn owed_kobo(collector_id: Int) -> Int {
+  manager().get("/collectors/{collector_id}/balance").int_at("owed_kobo")
 }
 
 pub fn pay(reference: Str, kobo: Int, collector_id: Int = ada) -> Reply {
@@ -198,7 +211,7 @@ pub fn with_bonuses(scene: fn(Network, Network)) {
   with_network(a => {
     b = a.add_second_kiosk()
     slip_ids = [a.buy(60_000, ada), a.buy(39_000, bola), a.buy(1000, chidi)]
-    _ = created(a.receive(created(a.bundle(slip_ids)), 100_000))
+    _ = a.deliver_slips(slip_ids, 100_000)
     _ = [b.deliver(50_000, 50_000), a.deliver(20_000, 20_000)]
     _ = created(a.order([Wanted { grams: 170_000, bonus_kobo_per_kg: 1000 }]))
     expect run_matching() == [(1, 1, 100_000), (2, 2, 50_000), (3, 3, 20_000)]

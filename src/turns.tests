@@ -2,7 +2,9 @@
 import tasks
 import server/scenarios { set_peer, wait }
 import server/test_db
-import ./scene { Network, Wanted, ada, because, created, draw, manager, with_bonuses }
+import ./scene {
+  Network, Wanted, ada, cancel_order, created, draw, manager, void_receipt, with_bonuses,
+}
 
 with scenarios
 
@@ -42,9 +44,9 @@ fn Request.send(self, a: Network, b: Network) -> Text {
     :unbundle => a.kiosk.client.post("/bales/4/unbundle", "")
     :receive => a.receive(4, 1000)
     :run => manager().post("/matching", "")
-    :cancel => manager().post("/orders/3/cancel", "")
+    :cancel => cancel_order(3)
     :withdraw => scene.withdraw(1, retire: false)
-    :void_receipt => manager().post("/receipts/2/void", because("forged"))
+    :void_receipt => void_receipt(2)
     :pay_directly => scene.pay("P-2", 50_000, ada)
     :draw => draw(a.kiosk)
     :pay_entry => b.pay_entry(1, ada)

@@ -3,7 +3,8 @@ import json
 import sql
 import server/scenarios
 import ./scene {
-  ada, add_collector, add_network, is_conflict, manager, run_matching, with_earlier_database,
+  ada, add_collector, add_network, cancel_order, is_conflict, manager, run_matching, void_receipt,
+  with_earlier_database,
 }
 
 with scenarios
@@ -59,7 +60,7 @@ test "earlier certificates and bales have nothing retired, and can be retired no
 
 test "an earlier bale keeps its slips on record, unless it was already unbundled" {
   with_earlier_database(earlier_steps, [earlier_rows], () => {
-    expect manager().post("/receipts/1/void", scene.because("forged")).status() == 200
+    expect void_receipt(1).status() == 200
     expect manager().post("/bales/2/unbundle", "").status() == 200
     held = manager().get("/slips?bale_id=2")
     expect held.int_at("items.size") == 1 and held.int_at("items.0.id") == 1
@@ -76,7 +77,7 @@ test "an order that was already entered again stays, and its reference is taken"
       .finish()
     expect is_conflict(manager().post("/orders", order), "reference_taken")
     expect run_matching() == [(2, 2, 100)]
-    expect manager().post("/orders/2/cancel", "").status() == 200
+    expect cancel_order(2).status() == 200
     expect scene.withdraw(2, retire: false).status() == 200
     expect is_conflict(manager().post("/orders", order), "has_certificates")
   })
