@@ -1,5 +1,9 @@
+import tasks
 import server/scenarios
-import ./scene { Wanted, add_party, created, is_conflict, manager, with_network }
+import ./scene {
+  Network, Wanted, ada, add_party, because, created, is_conflict, manager, owed_kobo, run_matching,
+  with_filled_order, with_network,
+}
 
 with scenarios
 
@@ -19,16 +23,6 @@ test "an order is unfilled until it's canceled" {
   })
 }
 
-test "an order is recorded once, until it's canceled" {
-  with_network(network => {
-    lines = [Wanted { grams: 500 }]
-    id = created(network.order(lines, reference: "PO-1"))
-    expect is_conflict(network.order(lines, reference: "po-1"), "reference_taken")
-    expect scene.cancel_order(id).status() == 200
-    expect network.order(lines, reference: "PO-1").status() == 201
-  })
-}
-
 test "an order with an impossible line is refused whole" {
   with_network(network => {
     good = Wanted { grams: 500 }
@@ -44,7 +38,7 @@ test "an order with an impossible line is refused whole" {
     }
 
     expect network.order([]).status() == 400
-    for_kiosk = scene.Network { ..copy network, sponsor: copy network.kiosk }
+    for_kiosk = Network { ..copy network, sponsor: copy network.kiosk }
     expect for_kiosk.order([good]).text_at("field") == "sponsor_id"
     expect manager().get("/orders").int_at("items.size") == 0
   })
@@ -71,5 +65,67 @@ test "orders come a page at a time" {
     rest = manager().get("/orders?limit=2&after={first.text_at("next")}")
     expect first.int_at("items.size") == 2 and rest.int_at("items.size") == 1
     expect rest.int_at("items.0.lines.0.grams") == 3
+  })
+}
+
+// ## Entering an order again
+
+test "an order is recorded once, until it's canceled" {
+  with_network(network => {
+    lines = [Wanted { grams: 500 }]
+    id = created(network.order(lines, reference: "PO-1"))
+    expect is_conflict(network.order(lines, reference: "po-1"), "reference_taken")
+    expect scene.cancel_order(id).status() == 200
+    expect network.order(lines, reference: "PO-1").status() == 201
+  })
+}
+
+test "a canceled order can't be entered again while it has a certificate in force" {
+  with_filled_order(network => {
+    expect is_conflict(network.order_50_kg("po-1"), "reference_taken")
+    expect scene.cancel_order(1).status() == 200
+    refusal = network.order_50_kg("po-1")
+    expect is_conflict(refusal, "has_certificates")
+    expect refusal.contains("Withdraw") and refusal.contains("new reference")
+    expect run_matching().is_empty() and owed_kobo(ada) == 75_000
+
+    rival = Network { ..copy network, sponsor: add_party("Fizz", "sponsor") }
+    expect rival.order_50_kg("PO-1").status() == 201
+  })
+}
+
+test "a canceled order can be entered again once its certificates are withdrawn" {
+  with_filled_order(network => {
+    expect scene.cancel_order(1).status() == 200
+    expect manager().post("/certificates/1/withdraw", because("wrong order")).status() == 200
+    expect network.order_50_kg("PO-1").status() == 201
+    expect run_matching() == [(2, 1, 50_000)] and owed_kobo(ada) == 75_000
+  })
+}
+
+test "an order that's canceled and entered again during a run is filled once" {
+  set_time_limit(120s)
+  with_filled_order(network => {
+    _ = created(network.order_50_kg("PO-2"))
+    (_, again) = simulate(
+      only: [],
+      () => tasks.all(
+        () => run_matching(),
+        () => {
+          expect scene.cancel_order(2).status() == 200
+          network.order_50_kg("PO-2")
+        },
+      ),
+    )
+
+    was_filled_first = manager().get("/certificates?order_id=2").int_at("items.size") > 0
+    expect if was_filled_first {
+      is_conflict(again, "has_certificates")
+    } else {
+      again.status() == 201
+    }
+
+    _ = run_matching()
+    expect owed_kobo(ada) == 150_000
   })
 }

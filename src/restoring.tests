@@ -35,7 +35,7 @@ fn put_back(number: Int) -> ignorable Reply {
 
 fn filled_grams() -> Int { manager().get("/orders/1").int_at("lines.0.filled_grams") }
 
-// ## The ticket's cases
+// ## What restoring does
 
 test "a restored certificate is as it was issued, and its sponsor sees when it was restored" {
   with_two_certificates(network => {

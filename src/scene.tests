@@ -201,6 +201,25 @@ pub fn pay(reference: Str, kobo: Int, collector_id: Int = ada) -> Reply {
   manager().post("/payouts", body.finish())
 }
 
+pub fn Network.order_50_kg(self, reference: Str) -> Reply {
+  @order([Wanted { grams: 50_000, first_day: "2026-12-01", last_day: "2026-12-31" }], reference)
+}
+
+// Bales 1 and 2 each hold one slip of 100 kg, and have a receipt for 80 kg. Order 1 is PO-1, and
+// certificate 1 has filled it with 50 kg of bale 1.
+pub fn with_filled_order(scene: fn(Network)) {
+  with_network(network => {
+    for _ in 0..2 {
+      slip_id = network.buy(100_000, purchased_on: "2026-12-15")
+      _ = network.deliver_slips([slip_id], 80_000)
+    }
+
+    _ = created(network.order_50_kg("PO-1"))
+    expect run_matching() == [(1, 1, 50_000)] and owed_kobo(ada) == 75_000
+    scene(network)
+  })
+}
+
 // The scene is given two kiosks, A and B. Certificates 1 to 3 are from bales 1 to 3, and have
 // earned these bonuses, in kobo. Dayo has sold nothing.
 //
