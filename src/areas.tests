@@ -6,41 +6,12 @@ import ./scene { is_conflict, manager, named, with_server }
 
 with scenarios
 
-test "the manager adds an area, once however it's spelled" {
+test "the manager adds an area, whose name isn't empty or padded" {
   with_server(() => {
     expect anonymous().post("/areas", named("Ikeja")).status() == 401
     expect manager().post("/areas", named("Ikeja")).text_at("name") == "Ikeja"
-    expect is_conflict(manager().post("/areas", named("IKEJA")), "name_taken")
     expect manager().post("/areas", named("Ikeja ")).status() == 400
     expect manager().post("/areas", named("")).status() == 400
-  })
-}
-
-test "an area isn't added again when its accents are typed in another way" {
-  with_server(() => {
-    // Both are Ẹ̀pẹ́. The first has its dots as part of its letters, and the second has them apart.
-    expect manager().post("/areas", named("\u{1eb8}\u{300}p\u{1eb9}\u{301}")).status() == 201
-    again = manager().post("/areas", named("E\u{323}\u{300}pe\u{323}\u{301}"))
-    expect is_conflict(again, "name_taken")
-  })
-}
-
-// Returns each mix of case, accents, spaces and invisible characters that reads as this name does.
-fn spellings_of(name: Str) -> List<Text> {
-  [unicode.lower(name), unicode.upper(name)]
-    .flat_map(text => [unicode.nfc(text), unicode.nfd(text)])
-    .flat_map(text => [" ", "  ", "\u{a0}", "\t", " \u{200b} "].map(gap => text.replace(" ", gap)))
-    .flat_map(text => ["", "\u{200b}", "\u{feff}", "\u{200e}"].map(unseen => unseen + text))
-}
-
-test "names that read alike are one area, and those that don't are separate ones" {
-  with_server(() => {
-    for name in ["Lagos Island", "Òkè Ọdàn", "Okè Ọdàn", "Oke Odan", "Oke Odan 2"] {
-      expect manager().post("/areas", named(name)).text_at("name") == name
-      for spelling in spellings_of(name) {
-        expect is_conflict(manager().post("/areas", named(spelling)), "name_taken")
-      }
-    }
   })
 }
 
@@ -55,31 +26,53 @@ test "when two spellings are added at once, only one is kept" {
   })
 }
 
-test "an area isn't added again with other punctuation, or with lines below for its dots" {
+// ## Which names are one area
+
+// No two rows have the same letters, digits and accents. Each has a name, and some that do have the
+// same as it.
+const names_and_twins: List<(Text, List<Text>)> = [
+  ("Ikeja", ["IKEJA"]),
+  ("Lagos Island", []),
+  ("Ebute Metta", ["EbuteMetta"]),
+  ("Ibeju-Lekki", ["Ibeju - Lekki", "ibeju lekki", "Ibeju\u{2011}Lekki"]),
+  ("Ajeromi/Ifelodun", ["Ajeromi / Ifelodun"]),
+  ("Agbado O'ke", ["Agbado O\u{2019}ke"]),
+  ("Ward 1", []),
+  ("Ward 2", []),
+  ("Ward 1-2", ["Ward 12"]),
+  ("Òkè Ọdàn", []),
+  ("Okè Ọdàn", []),
+  ("Oke Odan", []),
+  ("Oke Odan 2", []),
+
+  // Ẹ̀pẹ́ has its dots as part of its letters, and its twin has them apart.
+  ("\u{1eb8}\u{300}p\u{1eb9}\u{301}", ["E\u{323}\u{300}pe\u{323}\u{301}"]),
+
+  // Ọ̀yọ́ has dots below, and its twins have short lines.
+  (
+    "\u{1ecc}\u{300}y\u{1ecd}\u{301}",
+    ["O\u{329}\u{300}yo\u{329}\u{301}", "\u{d2}\u{329}y\u{f3}\u{329}"],
+  ),
+  ("Oyo", []),
+]
+
+// Returns the name in each mix of case, ways to type accents, spaces and invisible characters.
+fn retypings_of(name: Str) -> List<Text> {
+  [unicode.lower(name), unicode.upper(name)]
+    .flat_map(text => [unicode.nfc(text), unicode.nfd(text)])
+    .flat_map(text => [" ", "  ", "\u{a0}", "\t", " \u{200b} "].map(gap => text.replace(" ", gap)))
+    .flat_map(text => ["", "\u{200b}", "\u{feff}", "\u{200e}"].map(unseen => unseen + text))
+}
+
+test "a name is kept as it's typed, and is taken if another has its letters, digits and accents" {
   with_server(() => {
-    oyo = "\u{1ecc}\u{300}y\u{1ecd}\u{301}"
-    for name in ["Ibeju-Lekki", "Ajeromi/Ifelodun", "Ebute Metta", "Agbado O'ke", oyo] {
-      expect manager().post("/areas", named(name)).text_at("name") == name
+    for (name, twins) in names_and_twins {
+      added = manager().post("/areas", named(name))
+      expect added.status() == 201 and added.text_at("name") == name
+      for twin in twins + retypings_of(name) {
+        expect is_conflict(manager().post("/areas", named(twin)), "name_taken")
+      }
     }
-
-    for twin in [
-      "Ibeju - Lekki",
-      "ibeju lekki",
-      "Ibeju\u{2011}Lekki",
-      "Ajeromi / Ifelodun",
-      "EbuteMetta",
-      "Agbado O\u{2019}ke",
-      "O\u{329}\u{300}yo\u{329}\u{301}",
-      "\u{d2}\u{329}y\u{f3}\u{329}",
-    ] {
-      expect is_conflict(manager().post("/areas", named(twin)), "name_taken")
-    }
-
-    for name in ["Oyo", "Ward 1", "Ward 2", "Ward 1-2"] {
-      expect manager().post("/areas", named(name)).status() == 201
-    }
-
-    expect is_conflict(manager().post("/areas", named("Ward 12")), "name_taken")
   })
 }
 
