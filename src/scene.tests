@@ -14,15 +14,9 @@ pub fn with_server(scene: fn()) {
   test_db.run(main.main, database.Migrations.steps, settings: ["ADMIN_TOKEN={admin_token}"], scene)
 }
 
-// The database has had only its first steps when it gets these rows. The server runs the rest.
-pub fn with_earlier_database(steps: Size, rows: [Sql], scene: fn()) {
-  test_db.run(
-    main.main,
-    database.Migrations.steps[..steps],
-    settings: ["ADMIN_TOKEN={admin_token}"],
-    inserts: rows,
-    scene,
-  )
+// The database has had only these steps when it gets these rows. The server runs the rest.
+pub fn with_earlier_database(steps: [db.Step], rows: [Sql], scene: fn()) {
+  test_db.run(main.main, steps, settings: ["ADMIN_TOKEN={admin_token}"], inserts: rows, scene)
 }
 
 pub fn with_token(name: Str, token: Str) -> TestClient {
