@@ -8,8 +8,8 @@ import sys
 import time
 
 sys.path.insert(0, os.path.join(os.path.dirname(__file__), "..", "test"))
+from harness import MANAGER, Network, all_pages, call, kiosk_paying, timed
 from history import afresh
-from real_size import MANAGER, Network, all_pages, call, kiosk_paying, timed
 
 
 def in_seconds(what, work):

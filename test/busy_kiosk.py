@@ -1,8 +1,8 @@
 #!/usr/bin/env python3
 """Runs the matching and voids a receipt while a kiosk is at work, at sizes where those could take
 long enough to lose to the kiosk every time."""
+from harness import MANAGER, Network, all_pages, call, kiosk_at_work, kiosk_paying, timed
 from history import afresh
-from real_size import MANAGER, Network, all_pages, call, kiosk_at_work, kiosk_paying, timed
 
 RATE = {"bonus_kobo_per_kg": 1000}
 

@@ -8,7 +8,7 @@ import subprocess
 import threading
 import urllib.parse
 
-from real_size import MANAGER, call, two_servers
+from harness import MANAGER, call, two_servers
 
 DATABASE = urllib.parse.urlsplit(os.environ["DATABASE_URL"])
 schemas = itertools.count()

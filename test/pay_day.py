@@ -4,7 +4,7 @@ built server while two kiosks buy and bundle."""
 import copy
 from concurrent.futures import ThreadPoolExecutor
 
-from real_size import (
+from harness import (
     MANAGER, Network, all_pages, call, in_parallel, kiosk_at_work, match_all, timed, two_servers,
 )
 

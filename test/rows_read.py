@@ -3,8 +3,8 @@
 gets slower as the network grows, and a count shows that at a size where a clock wouldn't."""
 import time
 
+from harness import MANAGER, Network, all_pages, call
 from history import History
-from real_size import MANAGER, Network, all_pages, call
 
 
 def total_read(history, table):
