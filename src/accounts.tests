@@ -1,5 +1,8 @@
-import server/scenarios { TestClient, anonymous }
-import ./scene { add_area, add_kiosk, add_party, is_conflict, manager, with_server, with_token }
+import server/scenarios { TestClient, anonymous, run_command, start }
+import ./scene {
+  add_area, add_kiosk, add_party, is_conflict, manager, with_network, with_server,
+  with_stopped_server, with_token,
+}
 
 with scenarios
 
@@ -59,6 +62,23 @@ test "the first manager's token is a setting, which no route replaces or revokes
 
     expect manager().delete("/accounts/{deputy.id}/token").status() == 204
     expect deputy.client.get("/areas").status() == 401
+  })
+}
+
+test "changing ADMIN_TOKEN ends the first manager's old token, and no other" {
+  with_network(network => {
+    start(["ADMIN_TOKEN=another-token-for-the-first-manager"])
+    expect manager().get("/accounts").status() == 401
+    expect with_token("new", "another-token-for-the-first-manager").get("/accounts").status() == 200
+    expect network.kiosk.client.get("/slips").status() == 200
+  })
+}
+
+test "the server doesn't start without an ADMIN_TOKEN of 16 bytes" {
+  setting = each("", "ADMIN_TOKEN={"x".repeat(15)}")
+  with_stopped_server(() => {
+    ended = run_command(setting)
+    expect ended.exit_code == 2 and ended.stderr.contains("ADMIN_TOKEN")
   })
 }
 

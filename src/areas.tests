@@ -32,6 +32,9 @@ test "when two spellings are added at once, only one is kept" {
 // same as it.
 const names_and_twins: List<(Text, List<Text>)> = [
   ("Ikeja", ["IKEJA"]),
+  ("&", ["-"]),
+  ("Ikeja & Ojo", ["Ikeja Ojo"]),
+  ("Ikeja and Ojo", []),
   ("Lagos Island", []),
   ("Ebute Metta", ["EbuteMetta"]),
   ("Ibeju-Lekki", ["Ibeju - Lekki", "ibeju lekki", "Ibeju\u{2011}Lekki"]),

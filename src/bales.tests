@@ -45,6 +45,13 @@ test "a bale holds loose slips of its own kiosk, once each, and of one material"
   })
 }
 
+test "a bale can't have over 1,000 slips" {
+  with_network(network => {
+    refusal = network.bundle(List.filled_by(1001, _ => network.buy(1)))
+    expect refusal.status() == 400 and refusal.text_at("field") == "slip_ids"
+  })
+}
+
 test "a bale is seen by its own kiosk and recycler" {
   with_network(network => {
     id = created(network.bundle([network.buy(100)]))

@@ -17,3 +17,11 @@ test "kiosks share one register of collectors, which recyclers and sponsors can'
     }
   })
 }
+
+test "a name has up to 100 characters, however many bytes they take" {
+  with_server(() => {
+    expect manager().post("/collectors", named("\u{1ecd}".repeat(100))).status() == 201
+    refusal = manager().post("/collectors", named("\u{1ecd}".repeat(101)))
+    expect refusal.status() == 400 and refusal.text_at("field") == "name"
+  })
+}

@@ -3,7 +3,7 @@ import server/scenarios { becomes_true }
 import server/test_db
 import ./scene {
   Network, Wanted, add_area, add_collector, add_kiosk, add_party, cancel_order, created, dayo,
-  manager, run_matching, void_receipt, with_network,
+  december_line, listed_ids, manager, run_matching, void_receipt, with_network,
 }
 
 with scenarios
@@ -32,6 +32,18 @@ test "orders share a bale, oldest first, and a canceled one gets nothing" {
     bale_id = network.deliver(1000, 800)
     expect run_matching() == [(1, bale_id, 500), (2, bale_id, 300)]
     expect manager().get("/certificates?order_id={order_ids[2]}").int_at("items.0.grams") == 300
+  })
+}
+
+test "a bale isn't held back for a later order that has no other" {
+  with_network(network => {
+    expect [5, 20].map(day => network.deliver_in_december(1000, day: day)) == [1, 2]
+    _ = created(network.order([december_line(1000)]))
+    _ = created(network.order([Wanted { ..december_line(1000), last_day: "2026-12-10" }]))
+    expect run_matching() == [(1, 1, 1000)]
+    expect manager().get("/certificates/1").int_at("order_id") == 1
+    expect listed_ids(manager(), "/orders?status=unfilled") == [2]
+    expect manager().get("/bales/2").int_at("certified_grams") == 0
   })
 }
 

@@ -44,6 +44,22 @@ test "an order with an impossible line is refused whole" {
   })
 }
 
+test "an order has up to 100 lines, at up to a million kobo a kilogram" {
+  with_network(network => {
+    dearest = Wanted { grams: 1000, bonus_kobo_per_kg: 1_000_000 }
+    expect network.order(List.filled(100, dearest)).status() == 201
+    for (field, refusal) in [
+      ("lines", network.order(List.filled(101, dearest))),
+      (
+        "lines[0].bonus_kobo_per_kg",
+        network.order([Wanted { ..dearest, bonus_kobo_per_kg: 1_000_001 }]),
+      ),
+    ] {
+      expect refusal.status() == 400 and refusal.text_at("field") == field
+    }
+  })
+}
+
 test "a sponsor reads their own orders, and changes none" {
   with_network(network => {
     (id, cola) = (created(network.order([Wanted { grams: 500 }])), network.sponsor.client)

@@ -2,8 +2,8 @@
 import tasks
 import server/scenarios { Reply }
 import ./scene {
-  ada, balances, bola, chidi, close, created, dayo, draw, entries_of, is_conflict, listed_ids,
-  manager, pay, run_matching, void_receipt, with_bonuses, withdraw,
+  ada, balances, bola, chidi, close, created, dayo, december_line, draw, entries_of, is_conflict,
+  listed_ids, manager, pay, run_matching, void_receipt, with_bonuses, with_network, withdraw,
 }
 
 with scenarios
@@ -49,6 +49,20 @@ test "a sheet's payout is listed with its sheet and no reference, and counts in 
       == [id, ada, 80_000]
     expect listed_ids(manager(), "/payouts?collector_id={ada}", "kobo") == [50_000, 80_000]
     expect listed_ids(manager(), "/balances", "collector_id") == [bola, chidi]
+  })
+}
+
+test "a kiosk may pay, out of a bonus from elsewhere, a due that was once paid directly" {
+  with_network(a => {
+    b = a.add_second_kiosk()
+    _ = [a.deliver_in_december(100_000), created(a.order([december_line(150_000)]))]
+    expect run_matching() == [(1, 1, 100_000)] and pay("P-1", 100_000, ada).status() == 201
+    _ = b.deliver_in_december(50_000)
+    expect run_matching() == [(2, 2, 50_000)]
+
+    drawn = draw(a.kiosk)
+    expect drawn.int_at("total_kobo") == 50_000 and is_conflict(draw(b.kiosk), "nothing_owed")
+    expect cash(a.pay_entry(created(drawn), ada)) == 50_000
   })
 }
 

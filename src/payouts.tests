@@ -1,8 +1,8 @@
 import tasks
 import server/scenarios
 import ./scene {
-  Network, Wanted, ada, because, bola, created, is_conflict, manager, owed_kobo, pay, run_matching,
-  with_network,
+  Network, Wanted, ada, because, bola, created, december_line, is_conflict, manager, owed_kobo, pay,
+  run_matching, with_network,
 }
 
 with scenarios
@@ -27,6 +27,16 @@ test "a collector is paid up to what they're owed, and each payout counts once" 
     expect manager().get("/payouts?collector_id=1").int_at("items.size") == 2
     expect manager().get("/collectors/99/balance").status() == 404
     expect network.kiosk.client.post("/payouts", "\{}").status() == 403
+  })
+}
+
+test "a payout's reference is used once, whoever is paid" {
+  with_network(network => {
+    for collector_id in [ada, bola] { _ = network.deliver_in_december(1000, collector_id) }
+    _ = created(network.order([december_line(2000)]))
+    expect run_matching().size == 2
+    expect pay("P-1", 1000, ada).status() == 201
+    expect is_conflict(pay("p-1", 1000, bola), "reference_taken") and owed_kobo(bola) == 1000
   })
 }
 

@@ -1,6 +1,9 @@
 import tasks
 import server/scenarios
-import ./scene { Network, add_party, because, created, is_conflict, manager, with_network }
+import ./scene {
+  Network, add_party, because, created, december_line, is_conflict, manager, run_matching,
+  with_network,
+}
 
 with scenarios
 
@@ -16,6 +19,16 @@ test "a bale waits until it has a receipt, and takes only one" {
     expect network.kiosk.client.get("/bales/{bale_id}").int_at("accepted_grams") == 800
 
     expect is_conflict(network.receive(bale_id, 900), "not_waiting")
+    expect is_conflict(manager().post("/bales/{bale_id}/unbundle", ""), "has_receipt")
+  })
+}
+
+test "a receipt for nothing is still a receipt, and its bale gives nothing" {
+  with_network(network => {
+    bale_id = created(network.bundle([network.buy(1000, purchased_on: "2026-12-15")]))
+    expect network.receive(bale_id, 0).status() == 201 and waiting_bales() == 0
+    _ = created(network.order([december_line(1000)]))
+    expect run_matching().is_empty()
     expect is_conflict(manager().post("/bales/{bale_id}/unbundle", ""), "has_receipt")
   })
 }

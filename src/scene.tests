@@ -19,6 +19,11 @@ pub fn with_earlier_database(steps: [db.Step], rows: [Sql], scene: fn()) {
   test_db.run(main.main, steps, settings: ["ADMIN_TOKEN={admin_token}"], inserts: rows, scene)
 }
 
+// The scene starts the server itself, and there's no ADMIN_TOKEN unless it gives one.
+pub fn with_stopped_server(scene: fn()) {
+  test_db.run(main.main, database.Migrations.steps, autostart: false, scene)
+}
+
 pub fn with_token(name: Str, token: Str) -> TestClient {
   as_user(name).with_header("authorization", "Bearer {token}")
 }
@@ -195,8 +200,23 @@ pub fn pay(reference: Str, kobo: Int, collector_id: Int = ada) -> Reply {
   manager().post("/payouts", body.finish())
 }
 
+// Delivers a bale of one slip from December 2026, which is accepted in full, and returns its id.
+pub fn Network.deliver_in_december(
+  self,
+  grams: Int,
+  collector_id: Int = ada,
+  day: Int = 15,
+) -> Int {
+  @deliver_slips([@buy(grams, collector_id, purchased_on: "2026-12-{day.zero_pad(2)}")], grams)
+}
+
+// A line for all of December 2026, at a kobo a gram.
+pub fn december_line(grams: Int) -> Wanted {
+  Wanted { grams, first_day: "2026-12-01", last_day: "2026-12-31", bonus_kobo_per_kg: 1000 }
+}
+
 pub fn Network.order_50_kg(self, reference: Str) -> Reply {
-  @order([Wanted { grams: 50_000, first_day: "2026-12-01", last_day: "2026-12-31" }], reference)
+  @order([Wanted { ..december_line(50_000), bonus_kobo_per_kg: 1500 }], reference)
 }
 
 // Bales 1 and 2 each hold one slip of 100 kg, and have a receipt for 80 kg. Order 1 is PO-1, and

@@ -21,6 +21,17 @@ test "a slip is recorded once, until it's voided" {
   })
 }
 
+test "punctuation counts in a reference, and case doesn't" {
+  with_network(network => {
+    replies = ["A-1", "A/1", "A1", "A-01", "a/1"].map(reference => {
+      network.kiosk.client.post("/slips", json.encode(Purchase { reference, grams: 1000 }))
+    })
+
+    expect replies[..4].all(reply => reply.status() == 201)
+    expect is_conflict(replies[4], "reference_taken")
+  })
+}
+
 test "the manager can tell a slip that was entered long after its day" {
   with_network(network => {
     _ = network.buy(5000, purchased_on: "2026-06-01")
@@ -35,15 +46,29 @@ test "a slip with an impossible field is refused" {
       ("grams", Purchase { ..good, grams: 0 }),
       ("grams", Purchase { ..good, grams: 10_000_001 }),
       ("paid_kobo", Purchase { ..good, paid_kobo: -1 }),
+      ("paid_kobo", Purchase { ..good, paid_kobo: 10_000_000_001 }),
       ("material", Purchase { ..good, material: "glass" }),
       ("collector_id", Purchase { ..good, collector_id: 99 }),
       ("reference", Purchase { ..good, reference: "A-1 " }),
+      ("reference", Purchase { ..good, reference: "A".repeat(61) }),
+      ("purchased_on", Purchase { ..good, purchased_on: "1999-12-31" }),
       ("purchased_on", Purchase { ..good, purchased_on: "2027-02-30" }),
       ("purchased_on", Purchase { ..good, purchased_on: "0000-02-15" }),
       ("purchased_on", Purchase { ..good, purchased_on: "9999-12-31" }),
     ] {
       refusal = network.kiosk.client.post("/slips", json.encode(bad))
       expect refusal.status() == 400 and refusal.text_at("field") == field
+    }
+  })
+}
+
+test "a slip may be from the first day of 2000, and have a reference of 60 letters" {
+  with_network(network => {
+    for purchase in [
+      Purchase { reference: "A-1", grams: 1000, purchased_on: "2000-01-01" },
+      Purchase { reference: "A".repeat(60), grams: 1000 },
+    ] {
+      expect network.kiosk.client.post("/slips", json.encode(purchase)).status() == 201
     }
   })
 }
