@@ -160,7 +160,7 @@ The proofs cover what the service decides from the figures that it has read. The
 - Unless it reaches that limit, none of the lines that it looks at is left short while a bale that it found could give it a gram. It looks only at the first 100 lines that can be filled, so a small run may still leave work. That `has_more` then says so is only tested.
 - A run that succeeds has issued what was planned by these rules, and nothing else.
 
-**Proved,** of a bonus (src/bonus.stet):
+**Proved,** of a bonus (src/bonus_math.stet):
 - It's the weight times the rate, rounded down to a kobo.
 - Its shares add up to it exactly. None is negative, and each is less than a kobo from that collector's exact share by weight.
 

@@ -1,11 +1,11 @@
-// Collectors' bonuses, which are issued with each certificate.
+// Saves and lists collectors' shares of each certificate's bonus. bonus_math.stet works them out.
 import json { Json }
 import sql { Row }
 import server/db { Page, Tx }
 import server/http
 import server/verbs { Verbs }
 import ./access { Caller, Manager }
-import ./bonus
+import ./bonus_math
 import ./certificates
 import ./fields { Paging }
 
@@ -53,6 +53,6 @@ pub fn award(edit tx: Tx, manager: Manager, number: Int, kobo: Int, sellers: [Se
   tx.execute("""
     insert into {access.writable_bonuses(manager)} (certificate_number, collector_id, sold_grams, kobo)
     select {number}, unnest({sellers.map(seller => seller.collector_id)}::bigint[]),
-      unnest({sold_grams}::bigint[]), unnest({bonus.shares(kobo, sold_grams)}::bigint[])
+      unnest({sold_grams}::bigint[]), unnest({bonus_math.shares(kobo, sold_grams)}::bigint[])
     """)
 }

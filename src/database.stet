@@ -666,6 +666,8 @@ pub Migrations is db.Schema {
             old.purchased_grams, old.accepted_grams, old.issued_at)
         """,
     ),
+
+    // `namesake` is the order as it was entered again, as in `orders.is_entered_again`.
     db_rules.on_update(
       "restoring_certifies_no_order_twice",
       "certificate",

@@ -285,7 +285,7 @@ test "the database refuses to restore a certificate that's retired, or whose rec
   })
 }
 
-test "the database refuses to restore a canceled order's certificate beside its namesake" {
+test "the database refuses to restore a certificate whose order has been entered again" {
   with_certificates(network => {
     reference = manager().get("/orders/2").text_at("reference").lower_ascii()
     expect created(network.order([Wanted { grams: 100 }], reference)) == 4

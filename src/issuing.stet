@@ -8,7 +8,7 @@ import server/http
 import server/row
 import server/verbs { Verbs }
 import ./access { Bales, Manager }
-import ./bonus
+import ./bonus_math
 import ./bonuses { Seller }
 import ./certificates { Certificate }
 import ./matching { Grams }
@@ -28,7 +28,7 @@ data OpenLine is Row {
   id: Int,
   order_id: Int,
   sponsor_id: Int,
-  bonus_kobo_per_kg: bonus.Rate,
+  bonus_kobo_per_kg: bonus_math.Rate,
   terms: matching.Line,
 }
 
@@ -196,7 +196,7 @@ fn issue(
   grams: Grams,
   sellers: [Seller],
 ) {
-  (evidence, kobo) = (bale.evidence, bonus.total(grams, line.bonus_kobo_per_kg))
+  (evidence, kobo) = (bale.evidence, bonus_math.total(grams, line.bonus_kobo_per_kg))
   tx.execute("""
     insert into {access.writable_certificates(manager)} (number, grams, sponsor_id, order_id,
       line_id, bale_id, receipt_id, material, area_id, first_day, last_day, purchased_grams,

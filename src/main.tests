@@ -289,8 +289,9 @@ fn Model.add_order(edit self, network: Network, po_number: Int, edit rng: random
 
   (sponsor_id, prefix) = (network.sponsor.id, ["PO", "po", "Po"][rng.below(3)])
   reply = network.order(wanted, "{prefix}-{po_number}")
-  namesakes = @orders.filter(one => one.sponsor_id == sponsor_id and one.po_number == po_number)
-  if namesakes.any(order => not order.is_canceled) {
+  same_reference =
+    @orders.filter(one => one.sponsor_id == sponsor_id and one.po_number == po_number)
+  if same_reference.any(order => not order.is_canceled) {
     expect is_conflict(reply, "reference_taken")
   } else if @in_force(certificate => @is_for_order(certificate, sponsor_id, po_number)) > 0 {
     expect is_conflict(reply, "has_certificates")

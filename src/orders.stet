@@ -10,7 +10,7 @@ import server/verbs { Verbs }
 import ./access { Caller, Manager, Orders }
 import ./accounts
 import ./areas
-import ./bonus
+import ./bonus_math
 import ./fields { Day, Paging, Reference }
 import ./matching { Grams, Material }
 import ./turns
@@ -96,7 +96,7 @@ data NewLine is Json {
   first_day: Day,
   last_day: Day,
   grams: Grams where it > 0,
-  bonus_kobo_per_kg: bonus.Rate,
+  bonus_kobo_per_kg: bonus_math.Rate,
 } where first_day <= last_day, "its first_day can't be after its last_day"
 
 type NewLines = List<NewLine> where 1 <= it.size <= 100
@@ -157,11 +157,11 @@ fn has_canceled_order_with_certificates(
   number is not none
 }
 
-// Whether the order is canceled, and another has taken its place under the same reference. The
-// other has to have a certificate in force, or be uncanceled, so that a run may give it one.
-pub fn is_superseded(edit tx: Tx, manager: Manager, id: Int) -> Bool {
+// Whether the order is canceled, and has been entered again under the same reference. The other
+// order has to have a certificate in force, or be uncanceled, so that a run may give it one.
+pub fn is_entered_again(edit tx: Tx, manager: Manager, id: Int) -> Bool {
   orders = access.orders(manager.caller)
-  successor = tx.one<Int>("""
+  other_id = tx.one<Int>("""
     select id from {orders}
     where id <> {id}
       and (sponsor_id, upper(reference))
@@ -171,7 +171,7 @@ pub fn is_superseded(edit tx: Tx, manager: Manager, id: Int) -> Bool {
     limit 1
     """)
 
-  successor is not none
+  other_id is not none
 }
 
 // No run certifies anything more for a canceled order. The certificates that it has stay in force.

@@ -41,10 +41,14 @@ fn circumstances_of(edit tx: Tx, manager: Manager, number: Int) -> Circumstances
 }
 
 // Whether the rules that must always hold still would, with the certificate in force again.
-spec fn is_restorable(certificate: Certificate, now: Circumstances, is_superseded: Bool) -> Bool {
+spec fn is_restorable(
+  certificate: Certificate,
+  now: Circumstances,
+  is_entered_again: Bool,
+) -> Bool {
   not certificate.retired
     and not now.is_receipt_voided
-    and not is_superseded
+    and not is_entered_again
     and now.certified_grams + now.retired_grams + certificate.grams <= now.purchased_grams
     and now.certified_grams + now.retired_grams + certificate.grams <= now.accepted_grams
     and now.filled_grams + certificate.grams <= now.ordered_grams
@@ -70,8 +74,8 @@ pub proof fn restoring_takes_no_more_than_a_run(
 }
 
 // The refusals that are for good come first, so that the manager withdraws nothing in vain.
-fn check_restorable(certificate: Certificate, now: Circumstances, is_superseded: Bool) {
-  claim succeeds == is_restorable(certificate, now, is_superseded)
+fn check_restorable(certificate: Certificate, now: Circumstances, is_entered_again: Bool) {
+  claim succeeds == is_restorable(certificate, now, is_entered_again)
 
   if certificate.retired {
     fail error.conflict("A retired certificate can't be restored.", code: "retired")
@@ -81,7 +85,7 @@ fn check_restorable(certificate: Certificate, now: Circumstances, is_superseded:
     fail error.conflict("Its receipt was voided, so it can't be restored.", code: "receipt_voided")
   }
 
-  if is_superseded {
+  if is_entered_again {
     fail error.conflict(
       "Its order was canceled, and another has that reference. Cancel the other and withdraw its certificates first.",
       code: "order_entered_again",
@@ -116,7 +120,7 @@ fn restore_certificate(manager: Manager, edit tx: Tx, number: Int) -> Certificat
       asked == number
         and found.status == :withdrawn
         and any circumstances_of(_, _, whose) returned standing {
-          whose == number and any orders.is_superseded(_, _, order_id) returned answer {
+          whose == number and any orders.is_entered_again(_, _, order_id) returned answer {
             order_id == found.order_id and is_restorable(found, standing, answer)
           }
         }
@@ -134,8 +138,8 @@ fn restore_certificate(manager: Manager, edit tx: Tx, number: Int) -> Certificat
   if certificate.status == :in_force { return certificate }
 
   now = circumstances_of(edit tx, manager, number)
-  is_superseded = orders.is_superseded(edit tx, manager, certificate.order_id)
-  check_restorable(certificate, now, is_superseded)
+  is_entered_again = orders.is_entered_again(edit tx, manager, certificate.order_id)
+  check_restorable(certificate, now, is_entered_again)
   restore(edit tx, manager, number)
 }
 

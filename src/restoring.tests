@@ -295,7 +295,7 @@ test "when restoring races with entering its order again, only one of them succe
   })
 }
 
-test "of two namesakes' certificates that are restored at once, only one comes back" {
+test "if an order was entered again, and both are restored at once, only one comes back" {
   set_time_limit(120s)
   with_two_certificates(network => {
     expect cancel_order(1).status() == 200
