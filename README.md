@@ -170,7 +170,7 @@ The proofs cover what the service decides from the figures that it has read. The
 - A kiosk's payment saves one payout, on an entry that's waiting. It's the smallest of the entry's amount, the due and what's owed, and is at least a kobo. The reply's `paid_kobo` is that amount.
 - Restoring puts back only the certificate that was asked for. That must be withdrawn and not retired, its receipt must stand, its order mustn't have been entered again under its reference, and its bale and its line must have room for all of its weight. Unlike a run, restoring may serve a canceled order, or go ahead of an older one.
 
-**Proved,** of every route, including any that's added later. This trusts src/access.stet to offer no other way to the tables.
+**Proved,** of every route, including any that's added later. This trusts src/access.stet, and its part src/ledger.stet, to offer no other way to the tables.
 - Only a run, a withdrawal and a restoring can write certificates, and only a run can write bonuses. Voiding a receipt does so by a withdrawal.
 - Only a direct payout and a kiosk's payment can write payouts.
 - Only drawing a sheet can write entries, and only drawing or closing one can write sheets.

@@ -1,5 +1,6 @@
 // Who is calling, and which rows they may reach. A statement takes each table from one of these
 // functions, so a handler can't forget the caller's condition.
+part ledger
 
 import error
 import json { Json }
@@ -293,45 +294,4 @@ pub fn sheet_payouts(caller: Caller) -> sql.Rows<Payouts> {
 
 pub fn writable_sheet_payouts(kiosk: Kiosk) -> Writable<Payouts> {
   Payouts.rows().restrict_to("sheet_id in (select sheet.id from {sheets(kiosk.caller)})")
-}
-
-// ## The ledger
-
-// One amount that counts in a collector's balance: a bonus in force, a payout or a waiting entry.
-pub data LedgerLine is Row {
-  collector_id: Int,
-  bale_id: Int?,
-  sheet_id: Int?,
-  earned: Int,
-  paid: Int,
-  held: Int,
-}
-
-// Each share is looked for among the few withdrawn certificates, and each entry's payout in an
-// index. With an inner join or `not exists`, Postgres may instead try each collector with every
-// certificate, or each entry with every payout, if it hasn't yet noticed that there are many.
-fn whole_ledger() -> sql.Rows<LedgerLine> {
-  """
-    select bonus.collector_id, certificate.bale_id, null::bigint as sheet_id,
-      bonus.kobo as earned, 0::bigint as paid, 0::bigint as held
-    from {Bonuses.rows()} left join {Certificates.rows()} on certificate.number = bonus.certificate_number
-    where exists (select 1 from {Certificates.rows()}
-      where number = bonus.certificate_number and status <> 'in_force') is false
-    union all
-    select collector_id, null::bigint, sheet_id, 0::bigint, kobo, 0::bigint from {Payouts.rows()}
-    union all
-    select sheet_entry.collector_id, null::bigint, sheet.id, 0::bigint, 0::bigint, sheet_entry.kobo
-    from {SheetEntries.rows()} join {Sheets.rows()} on sheet.id = sheet_entry.sheet_id
-    where sheet.status = 'open' and (select payout.id from {Payouts.rows()}
-      where payout.sheet_id = sheet_entry.sheet_id and payout.collector_id = sheet_entry.collector_id)
-      is null
-    """
-}
-
-pub fn ledger(_: Manager) -> sql.Rows<LedgerLine> { whole_ledger() }
-
-// This has the collector's dealings at other kiosks. They may lower what this one pays, and it must
-// learn nothing else of them.
-pub fn ledger_for_paying(_: Kiosk, collector_id: Int) -> sql.Rows<LedgerLine> {
-  whole_ledger().where("collector_id = {collector_id}")
 }

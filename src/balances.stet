@@ -1,4 +1,5 @@
-// What collectors are owed, and how much of it pay sheets hold.
+// What collectors are owed, and how much of it pay sheets hold. These are sums of the ledger's
+// lines, and ledger.stet decides what counts as earned, paid and held.
 import error
 import json { Json }
 import sql { Row }

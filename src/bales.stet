@@ -10,8 +10,7 @@ import server/row_ids { Id }
 import server/verbs { Verbs }
 import ./access { Bales, Caller, Kiosk, Manager, Recycler }
 import ./accounts
-import ./fields { Paging }
-import ./matching { Material }
+import ./fields { Material, Paging }
 import ./slips
 
 pub fn add_routes(edit router: http.Router<Text>) {

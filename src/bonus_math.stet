@@ -1,6 +1,6 @@
 // Works out a certificate's bonus and each collector's share of it. It reads and writes nothing.
 import decimal
-import ./matching { Grams }
+import ./fields { Grams }
 
 // Kobo for each certified kilogram, up to ₦10,000.
 pub type Rate = Int where 0 <= it <= 1_000_000

@@ -9,8 +9,7 @@ import server/http
 import server/row_ids { Id }
 import server/verbs { Verbs }
 import ./access { Caller, Certificates, Manager }
-import ./fields { Paging, Reason }
-import ./matching { Material }
+import ./fields { Material, Paging, Reason }
 import ./turns
 
 pub fn add_routes(edit router: http.Router<Text>) {
@@ -62,6 +61,11 @@ fn show_certificate(caller: Caller, number: Int) -> Certificate {
   error.found(db.find<Certificate>(access.certificates(caller), number))
 }
 
+// Fails with 404 if there's none.
+pub fn find(edit tx: Tx, manager: Manager, number: Int) -> Certificate {
+  error.found(tx.find<Certificate>(access.certificates(manager.caller), number))
+}
+
 data Withdrawal is Json { reason: Reason, retire: Bool = false }
 
 fn withdraw_certificate(
@@ -72,7 +76,7 @@ fn withdraw_certificate(
 ) -> Certificate {
   turns.take_alone(edit tx, manager)
   withdraw(edit tx, manager, "number = {number}", asked.reason, asked.retire)
-  certificate = error.found(tx.find<Certificate>(access.certificates(manager.caller), number))
+  certificate = find(edit tx, manager, number)
 
   // Its weight went back to the bale then, and may be on another certificate by now.
   if asked.retire and not certificate.retired {

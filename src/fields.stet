@@ -1,5 +1,7 @@
 // The kinds of field that several requests share, each with its limits.
 import error
+import json { Json }
+import sql { Row }
 import time { Date }
 import unicode
 import server/owned
@@ -15,6 +17,13 @@ pub type Reference = Text
     "must be 1 to 60 letters, digits, hyphens or slashes"
 
 fn is_in_reference(byte: u8) -> Bool { byte.is_letter() or byte.is_digit() or byte is '-' | '/' }
+
+pub type Material = pet | hdpe | pvc | ldpe | pp | ps
+pub Material is Json
+pub Material is Row
+
+// Up to a million tonnes.
+pub type Grams = Int where 0 <= it <= 1_000_000_000_000
 
 pub type Day = Date where it.year >= 2000, "must be a date in 2000 or later"
 

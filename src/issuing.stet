@@ -11,7 +11,8 @@ import ./access { Bales, Manager }
 import ./bonus_math
 import ./bonuses { Seller }
 import ./certificates { Certificate }
-import ./matching { Grams }
+import ./fields { Grams }
+import ./matching
 import ./turns
 
 pub fn add_routes(edit router: http.Router<Text>) {

@@ -1,14 +1,7 @@
 // Decides how much of each bale goes to each order line. It reads and writes nothing.
-import json { Json }
 import sql { Row }
 import time { Date }
-
-pub type Material = pet | hdpe | pvc | ldpe | pp | ps
-pub Material is Json
-pub Material is Row
-
-// Up to a million tonnes.
-pub type Grams = Int where 0 <= it <= 1_000_000_000_000
+import ./fields { Grams, Material }
 
 // A bale's evidence. Its days are those of its earliest and its latest purchase slip.
 pub data Bale is Row {

@@ -11,8 +11,7 @@ import ./access { Caller, Manager, Orders }
 import ./accounts
 import ./areas
 import ./bonus_math
-import ./fields { Day, Paging, Reference }
-import ./matching { Grams, Material }
+import ./fields { Day, Grams, Material, Paging, Reference }
 import ./turns
 
 pub fn add_routes(edit router: http.Router<Text>) {

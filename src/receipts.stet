@@ -10,8 +10,7 @@ import server/verbs { Verbs }
 import ./access { Caller, Manager, Receipts, Recycler }
 import ./bales
 import ./certificates
-import ./fields { Paging, Reason, Reference }
-import ./matching { Grams }
+import ./fields { Grams, Paging, Reason, Reference }
 import ./turns
 
 pub fn add_routes(edit router: http.Router<Text>) {

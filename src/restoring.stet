@@ -8,7 +8,8 @@ import server/row
 import server/verbs { Verbs }
 import ./access { Manager }
 import ./certificates { Certificate }
-import ./matching { Grams }
+import ./fields { Grams }
+import ./matching
 import ./orders
 import ./turns
 
@@ -108,15 +109,11 @@ fn check_restorable(certificate: Certificate, now: Circumstances, is_entered_aga
   }
 }
 
-fn find_certificate(edit tx: Tx, manager: Manager, number: Int) -> Certificate {
-  error.found(tx.find<Certificate>(access.certificates(manager.caller), number))
-}
-
 fn restore_certificate(manager: Manager, edit tx: Tx, number: Int) -> Certificate {
   // It restores that certificate alone, and only if what it has just read allows that.
   claim restore.calls.size <= 1
   claim before restore(_, _, restored) {
-    restored == number and any find_certificate(_, _, asked) returned found {
+    restored == number and any certificates.find(_, _, asked) returned found {
       asked == number
         and found.status == :withdrawn
         and any circumstances_of(_, _, whose) returned standing {
@@ -130,11 +127,11 @@ fn restore_certificate(manager: Manager, edit tx: Tx, number: Int) -> Certificat
   // It doesn't succeed without restoring, unless the certificate was in force.
   claim if succeeds {
     (any restore returned restored { restored == result })
-      or any find_certificate returned found { found.status == :in_force and found == result }
+      or any certificates.find returned found { found.status == :in_force and found == result }
   }
 
   turns.take_alone(edit tx, manager)
-  certificate = find_certificate(edit tx, manager, number)
+  certificate = certificates.find(edit tx, manager, number)
   if certificate.status == :in_force { return certificate }
 
   now = circumstances_of(edit tx, manager, number)

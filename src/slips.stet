@@ -9,8 +9,7 @@ import server/row_ids { Id }
 import server/verbs { Verbs }
 import ./access { Caller, Kiosk, Slips }
 import ./collectors
-import ./fields { Day, Paging, Reference }
-import ./matching { Material }
+import ./fields { Day, Material, Paging, Reference }
 
 pub fn add_routes(edit router: http.Router<Text>) {
   router.read("GET /slips", list_slips)
