@@ -667,7 +667,7 @@ pub Migrations is db.Schema {
         """,
     ),
 
-    // `namesake` is the order as it was entered again, as in `orders.is_entered_again`.
+    // `namesake` is the order as it was entered again, as in `orders.entered_again_as`.
     db_rules.on_update(
       "restoring_certifies_no_order_twice",
       "certificate",

@@ -40,12 +40,19 @@ spec fn supports(bale: Bale, more: Int) -> Bool {
     and bale.certified_grams + bale.retired_grams + more <= bale.purchased_grams
 }
 
+// What's left of the weight that the slips and the receipt both support. It's negative if more is
+// retired than that.
+pub fn Bale.free_grams(self) -> Int {
+  min(@purchased_grams, @accepted_grams else 0) - @certified_grams - @retired_grams
+}
+
+pub fn Line.needed_grams(self) -> Int { @grams - @filled_grams }
+
 fn Bale.grams_for(self, line: Line) -> Grams {
   if @material != line.material or @area_id != line.area_id { return 0 }
   if @first_day < line.first_day or @last_day > line.last_day { return 0 }
 
-  accepted = @accepted_grams else return 0
-  max(min(@purchased_grams, accepted) - @certified_grams - @retired_grams, 0)
+  max(@free_grams(), 0)
 }
 
 // Returns the grams that the line takes from each bale, using up the bales in the order given.
@@ -68,7 +75,7 @@ pub fn fill(line: Line, bales: [Bale]) -> List<Grams> {
     }
   }
 
-  var taken = List<Grams>(), wanted = max(line.grams - line.filled_grams, 0)
+  var taken = List<Grams>(), wanted = max(line.needed_grams(), 0)
   for bale in bales {
     grams = min(bale.grams_for(line), wanted)
     taken.push(grams)

@@ -156,21 +156,18 @@ fn has_canceled_order_with_certificates(
   number is not none
 }
 
-// Whether the order is canceled, and has been entered again under the same reference. The other
-// order has to have a certificate in force, or be uncanceled, so that a run may give it one.
-pub fn is_entered_again(edit tx: Tx, manager: Manager, id: Int) -> Bool {
+// If the order is canceled, these are the others that it has been entered again as. One counts if
+// it has a certificate in force, or is uncanceled, so that a run may give it one.
+pub fn entered_again_as(manager: Manager, id: Int) -> sql.Rows<Orders> {
   orders = access.orders(manager.caller)
-  other_id = tx.one<Int>("""
-    select id from {orders}
-    where id <> {id}
-      and (sponsor_id, upper(reference))
-        = (select sponsor_id, upper(reference) from {orders} where id = {id} and canceled_at is not null)
-      and (canceled_at is null or exists (select 1 from {access.certificates(manager.caller)}
-        where certificate.order_id = sponsor_order.id and certificate.status = 'in_force'))
-    limit 1
+  orders.where("""
+    id <> {id}
+    and (sponsor_id, upper(reference))
+      = (select sponsor_id, upper(reference) from {orders} where id = {id} and canceled_at is not null)
+    and (canceled_at is null or exists (select 1 from {access.certificates(manager.caller)}
+      where certificate.order_id = sponsor_order.id and certificate.status = 'in_force'))
     """)
-
-  other_id is not none
+    .read_only()
 }
 
 // No run certifies anything more for a canceled order. The certificates that it has stay in force.

@@ -8,7 +8,6 @@ import server/row
 import server/verbs { Verbs }
 import ./access { Manager }
 import ./certificates { Certificate }
-import ./fields { Grams }
 import ./matching
 import ./orders
 import ./turns
@@ -17,91 +16,86 @@ pub fn add_routes(edit router: http.Router<Text>) {
   router.change("POST /certificates/:number/restore", restore_certificate)
 }
 
-// How things stand today with a certificate's own receipt, its bale and its line.
-data Circumstances is Row {
-  is_receipt_voided: Bool,
-  accepted_grams: Grams,
-  purchased_grams: Grams,
-  certified_grams: Grams,
-  retired_grams: Grams,
-  ordered_grams: Grams,
-  filled_grams: Grams,
+// A certificate's bale as it stands today, and what has become of its own receipt.
+data Source is Row { bale: matching.Bale, is_receipt_voided: Bool }
+
+fn source_of(edit tx: Tx, manager: Manager, certificate: Certificate) -> Source {
+  row.required(tx.one<Source>("""
+    select bale.*, receipt.voided_at is not null as is_receipt_voided
+    from {access.bales(manager.caller)}
+      join {access.receipts(manager.caller)} on receipt.bale_id = bale.id
+    where receipt.id = {certificate.receipt_id}
+    """))
 }
 
-fn circumstances_of(edit tx: Tx, manager: Manager, number: Int) -> Circumstances {
-  row.required(tx.one<Circumstances>("""
-    select receipt.voided_at is not null as is_receipt_voided, receipt.accepted_grams,
-      bale.purchased_grams, bale.certified_grams, bale.retired_grams,
-      order_line.grams as ordered_grams, order_line.filled_grams
-    from {access.certificates(manager.caller)}
-      join {access.receipts(manager.caller)} on receipt.id = certificate.receipt_id
-      join {access.bales(manager.caller)} on bale.id = certificate.bale_id
-      join {access.order_lines(manager.caller)} on order_line.id = certificate.line_id
-    where certificate.number = {number}
+// A certificate's line as it stands today, and what has become of its order.
+data Destination is Row { line: matching.Line, is_entered_again: Bool }
+
+fn destination_of(edit tx: Tx, manager: Manager, certificate: Certificate) -> Destination {
+  row.required(tx.one<Destination>("""
+    select order_line.*,
+      exists (select 1 from {orders.entered_again_as(manager, certificate.order_id)}) as is_entered_again
+    from {access.order_lines(manager.caller)} where order_line.id = {certificate.line_id}
     """))
 }
 
 // Whether the rules that must always hold still would, with the certificate in force again.
-spec fn is_restorable(
-  certificate: Certificate,
-  now: Circumstances,
-  is_entered_again: Bool,
-) -> Bool {
+spec fn is_restorable(certificate: Certificate, source: Source, destination: Destination) -> Bool {
+  (bale, line) = (source.bale, destination.line)
+  used = bale.certified_grams + bale.retired_grams + certificate.grams
   not certificate.retired
-    and not now.is_receipt_voided
-    and not is_entered_again
-    and now.certified_grams + now.retired_grams + certificate.grams <= now.purchased_grams
-    and now.certified_grams + now.retired_grams + certificate.grams <= now.accepted_grams
-    and now.filled_grams + certificate.grams <= now.ordered_grams
+    and not source.is_receipt_voided
+    and not destination.is_entered_again
+    and used <= bale.purchased_grams
+    and used <= (bale.accepted_grams else 0)
+    and line.filled_grams + certificate.grams <= line.grams
 }
 
 // Restoring is no way around a run: it never takes more than a run could give that line from that
 // bale today.
 pub proof fn restoring_takes_no_more_than_a_run(
   certificate: Certificate,
-  now: Circumstances,
-  bale: matching.Bale,
-  line: matching.Line,
+  source: Source,
+  destination: Destination,
 ) {
+  spec bale = source.bale
+  spec line = destination.line
+
   require (bale.material, bale.area_id) == (line.material, line.area_id)
   require line.first_day <= bale.first_day, bale.last_day <= line.last_day
-  require bale.purchased_grams == now.purchased_grams
-  require bale.accepted_grams == some(now.accepted_grams)
-  require (bale.certified_grams, bale.retired_grams) == (now.certified_grams, now.retired_grams)
-  require (line.grams, line.filled_grams) == (now.ordered_grams, now.filled_grams)
-  claim if is_restorable(certificate, now, false) {
+
+  claim if is_restorable(certificate, source, destination) {
     certificate.grams <= matching.fill(line, [bale])[0]
   }
 }
 
 // The refusals that are for good come first, so that the manager withdraws nothing in vain.
-fn check_restorable(certificate: Certificate, now: Circumstances, is_entered_again: Bool) {
-  claim succeeds == is_restorable(certificate, now, is_entered_again)
+fn check_restorable(certificate: Certificate, source: Source, destination: Destination) {
+  claim succeeds == is_restorable(certificate, source, destination)
 
   if certificate.retired {
     fail error.conflict("A retired certificate can't be restored.", code: "retired")
   }
 
-  if now.is_receipt_voided {
+  if source.is_receipt_voided {
     fail error.conflict("Its receipt was voided, so it can't be restored.", code: "receipt_voided")
   }
 
-  if is_entered_again {
+  if destination.is_entered_again {
     fail error.conflict(
       "Its order was canceled, and another has that reference. Cancel the other and withdraw its certificates first.",
       code: "order_entered_again",
     )
   }
 
-  supported = min(now.purchased_grams, now.accepted_grams)
-  if certificate.grams > supported - now.certified_grams - now.retired_grams {
+  if certificate.grams > source.bale.free_grams() {
     fail error.conflict(
       "Its weight has since been certified again or retired. Any certificate that has it now has to be withdrawn first.",
       code: "bale_has_no_room",
     )
   }
 
-  if certificate.grams > now.ordered_grams - now.filled_grams {
+  if certificate.grams > destination.line.needed_grams() {
     fail error.conflict(
       "Its order line no longer needs that much. Withdraw what has filled it since.",
       code: "line_has_no_room",
@@ -116,9 +110,9 @@ fn restore_certificate(manager: Manager, edit tx: Tx, number: Int) -> Certificat
     restored == number and any certificates.find(_, _, asked) returned found {
       asked == number
         and found.status == :withdrawn
-        and any circumstances_of(_, _, whose) returned standing {
-          whose == number and any orders.is_entered_again(_, _, order_id) returned answer {
-            order_id == found.order_id and is_restorable(found, standing, answer)
+        and any source_of(_, _, of_source) returned source {
+          of_source == found and any destination_of(_, _, of_destination) returned destination {
+            of_destination == found and is_restorable(found, source, destination)
           }
         }
     }
@@ -134,9 +128,9 @@ fn restore_certificate(manager: Manager, edit tx: Tx, number: Int) -> Certificat
   certificate = certificates.find(edit tx, manager, number)
   if certificate.status == :in_force { return certificate }
 
-  now = circumstances_of(edit tx, manager, number)
-  is_entered_again = orders.is_entered_again(edit tx, manager, certificate.order_id)
-  check_restorable(certificate, now, is_entered_again)
+  source = source_of(edit tx, manager, certificate)
+  destination = destination_of(edit tx, manager, certificate)
+  check_restorable(certificate, source, destination)
   restore(edit tx, manager, number)
 }
 
