@@ -37,14 +37,30 @@ fn list_bonuses(manager: Manager, filter: Filter, paging: Paging) -> Page<Bonus>
   db.page<Bonus>(rows, "certificate_number, collector_id", paging.page())
 }
 
+// A collector whose slips are in a bale. Each has a share of the bonus on every certificate from
+// it.
 pub data Seller is Row { bale_id: Int, collector_id: Int, sold_grams: Int }
 
-// Returns what each collector sold into each of these bales, in the order that they registered.
-pub fn sellers_into(edit tx: Tx, manager: Manager, bale_ids: [Int]) -> List<Seller> {
-  tx.all<Seller>("""
+fn sellers_into(manager: Manager, bale_ids: [Int]) -> sql.Rows<Seller> {
+  """
     select bale_id, collector_id, sum(grams)::bigint as sold_grams from {access.slips(manager.caller)}
-    where bale_id = any({bale_ids}) group by bale_id, collector_id order by collector_id
-    """)
+    where bale_id = any({bale_ids}) group by bale_id, collector_id
+    """
+}
+
+// Returns these bales' sellers, in the order that they registered.
+pub fn list_sellers(edit tx: Tx, manager: Manager, bale_ids: [Int]) -> List<Seller> {
+  tx.all<Seller>("select * from {sellers_into(manager, bale_ids)} seller order by collector_id")
+}
+
+pub type SellerCount = Int where it >= 1
+
+// Returns how many sellers each of these bales has, in any order. A run asks this before it has its
+// limit, when there may be 100,000 to list.
+pub fn count_sellers(edit tx: Tx, manager: Manager, bale_ids: [Int]) -> List<SellerCount> {
+  tx.all<SellerCount>(
+    "select count(*) from {sellers_into(manager, bale_ids)} seller group by bale_id"
+  )
 }
 
 // Shares a new certificate's bonus among the collectors whose slips are in its bale.

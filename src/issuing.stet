@@ -9,7 +9,7 @@ import server/row
 import server/verbs { Verbs }
 import ./access { Bales, Manager }
 import ./bonus_math
-import ./bonuses { Seller }
+import ./bonuses { Seller, SellerCount }
 import ./certificates { Certificate }
 import ./fields { Grams }
 import ./matching
@@ -35,17 +35,15 @@ data OpenLine is Row {
 
 data FreeBale is Row { id: Int, receipt_id: Int, evidence: matching.Bale }
 
-type SellerCount = Int where it >= 1
-
 // Whether a run has the right limit, given how many collectors each of its bales has. It's 100, or
 // if the most crowded has over 50, it's 5,000 divided by that number. The numbers are written out
 // here, so that a change to a constant above is caught.
-spec fn is_limit_for(sellers: [SellerCount], limit: Int) -> Bool {
-  if (every count in sellers { count <= 50 }) {
+spec fn is_limit_for(seller_counts: [SellerCount], limit: Int) -> Bool {
+  if (every count in seller_counts { count <= 50 }) {
     limit == 100
   } else {
-    any most in sellers {
-      (every count in sellers { count <= most }) and limit == max(5000 / most, 1)
+    any most in seller_counts {
+      (every count in seller_counts { count <= most }) and limit == max(5000 / most, 1)
     }
   }
 }
@@ -65,9 +63,9 @@ fn issue_certificates(manager: Manager, edit tx: Tx) -> Run {
 
   // Its limit is set by the bales that its first 100 certificates would come from.
   claim before issue_planned(_, _, lines, bales, limit) {
-    any count_sellers(_, _, bale_ids) returned sellers {
+    any bonuses.count_sellers(_, _, bale_ids) returned seller_counts {
       bale_ids == plan_for(lines, bales, 100).map(one => bales[one.bale].id)
-        and is_limit_for(sellers, limit)
+        and is_limit_for(seller_counts, limit)
     }
   }
 
@@ -75,7 +73,7 @@ fn issue_certificates(manager: Manager, edit tx: Tx) -> Run {
   lines = fillable_lines(edit tx, manager, certificates_per_run)
   bales = bales_for(edit tx, manager, lines)
   next_bale_ids = plan_for(lines, bales, certificates_per_run).map(one => bales[one.bale].id)
-  limit = limit_for(count_sellers(edit tx, manager, next_bale_ids))
+  limit = limit_for(bonuses.count_sellers(edit tx, manager, next_bale_ids))
   issued = issue_planned(edit tx, manager, lines, bales, limit)
   Run { certificates: issued, has_more: not fillable_lines(edit tx, manager, 1).is_empty() }
 }
@@ -95,7 +93,7 @@ fn issue_planned(
   }
 
   planned = plan_for(lines, bales, limit)
-  sellers = bonuses.sellers_into(edit tx, manager, planned.map(one => bales[one.bale].id))
+  sellers = bonuses.list_sellers(edit tx, manager, planned.map(one => bales[one.bale].id))
 
   // Numbers come from the table and not from a sequence, which would skip one at each rollback.
   rows = access.certificates(manager.caller)
@@ -114,24 +112,12 @@ fn plan_for(lines: [OpenLine], bales: [FreeBale], limit: Size) -> List<matching.
   matching.plan(terms, evidence, limit)
 }
 
-// Returns how many collectors sold into each of these bales, in any order.
-fn count_sellers(edit tx: Tx, manager: Manager, bale_ids: [Int]) -> List<SellerCount> {
-  tx.all<SellerCount>("""
-    select count(distinct collector_id) from {access.slips(manager.caller)}
-    where bale_id = any({bale_ids}) group by bale_id
-    """)
-}
-
 // Returns how many certificates one run may issue. Each saves a share of its bonus for every
 // collector who sold into its bale.
-fn limit_for(sellers: [SellerCount]) -> Size {
-  claim is_limit_for(sellers, result)
+fn limit_for(seller_counts: [SellerCount]) -> Size {
+  claim is_limit_for(seller_counts, result)
 
-  // A run always gets somewhere, and never has more shares than it can save on a busy day.
-  claim 1 <= result <= 100
-  claim every count in sellers { result * count <= 5000 or result == 1 }
-
-  (shares_per_run / (sellers.max() else 1)).clamp(1, certificates_per_run)
+  (shares_per_run / (seller_counts.max() else 1)).clamp(1, certificates_per_run)
 }
 
 fn free_bales(manager: Manager) -> sql.Rows<Bales> {
