@@ -173,6 +173,14 @@ pub fn bales(caller: Caller) -> Writable<Bales> {
   }
 }
 
+// A recycler sees the bales that it's sent, but can't take them apart.
+pub fn bales_to_unbundle(caller: Caller) -> Writable<Bales> {
+  match caller.role {
+    :manager | :kiosk => bales(caller)
+    :recycler | :sponsor => fail error.forbidden()
+  }
+}
+
 pub type BaleSlips {}
 BaleSlips is tables.Shared { name = "bale_slip" }
 

@@ -37,6 +37,8 @@ fn add_area(manager: Manager, edit tx: Tx, new: NewArea) -> Created<Area> {
     fail name_taken()
   }
 
+  // The index on lower(name) can still refuse it. A program that takes no turn may have just added
+  // the name, or the database's locale may give two names one lower case, as some do for İ and I.
   added = tx.execute_one<Area>(
     "insert into {areas} (name) values ({new.name}) on conflict do nothing returning *"
   )

@@ -88,7 +88,7 @@ fn bundle(kiosk: Kiosk, edit tx: Tx, new: NewBale) -> Created<Bale> {
 // Frees a bale's slips, as when it has a wrong one or was sent to the wrong recycler. The
 // record of which they were stays.
 fn unbundle(caller: Caller, edit tx: Tx, id: Int) -> Bale {
-  (own_slips, bales) = (access.slips(caller), access.bales(caller))
+  bales = access.bales_to_unbundle(caller)
   bale = error.found(tx.find_for_update<Bale>(bales, id))
   if bale.retired_grams > 0 {
     fail error.conflict(
@@ -103,7 +103,9 @@ fn unbundle(caller: Caller, edit tx: Tx, id: Int) -> Bale {
 
   unbundled = Bale { ..copy bale, status: :unbundled }
   tx.save(bales, bale, unbundled)
-  tx.execute("update {own_slips} set status = 'loose', bale_id = null where bale_id = {id}")
+  tx.execute(
+    "update {access.slips(caller)} set status = 'loose', bale_id = null where bale_id = {id}"
+  )
   unbundled
 }
 

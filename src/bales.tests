@@ -83,7 +83,9 @@ test "a slip is stuck in its bale until that's unbundled" {
     (kiosk, right, wrong) = (network.kiosk.client, network.buy(100), network.buy(900))
     id = created(network.bundle([right, wrong]))
     expect is_conflict(kiosk.post("/slips/{wrong}/void", ""), "slip_is_baled")
-    expect network.recycler.client.post("/bales/{id}/unbundle", "").status() == 403
+    for bale_id in [id, 99] {
+      expect network.recycler.client.post("/bales/{bale_id}/unbundle", "").status() == 403
+    }
 
     expect kiosk.post("/bales/{id}/unbundle", "").text_at("status") == "unbundled"
     expect kiosk.post("/slips/{wrong}/void", "").status() == 200

@@ -2,7 +2,7 @@
 import sql
 import tasks
 import server/db { Db }
-import server/scenarios { set_peer }
+import server/scenarios { Reply, set_peer, wait }
 import server/test_db
 import ./scene {
   Network, Wanted, ada, because, bola, cancel_order, chidi, created, manager, run_matching,
@@ -661,6 +661,39 @@ test "the database refuses to take the same money for a sheet and a payout that 
     outcomes = tasks.map_index(2, i => slow_outcome(writes[i], is_serializable[i]))
     expect outcomes.count(one => one == "saved") == 1
     expect outcomes.any(one => one.contains("held_money_is_not_taken"))
+  })
+}
+
+// Another program, which takes no turn, runs these statements before the request is sent. It waits
+// 60 round trips to commit, by which time the request has made its checks.
+fn during_another_write(statements: [Sql], request: fn() -> Reply) -> Reply {
+  set_peer("sql", :slow(100ms))
+  with db.Pool = db.new_pool(), Db = test_db.of_scene() {
+    (_, reply) = tasks.all(
+      () => db.read_committed(tx => {
+        for statement in statements { _ = tx.execute_and_count(db.unchecked(statement)) }
+        for _ in 0..60 { _ = tx.execute_and_count(db.unchecked("select 1")) }
+      }),
+      () => {
+        wait(2s)
+        request()
+      },
+    )
+
+    reply
+  }
+}
+
+test "a request that loses to another program's write gets its usual refusal" {
+  with_certificates(network => {
+    adding = during_another_write(["insert into area (name) values ('Ojo')"], () => {
+      manager().post("/areas", scene.named("Ojo"))
+    })
+
+    drawing = during_another_write(draw(9, network.kiosk.id, 500), () => scene.draw(network.kiosk))
+    paying = during_another_write(pay_from(9, 100), () => network.pay_entry(9, ada))
+    expect [adding, drawing, paying].map(reply => reply.text_at("code"))
+      == ["name_taken", "sheet_open", "already_paid"]
   })
 }
 

@@ -114,6 +114,8 @@ fn add_order(manager: Manager, edit tx: Tx, new: NewOrder) -> Created<Order> {
     """)
     else fail error.conflict("That order is already recorded.", code: "reference_taken")
 
+  // This comes second, so that a repeat of an uncanceled order is told that it's a repeat, even if
+  // a canceled one has that reference too. Failing undoes the insert.
   if has_canceled_order_with_certificates(edit tx, manager, new.sponsor_id, new.reference) {
     fail error.conflict(
       "A canceled order with that reference has certificates in force. Withdraw those certificates, or enter what's left under a new reference.",

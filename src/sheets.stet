@@ -166,6 +166,7 @@ fn draw_sheet(manager: Manager, edit tx: Tx, new: NewSheet) -> Created<Sheet> {
     fail fields.invalid("kiosk_id", "There's no such kiosk.")
   }
 
+  // This comes first, since an open sheet holds the money, and would make the new one look empty.
   open = access.sheets(manager.caller).where("status = 'open'")
   if tx.one<Int>("select id from {open} where kiosk_id = {new.kiosk_id}") is not none {
     fail sheet_open()
@@ -183,7 +184,8 @@ fn sheet_open() -> error.Error {
   error.conflict("That kiosk's open sheet has to be closed first.", code: "sheet_open")
 }
 
-// Returns the sheet's id.
+// Returns the sheet's id. The caller has found no open sheet, so this conflicts only with one that
+// a program which takes no turn has added since.
 fn save_sheet(edit tx: Tx, manager: Manager, kiosk_id: Int, drawn: [NewEntry]) -> Int {
   id = tx.execute_one<Int>("""
     insert into {access.writable_sheets(manager)} (kiosk_id, total_kobo)
@@ -259,6 +261,8 @@ fn already_paid() -> error.Error {
   error.conflict("That entry is already paid.", code: "already_paid")
 }
 
+// The caller has locked the collector and found the entry waiting, so this conflicts only with a
+// payout that a program which takes no turn has added since.
 fn save_payout(edit tx: Tx, kiosk: Kiosk, sheet_id: Int, collector_id: Int, kobo: Int) {
   _ = tx.execute_one<Int>("""
     insert into {access.writable_sheet_payouts(kiosk)} (sheet_id, collector_id, kobo)

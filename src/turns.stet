@@ -4,7 +4,8 @@
 // start again, so a long one can't keep losing to short ones.
 //
 // A turn lasts until the commit, across all copies of the server. Turns are given in the order that
-// they're asked for.
+// they're asked for. Another program, such as psql or an earlier build that's still running, takes
+// no turn, and only the database's own rules hold it back.
 import sql
 import server/db { Tx }
 import ./access { Manager }
