@@ -81,7 +81,8 @@ fn standings(lines: sql.Rows<LedgerLine>, caller: Caller, kiosk_id: Int) -> sql.
 
 // Returns the standing of each collector who has something due at the kiosk.
 pub fn standings_at(edit tx: Tx, manager: Manager, kiosk_id: Int) -> List<Standing> {
-  // Nothing is due without a bonus from there, so other collectors' history isn't read.
+  // Nothing is due without a bonus from there, so other collectors' history isn't read. The array
+  // lets Postgres look up these collectors in each part of the ledger (see AGENTS.md).
   lines = access.ledger(manager).where("""
     collector_id = any(array(
       select distinct bonus.collector_id

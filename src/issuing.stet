@@ -129,27 +129,39 @@ fn free_bales(manager: Manager) -> sql.Rows<Bales> {
     .read_only()
 }
 
+data LineIds is Row { order_id: Int, line_id: Int }
+
 // A line can be filled if, of the free bales that begin on its first day or later, the one that
-// ends soonest does so by its last day. One pass back through the days finds that for every line,
-// so no line is compared with each bale.
+// ends soonest does so by its last day. The full join lays lines and bales out by their first days,
+// and one pass back through those finds each line's `soonest_end`, so no line is compared with each
+// bale. A day that has only bales has no `line_end`, and drops out.
+fn all_fillable(manager: Manager) -> sql.Rows<LineIds> {
+  """
+    with open_line as (
+      select order_id, order_line.id as line_id, material, area_id, first_day, last_day as line_end
+      from {access.order_lines(manager.caller)}
+        join {access.orders(manager.caller)} on sponsor_order.id = order_line.order_id
+      where filled_grams < grams and canceled_at is null),
+    bale_day as (
+      select material, area_id, first_day, min(last_day) as bale_end
+      from {free_bales(manager)} group by material, area_id, first_day),
+    prospect as (
+      select order_id, line_id, line_end,
+        min(bale_end) over (partition by material, area_id order by first_day desc) as soonest_end
+      from open_line full join bale_day using (material, area_id, first_day))
+    select order_id, line_id from prospect where soonest_end <= line_end
+    """
+}
+
+// Returns the oldest lines that can be filled.
 fn fillable_lines(edit tx: Tx, manager: Manager, limit: Int) -> List<OpenLine> {
-  (lines, orders) = (access.order_lines(manager.caller), access.orders(manager.caller))
+  // The array has Postgres choose the ids first, and then fetch only those lines (see AGENTS.md).
   tx.all<OpenLine>("""
     select order_line.*, sponsor_order.sponsor_id
-    from {lines} join {orders} on sponsor_order.id = order_line.order_id
+    from {access.order_lines(manager.caller)}
+      join {access.orders(manager.caller)} on sponsor_order.id = order_line.order_id
     where order_line.id = any(array(
-      select line_id from (
-        select order_id, line_id, line_end,
-          min(bale_end) over (partition by material, area_id order by first_day desc) as soonest_end
-        from (
-          select material, area_id, first_day, null::date as bale_end,
-            last_day as line_end, order_id, order_line.id as line_id
-          from {lines} join {orders} on sponsor_order.id = order_line.order_id
-          where filled_grams < grams and canceled_at is null
-          union all
-          select material, area_id, first_day, min(last_day), null, null, null
-          from {free_bales(manager)} group by material, area_id, first_day) days) passed
-      where soonest_end <= line_end order by order_id, line_id limit {limit}))
+      select line_id from {all_fillable(manager)} fillable order by order_id, line_id limit {limit}))
     order by order_line.order_id, order_line.id
     """)
 }
@@ -157,6 +169,7 @@ fn fillable_lines(edit tx: Tx, manager: Manager, limit: Int) -> List<OpenLine> {
 // Returns the oldest bales that can fill each line, each bale once. A certificate uses up at most
 // one bale, so no line can get further down its list than a run has certificates.
 fn bales_for(edit tx: Tx, manager: Manager, lines: [OpenLine]) -> List<FreeBale> {
+  // The array has Postgres choose the ids first, and then fetch only those bales (see AGENTS.md).
   tx.all<FreeBale>("""
     select bale.*, receipt.id as receipt_id
     from {access.bales(manager.caller)}

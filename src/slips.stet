@@ -41,7 +41,8 @@ fn list_slips(caller: Caller, filter: Filter, paging: Paging) -> Page<Slip> {
   var rows = access.slips(caller)
   if filter.status is some(status) { rows = rows.where("status = {status}") }
 
-  // These are the slips that the bale was made of, wherever they are now.
+  // These are the slips that the bale was made of, wherever they are now. The array has Postgres
+  // fetch them by id, and not page through every slip to find them (see AGENTS.md).
   if filter.bale_id is some(bale_id) {
     held = access.bale_slips(caller).where("bale_id = {bale_id}")
     rows = rows.where("id = any(array(select bale_slip.slip_id from {held}))")
