@@ -177,7 +177,7 @@ The proofs cover what the service decides from the figures that it has read. The
 - Before a request writes certificates, sheets or payouts, it has asked for its turn in that transaction (src/turns.stet), and a kiosk's payment has asked to lock its collector. That it asks before it reads, and that this keeps others out, is only tested.
 - Paying is a kiosk's only request that can read a collector's dealings at other kiosks. That it gives away no more than the amount to pay is only tested.
 
-**Checked by the database** at every commit, whichever route or program writes:
+**Checked by the database** at every commit, whichever route or program writes (src/schema.sql lists each rule):
 - A bale's weight, material and days agree with its slips and its one receipt, which is from its own recycler. A slip is in at most one bale, and leaves it only if that's unbundled.
 - The record of a bale's slips has every slip that it held and no other, and is never edited or deleted.
 - The certificates in force add up to no more than their bale supports, or than their line ordered. Each meets its line's conditions, and none is in force on a voided receipt.

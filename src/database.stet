@@ -1,4 +1,6 @@
-// The tables, and the rules that the database keeps whichever route writes to them.
+// The steps that made the tables, and the rules that the database keeps whichever route writes to
+// them. They're in the order that they were written, and later ones change earlier ones, so read
+// schema.sql to see how things stand today.
 import server/db
 import server/db_rules
 import server/idempotency_sql
@@ -6,7 +8,7 @@ import server/idempotency_sql
 pub type Migrations {}
 
 // At startup the server runs any of these that it hasn't run before. To change a table, add a step
-// at the end, and never edit one that has run.
+// at the end, and bring schema.sql up to date. Never edit a step that has run.
 pub Migrations is db.Schema {
   steps = [
     // Another app has another id, so neither starts on the other's database.
@@ -167,6 +169,8 @@ pub Migrations is db.Schema {
         create index line_by_order on order_line (order_id)
         """,
     ),
+
+    // The index bale_with_free_weight is gone, and bale_with_weight_to_give has taken its place.
     db.step(
       "create_certificate",
       """
@@ -254,6 +258,8 @@ pub Migrations is db.Schema {
       "new.number = 1 or exists (select 1 from certificate where number = new.number - 1)",
     ),
     db_rules.on_delete("certificate_is_never_deleted", "certificate", "false"),
+
+    // This rule is gone, and certificate_is_withdrawn_or_restored has taken its place.
     db_rules.on_update(
       "certificate_is_only_withdrawn",
       "certificate",
@@ -267,6 +273,7 @@ pub Migrations is db.Schema {
             old.purchased_grams, old.accepted_grams, old.issued_at)
         """,
     ),
+
     db.step(
       "create_bonus",
       """
@@ -408,9 +415,9 @@ pub Migrations is db.Schema {
     db_rules.on_delete("share_is_never_deleted", "bonus", "false"),
 
     // A new certificate has a share for each seller and nobody else, less than a kobo from the
-    // exact one. As one of db_rules, this would have every purchase at every kiosk take turns. It
-    // needs no turns, since the bale is locked by then, and its slips can't leave it. The settings
-    // keep Postgres from holding on to a plan that it made for empty tables.
+    // exact one. As one of db_rules, this would have every purchase at every kiosk wait for one
+    // lock. It needs no lock of its own, since the bale is locked by then, and its slips can't
+    // leave it. The settings keep Postgres from holding on to a plan that it made for empty tables.
     db.step(
       "shares_follow_the_slips",
       """
@@ -607,8 +614,8 @@ pub Migrations is db.Schema {
     ),
 
     // After a new sheet or a direct payout, its collectors are still owed all that's held for them.
-    // As one of db_rules, this would slow a matching run by noting each share that it saves. A
-    // later step replaces its function.
+    // As one of db_rules, this would slow a matching run by noting each share that it saves. The
+    // triggers remain, but held_money_is_checked_in_turn has replaced this function.
     db.step(
       "held_money_is_not_taken",
       """
@@ -682,10 +689,15 @@ pub Migrations is db.Schema {
     ),
     db_rules.drop("certificate_is_only_withdrawn"),
 
-    // Writers that overlap take turns at each collector, or one of them starts again, whatever
+    // Of two writers that overlap at a collector, one waits for the other or starts again, whatever
     // their isolation levels. That takes an update, and not just a lock. The setting has the check
-    // planned afresh, for however many collectors there are. An older build takes no turns (see
-    // turns.stet), so it must not start.
+    // planned afresh, for however many collectors there are.
+    //
+    // As in ledger.stet, `exists (…) is false` looks for each share among the few withdrawn
+    // certificates. With a join or `not exists`, Postgres may try each collector with every
+    // certificate instead.
+    //
+    // An older build doesn't use turns.stet, so it must not start.
     db.step(
       "held_money_is_checked_in_turn",
       """

@@ -4,6 +4,7 @@ import tasks
 import server/db { Db }
 import server/scenarios { Reply, set_peer, wait }
 import server/test_db
+import ./main
 import ./scene {
   Network, Wanted, ada, because, bola, cancel_order, chidi, created, manager, run_matching,
   void_receipt, with_network,
@@ -749,5 +750,52 @@ test "only names, tokens and a slip's status can be changed by themselves" {
 
     expect editable
       == ["account.name", "account.token_hash", "area.name", "collector.name", "slip.status"]
+  })
+}
+
+// ## schema.sql
+
+const schema_sql: Sql = embed "schema.sql"
+
+// Describes each column, constraint and index, apart from the library's.
+fn catalog() -> List<Text> {
+  rows = test_db.rows("""
+    select relname || ': ' || part from (
+      select attrelid, concat_ws(' ', attname, format_type(atttypid, atttypmod), attnotnull,
+          pg_get_expr(adbin, adrelid))
+      from pg_attribute left join pg_attrdef on (adrelid, adnum) = (attrelid, attnum)
+      where attnum > 0 and not attisdropped
+      union all
+      select conrelid, conname || ' ' || pg_get_constraintdef(oid) from pg_constraint where contype <> 't'
+      union all
+      select indrelid, pg_get_indexdef(indexrelid) from pg_index) parts (table_id, part)
+      join pg_class on pg_class.oid = table_id
+    where relnamespace = 'public'::regnamespace and relkind = 'r'
+      and left(relname, 3) <> 'st_' and relname <> 'acted_once'
+    """)
+
+  rows.map(row => row[0] else panic("none is null"))
+}
+
+test "schema.sql has the tables that the steps make" {
+  var described = List<Text>(), made = List<Text>()
+  test_db.run(main.main, [], autostart: false, inserts: [schema_sql], () => described = catalog())
+  scene.with_server(() => made = catalog())
+  expect made.filter(part => not described.has(part)) == [] and not made.is_empty()
+  expect described.filter(part => not made.has(part)) == []
+}
+
+test "schema.sql names each rule that's in force, and no other" {
+  text = schema_sql.with_placeholders()
+  named = text.lines().filter_map(line => line.strip_prefix("-- rule "))
+  scene.with_server(() => {
+    // The library gives each of its rules several triggers, and numbers them.
+    rules = test_db.rows("""
+      select distinct regexp_replace(tgname, '^st_rule_|_[0-9]+$', '', 'g') from pg_trigger
+      where tgdeferrable and not tgisinternal
+      """)
+
+    expect named.map(line => "{line.cut(':').0}").sorted()
+      == rules.filter_map(row => row[0]).sorted()
   })
 }

@@ -1,5 +1,5 @@
 // A buyback network's service, which certifies recovered plastic for the sponsors who order it. Any
-// number of copies can share the database. database.stet has the tables, and access.stet says who
+// number of copies can share the database. schema.sql shows the tables, and access.stet says who
 // may reach which rows.
 
 import cores
