@@ -73,7 +73,7 @@ An order is filled only from its own area, so an area can't be added twice. Its 
 
 Nothing else counts: not case, spaces, punctuation, symbols such as `&`, invisible characters, or the apostrophes that Unicode calls letters, such as `ʼ`. So `Ward 1-2` clashes with `Ward 12`, and all names with no letter, digit or accent are one name. Nor does it matter how an accent was typed, and Yoruba's short line below a letter counts as its dot below.
 
-The rule goes no further. A missing accent makes another area, so `Epe` and `Ẹ̀pẹ́` can be two. So does another spelling, or a look-alike letter from another alphabet, such as a Cyrillic `о`.
+The rule goes no further. A missing accent makes another area, so `Epe` and `Ẹ̀pẹ́` can be two. So does another spelling, or a look-alike letter from another alphabet, such as a Cyrillic `о`. But the database also refuses a name whose lower case is another's in its own locale, as `İlasa` and `Ilasa` are in some.
 
 ### Correcting a mistake
 Records are never edited.
