@@ -1,8 +1,7 @@
 import tasks
 import server/scenarios { TestClient }
 import ./scene {
-  add_kiosk, add_party, created, is_conflict, manager, void_receipt, with_filled_order,
-  with_network,
+  add_party, created, is_conflict, manager, void_receipt, with_filled_order, with_network,
 }
 
 with scenarios
@@ -58,7 +57,7 @@ test "a bale is seen by its own kiosk and recycler" {
     expect network.kiosk.client.get("/recyclers").text_at("items.0.name") == "Mill A"
     expect network.recycler.client.get("/bales/{id}").status() == 200
     expect network.sponsor.client.get("/bales/{id}").status() == 403
-    for other in [add_kiosk("Kiosk B", network.area_id), add_party("Works", "recycler")] {
+    for other in [network.add_second_kiosk().kiosk, add_party("Works", "recycler")] {
       expect other.client.get("/bales/{id}").status() == 404
     }
   })
@@ -105,7 +104,7 @@ fn listed_slips(client: TestClient, query: Str) -> List<Text> {
 
 test "a bale's slips are listed after it's unbundled, as they stand today" {
   with_filled_order(network => {
-    (kiosk, rival) = (network.kiosk.client, add_kiosk("Kiosk B", network.area_id).client)
+    (kiosk, rival) = (network.kiosk.client, network.add_second_kiosk().kiosk.client)
     expect void_receipt(1).status() == 200
     expect kiosk.post("/bales/1/unbundle", "").status() == 200
     expect created(network.bundle([1])) == 3

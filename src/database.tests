@@ -546,7 +546,7 @@ test "the database refuses to add a share to an earlier certificate, even one of
 
 test "the database refuses to give an account another role, or to move a kiosk" {
   with_certificates(network => {
-    kiosk = scene.add_kiosk("Kiosk B", network.area_id)
+    kiosk = network.add_second_kiosk().kiosk
     rule = "account_keeps_its_role_and_area"
     expect_refused(rule, ["update account set role = 'manager' where id = {network.sponsor.id}"])
     expect_refused(rule, ["update account set area_id = 2 where id = {kiosk.id}"])
@@ -563,7 +563,7 @@ fn draw(id: Int, kiosk_id: Int, kobo: Int) -> List<Sql> {
 
 test "the database refuses to change a sheet's entries, to reopen it, or to open a second" {
   with_certificates(network => {
-    (ours, theirs) = (network.kiosk.id, scene.add_kiosk("Kiosk B", network.area_id).id)
+    (ours, theirs) = (network.kiosk.id, network.add_second_kiosk().kiosk.id)
     expect outcome(draw(1, ours, 500)) == "saved"
     expect_refused("one_open_sheet_for_a_kiosk", draw(2, ours, 1))
 
@@ -613,7 +613,7 @@ fn pay_directly(kobo: Int) -> List<Sql> {
 // Ada is owed 750 kobo.
 test "the database refuses to put held money on another sheet, or to pay it directly" {
   with_certificates(network => {
-    (ours, theirs) = (network.kiosk.id, scene.add_kiosk("Kiosk B", network.area_id).id)
+    (ours, theirs) = (network.kiosk.id, network.add_second_kiosk().kiosk.id)
     rule = "held_money_is_not_taken"
     expect_refused(rule, draw(1, ours, 751))
     expect outcome(draw(1, ours, 500)) == "saved"

@@ -2,7 +2,7 @@ import tasks
 import server/scenarios { becomes_true }
 import server/test_db
 import ./scene {
-  Network, Wanted, add_area, add_collector, add_kiosk, add_party, cancel_order, created, dayo,
+  Network, Wanted, ada, add_area, add_collector, add_party, cancel_order, created, dayo,
   december_line, listed_ids, manager, run_matching, void_receipt, with_network,
 }
 
@@ -69,7 +69,7 @@ test "a bale fills only a line of its material and area, whose period covers all
 test "each material fills only its own line, and its slips are only its own kiosk's" {
   with_network(network => {
     materials = ["pet", "hdpe", "pvc", "ldpe", "pp", "ps"]
-    rival = add_kiosk("Kiosk B", network.area_id)
+    rival = network.add_second_kiosk().kiosk
     for material in materials.reversed() {
       slip_id = network.buy(100, material: material)
       expect rival.client.post("/slips/{slip_id}/void", "").status() == 404
@@ -225,7 +225,7 @@ test "a run that's cut off and tried again leaves no gap, and certifies nothing 
     _ = simulate(() => manager().post("/matching", ""))
     expect becomes_true(1m, () => manager().post("/matching", "").end is :status(200))
     expect numbers() == ["1", "2"] and grams_in_force() == "900"
-    expect manager().get("/collectors/1/balance").int_at("earned_kobo") == 1350
+    expect manager().get("/collectors/{ada}/balance").int_at("earned_kobo") == 1350
   })
 }
 

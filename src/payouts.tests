@@ -24,7 +24,7 @@ test "a collector is paid up to what they're owed, and each payout counts once" 
     expect is_conflict(pay("p-1", 1000), "reference_taken")
     expect owed_kobo(ada) == 500
     expect pay("P-2", 500).status() == 201 and owed_kobo(ada) == 0
-    expect manager().get("/payouts?collector_id=1").int_at("items.size") == 2
+    expect manager().get("/payouts?collector_id={ada}").int_at("items.size") == 2
     expect manager().get("/collectors/99/balance").status() == 404
     expect network.kiosk.client.post("/payouts", "\{}").status() == 403
   })

@@ -1,11 +1,11 @@
 import server/scenarios { move_clock }
-import ./scene { Purchase, add_kiosk, created, is_conflict, manager, with_network }
+import ./scene { Purchase, created, is_conflict, manager, with_network }
 
 with scenarios
 
 test "a slip is recorded once, until it's voided" {
   with_network(network => {
-    (kiosk, rival) = (network.kiosk.client, add_kiosk("Kiosk B", network.area_id).client)
+    (kiosk, rival) = (network.kiosk.client, network.add_second_kiosk().kiosk.client)
     purchase = Purchase { reference: "A-1", grams: 5000 }
     id = created(kiosk.post("/slips", json.encode(purchase)))
 
@@ -86,7 +86,7 @@ test "a new day starts at midnight in Lagos, an hour before it does in UTC" {
 test "only a kiosk records slips, and only it and the manager see them" {
   with_network(network => {
     id = network.buy(5000)
-    rival = add_kiosk("Kiosk B", network.area_id).client
+    rival = network.add_second_kiosk().kiosk.client
     expect rival.get("/slips").int_at("items.size") == 0
     expect rival.post("/slips/{id}/void", "").status() == 404
     expect manager().get("/slips").int_at("items.size") == 1
